@@ -1,0 +1,56 @@
+// These tests call the real C code.
+import ./tides { Tide }
+import ./units { Span }
+
+fn one_tide() -> Water {
+  Water.from_table(
+    [Tide { at: 100, height: 0 }, Tide { at: 460, height: 3.6 }, Tide { at: 820, height: 0 }],
+    10,
+  )
+}
+
+test "the tide rises and falls by the rule of twelfths" {
+  water = one_tide()
+  expect water.start == 100 and water.end() == 821
+  hourly: List<Meters> = [10, 10.3, 10.9, 11.8, 12.7, 13.3, 13.6]
+  for hour, depth in hourly {
+    expect water.depths[hour * 60] == depth and water.depths[720 - hour * 60] == depth
+  }
+}
+
+test "a depth is rounded down, on the flood and on the ebb" {
+  water = one_tide()
+  expect water.depths[3] == 10.01 and water.depths[717] == 10.01
+}
+
+test "the water moves one way from each tide to the next" (
+  from: Height,
+  to: Height,
+  period: Span,
+  charted: Depth,
+) {
+  depths =
+    OldHarbor.depths([Tide { at: 0, height: from }, Tide { at: period, height: to }], charted)
+  expect depths.size == period + 1
+  expect depths[0] == charted + from and depths[period] == charted + to
+  expect depths.is_sorted() or depths.reversed().is_sorted()
+}
+
+test "the first and last minutes both count" {
+  water = one_tide()
+  expect water.is_deep(12.7, 340, 580)
+  expect not water.is_deep(12.7, 339, 580) and not water.is_deep(12.7, 340, 581)
+}
+
+test "a low water partway through counts, and so does a surge" {
+  water = Water { start: 0, depths: [9, 8, 9] }
+  expect not water.is_deep(9, 0, 2)
+  expect Water { ..water, surge: 1 }.is_deep(9, 0, 2)
+  expect not Water { ..water, surge: -0.01 }.is_deep(8, 0, 2)
+}
+
+test "no depth is assumed outside the table" {
+  water = one_tide()
+  expect water.is_deep(1, 100, 820)
+  expect not water.is_deep(1, 99, 200) and not water.is_deep(1, 700, 821)
+}
