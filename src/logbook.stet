@@ -1,0 +1,146 @@
+// The log of arrivals, delays, pilots' shifts and surges that both schedulers replay.
+import csv
+import ./rows { bad_line }
+import ./traffic { Bulletin, End, News, PilotId, Ship, ShipId }
+import ./units { Depth, Height, Minute, Span }
+
+// A ship as it was announced, before any delay.
+pub data Call { name: Text, ship: Ship, ready: Minute }
+
+pub data Posting { name: Text, end: End }
+
+pub data Logbook {
+  calls: List<Call> = [],
+  pilots: List<Posting> = [],  // Where each pilot starts.
+  bulletins: List<Bulletin> = [],
+}
+
+data Row {
+  time: Text,
+  event: Event,
+  name: Text?,
+  end: End?,
+  draft: Depth?,
+  minutes: Span?,
+  ready: Text?,
+  surge: Height?,
+}
+
+Row is csv.Csv
+
+type Event = arrive | delay | pilot | off | on | surge
+
+// The cells that an event may fill, so that a value in the wrong one isn't silently ignored.
+table takes(event: Event, column: Str) -> Bool {
+  :arrive     | "name" or "end" or "draft" or "minutes" or "ready" => true
+  :delay      | "name" or "ready" => true
+  :pilot      | "name" or "end"   => true
+  :off or :on | "name"            => true
+  :surge      | "surge"           => true
+  _           | _                 => false
+}
+
+fn Row.check_cells(self, line: Int) {
+  cells = [
+    ("name", @name is not none),
+    ("end", @end is not none),
+    ("draft", @draft is not none),
+    ("minutes", @minutes is not none),
+    ("ready", @ready is not none),
+    ("surge", @surge is not none),
+  ]
+  for (column, is_filled) in cells {
+    if is_filled and not takes(@event, column) {
+      fail bad_line(line, "{column} has to be empty for \"{@event.name}\"")
+    }
+  }
+}
+
+fn missing(line: Int, column: Str) -> rows.BadInput { bad_line(line, "{column} is missing") }
+
+type Reader {
+  logbook: Logbook = Logbook {},
+  ships: Map<Text, (ShipId, Minute)> = Map(),  // With the time that each was last said to be ready.
+  pilots: Map<Text, PilotId> = Map(),
+}
+
+fn Reader.arrival(edit self, line: Int, row: Row, at: Minute) -> News {
+  name = row.name else fail missing(line, "name")
+  if @ships.has(name) {
+    fail bad_line(line, "{name} has already arrived, and each passage needs its own name")
+  }
+
+  ready = if row.ready is some(cell) { rows.read_time(line, cell) } else { at }
+  if ready < at {
+    fail bad_line(line, "{name} can't be ready before it's announced")
+  }
+
+  ship = Ship {
+    id: @logbook.calls.size,
+    from: row.end else fail missing(line, "end"),
+    draft: row.draft else fail missing(line, "draft"),
+    minutes: row.minutes else fail missing(line, "minutes"),
+  }
+
+  @ships[name] = (ship.id, ready)
+  @logbook.calls.push(Call { name, ship, ready })
+  :arrival(ship, ready)
+}
+
+fn Reader.delay(edit self, line: Int, row: Row, at: Minute) -> News {
+  name = row.name else fail missing(line, "name")
+  (ship, was_ready) = @ships.get(name) else fail bad_line(line, "no ship named {name} has arrived")
+  ready = rows.read_time(line, row.ready else fail missing(line, "ready"))
+  if ready < max(was_ready, at) {
+    fail bad_line(line, "a delay can't end in the past, or make a ship earlier")
+  }
+
+  @ships[name] = (ship, ready)
+  :delay(ship, ready)
+}
+
+fn Reader.new_pilot(edit self, line: Int, row: Row) -> News {
+  name = row.name else fail missing(line, "name")
+  if @pilots.has(name) { fail bad_line(line, "there's already a pilot named {name}") }
+  pilot = @logbook.pilots.size
+  @pilots[name] = pilot
+  @logbook.pilots.push(Posting { name, end: row.end else fail missing(line, "end") })
+  :duty(pilot, true)
+}
+
+fn Reader.known_pilot(self, line: Int, row: Row) -> PilotId {
+  name = row.name else fail missing(line, "name")
+  @pilots.get(name) else fail bad_line(line, "there's no pilot named {name}")
+}
+
+// Reads a log whose events all fall from `first` to `last`, the times that the tide table covers.
+pub fn parse(text: Str, first: Minute, last: Minute) -> Logbook {
+  var reader = Reader {}
+  for (line, row) in rows.decode<Row>(text) {
+    at = rows.read_time(line, row.time)
+    if not first <= at <= last {
+      fail bad_line(line, "the tide table doesn't cover {row.time}")
+    }
+
+    row.check_cells(line)
+    news: News = match row.event {
+      :arrive => reader.arrival(line, row, at)
+      :delay => reader.delay(line, row, at)
+      :pilot => reader.new_pilot(line, row)
+      :off => :duty(reader.known_pilot(line, row), false)
+      :on => :duty(reader.known_pilot(line, row), true)
+      :surge => :surge(row.surge else fail missing(line, "surge"))
+    }
+
+    edit bulletins = reader.logbook.bulletins
+    latest = bulletins.last()?.at
+    if latest is some(time) and at < time {
+      fail bad_line(line, "this is earlier than the line above")
+    }
+
+    if latest != at { bulletins.push(Bulletin { at, news: [] }) }
+    bulletins[bulletins.size - 1].news.push(news)
+  }
+
+  reader.logbook
+}
