@@ -1,6 +1,6 @@
 // Converts between old_harbor.stet's types and the older module's. Their ranges fit C's ints.
 // files: legacy
-// cc: -Ilegacy legacy/depth.c
+// cc: -Ilegacy legacy/depth.c legacy/queue.c
 #include <stdlib.h>
 #include "harbor.h"
 #include "stet.h"
@@ -21,4 +21,38 @@ static MetersList old_harbor_depths(TideList tides, Meters charted) {
     stet_push(&depths, (Meters){hb_depth(&table, at)});
   }
   return depths;
+}
+
+static void tell(struct hb_queue *queue, News news) {
+  switch (news.kind) {
+    case News_arrival: {
+      Ship ship = news.arrival.ship;
+      struct hb_ship arrived = {ship.id, ship.from == End_sea, ship.draft.units, ship.minutes, news.arrival.ready};
+      if (hb_arrive(queue, arrived) != 0) abort();
+      break;
+    }
+    case News_delay: hb_delay(queue, news.delay.ship, news.delay.ready); break;
+    case News_duty: hb_set_duty(queue, news.duty.pilot, news.duty.is_on); break;
+    case News_surge: hb_set_surge(queue, news.surge.units); break;
+  }
+}
+
+static void record_entry(void *entries, size_t ship, hb_time enters, size_t pilot) {
+  stet_push((EntryList *)entries, (Entry){ship, enters, pilot});
+}
+
+static EntryList old_harbor_run_queue(TideList tides, Meters charted, Rules rules, int64_t pilots, BulletinList bulletins) {
+  struct hb_table table = table_of(tides, charted);
+  struct hb_queue *queue = hb_open(&table, (struct hb_rules){rules.under_keel.units, rules.headway, rules.convoy}, pilots);
+  if (!queue) abort();
+
+  EntryList entries = {0};
+  for (size_t i = 0; i < bulletins.size; i++) {
+    Bulletin bulletin = bulletins.data[i];
+    hb_run(queue, bulletin.at, record_entry, &entries);
+    for (size_t j = 0; j < bulletin.news.size; j++) tell(queue, bulletin.news.data[j]);
+  }
+  hb_run(queue, table.tides[table.count - 1].at, record_entry, &entries);
+  hb_close(queue);
+  return entries;
 }

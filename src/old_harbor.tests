@@ -1,0 +1,49 @@
+// These tests call the real C code, and record how it behaves, faults included.
+import ./samples { arrive, delay, off, on, pilot, port_with, surge, turns }
+
+fn run(lines: [Text]) -> Text {
+  scenario = port_with(["Ada", "Ben", "Cy", "Di"].map(name => pilot(0, name, "sea")) + lines)
+  turns(scenario, replay(scenario))
+}
+
+expect run([]) == ""
+
+test "the first ship leads a convoy of limited size" {
+  expect run([
+    arrive(0, "A", "sea"),
+    arrive(0, "X", "harbor"),
+    arrive(0, "B", "sea"),
+    arrive(0, "C", "sea"),
+    arrive(0, "D", "sea"),
+  ]) == "A 0 Ada, B 10 Ben, C 20 Cy, X 60 Di, D 100 Ada"
+}
+
+test "a faster ship starts further back" {
+  expect run([arrive(0, "A", "sea", minutes: 50), arrive(0, "B", "sea")]) == "A 0 Ada, B 30 Ben"
+}
+
+test "a deep ship waits for water, and others pass it" {
+  expect run([arrive(0, "Deep", "sea", draft: 11.7), arrive(0, "A", "sea")])
+    == "A 0 Ada, Deep 240 Ben"
+  expect run([arrive(451, "Deep", "sea", draft: 11.7)]) == "Deep 960 Ada"
+  expect run([arrive(0, "Deep", "sea", draft: 13), arrive(2851, "Late", "sea")]) == ""
+}
+
+test "the rota ignores which end a pilot is at" {
+  expect run([arrive(0, "X", "harbor")]) == "X 0 Ada"
+}
+
+test "a harmless delay still scraps the convoy" {
+  expect run([
+    arrive(0, "A", "sea"),
+    arrive(0, "B", "sea"),
+    arrive(0, "X", "harbor"),
+    delay(5, "B", 6),
+  ]) == "A 0 Ada, X 40 Ben, B 80 Cy"
+}
+
+test "so does falling water, or a booked pilot going off duty" {
+  news = each(surge(5, -0.1), off(5, "Ben"))
+  expect run([arrive(0, "A", "sea"), arrive(0, "B", "sea"), news, on(6, "Ben")])
+    == "A 0 Ada, B 40 Ben"
+}
