@@ -1,0 +1,146 @@
+// The ships that have entered the channel, and those that are cleared to. The safety rules are
+// claims on Channel, so they hold whatever the code that forms convoys asks for.
+import ./conditions { Conditions }
+import ./pilots { Pilot, Trip }
+import ./traffic { End, Passage, Rules, Ship }
+import ./units { Minute, Span }
+import ./water { Water }
+
+pub type Channel {
+  pub readonly now: Minute = 0,
+  pub readonly conditions: Conditions,
+  pub readonly sailed: List<Passage> = [],
+  pub readonly cleared: List<Passage> = [],
+}
+  claim in_order(@sailed, @conditions.rules.headway)
+    and in_order(@cleared, @conditions.rules.headway)
+  claim every gone in @sailed {
+    every next in @cleared { follows(gone, next, @conditions.rules.headway) }
+  }
+  // Every cleared ship will be ready, and will have its water and its pilot.
+  claim @conditions.allow(@cleared)
+  claim every passage in @cleared { @now <= passage.enters }
+  // No plan counts on a launch that should already have left.
+  claim every pilot in @conditions.pilots { @now <= pilot.position.free_at }
+  // Every ship that has sailed had its pilot aboard.
+  claim every passage in @sailed {
+    passage.pilot < @conditions.pilots.size
+      and @conditions.pilots[passage.pilot].trips.has(Trip.aboard(passage))
+  }
+
+// Opposing ships are never in the channel together, whether they've sailed or are only cleared.
+pub proof fn opposing_ships_never_meet(channel: Channel, a: Passage, b: Passage, minute: Int) {
+  require channel.sailed.has(a) or channel.cleared.has(a)
+  require channel.sailed.has(b) or channel.cleared.has(b)
+  claim if a.enters <= minute <= a.enters + a.ship.minutes
+      and b.enters <= minute <= b.enters + b.ship.minutes {
+    a.ship.from == b.ship.from
+  }
+}
+
+// In a convoy, the gap has to hold at both ends, so that no ship catches up with a slower one.
+fn follows(ahead: Passage, behind: Passage, headway: Span) -> Bool {
+  if ahead.ship.from == behind.ship.from {
+    ahead.enters + headway <= behind.enters and ahead.leaves() + headway <= behind.leaves()
+  } else {
+    ahead.leaves() + headway <= behind.enters
+  }
+}
+
+spec fn in_order(passages: [Passage], headway: Span) -> Bool {
+  every j in 0..passages.size {
+    every i in 0..j { follows(passages[i], passages[j], headway) }
+  }
+}
+
+// The pilots start at these ends, off duty.
+pub fn Channel.new(rules: Rules, take water: Water, pilots_at: [End]) -> Channel {
+  Channel { conditions: Conditions { rules, water, pilots: pilots_at.map(end => Pilot(end)) } }
+}
+
+// Whether a passage keeps its distance from every ship that has sailed or is cleared.
+fn Channel.has_room(self, passage: Passage) -> Bool {
+  headway = @conditions.rules.headway
+  if @sailed.last() is some(last) and not follows(last, passage, headway) { return false }
+  @cleared.all(other => follows(other, passage, headway) or follows(passage, other, headway))
+}
+
+fn Channel.place_in_line(self, enters: Minute) -> Size {
+  @cleared.find_where(other => other.enters >= enters) else @cleared.size
+}
+
+// A passage mustn't take a pilot away from a later one, so the whole plan is checked with it in.
+pub fn Channel.can_clear(self, passage: Passage) -> Bool {
+  place = @place_in_line(passage.enters)
+  @now <= passage.enters
+    and @has_room(passage)
+    and @conditions.allow(@cleared[..place] + [passage] + @cleared[place..])
+}
+
+// A passage for this ship at this minute, if there is one. A pilot who needs no launch is
+// preferred.
+pub fn Channel.offer(self, ship: Ship, enters: Minute) -> Passage? {
+  claim match result {
+    some(passage) => passage.ship == ship and passage.enters == enters and @can_clear(passage)
+    none => every pilot in 0..@conditions.pilots.size {
+      not @can_clear(Passage { ship, enters, pilot })
+    }
+  }
+
+  // Most minutes are ruled out whoever the pilot is.
+  if not @has_room(Passage { ship, enters, pilot: 0 }) or not @conditions.has_water(ship, enters) {
+    return none
+  }
+
+  ahead = @cleared[..@place_in_line(enters)]
+  List
+    .filled_by(@conditions.pilots.size, pilot => Passage { ship, enters, pilot })
+    .filter(passage => @conditions.has_pilot(passage, ahead) and @can_clear(passage))
+    .min_by(passage => {
+      position = @conditions.position(passage.pilot, ahead)
+      (position.end != ship.from, position.free_at)
+    })
+}
+
+pub fn Channel.clear(edit self, passage: Passage) {
+  proved require @can_clear(passage)
+
+  // Clearing one ship never costs another its turn.
+  claim @cleared.has(passage) and every turn in old @cleared { @cleared.has(turn) }
+  claim @sailed == old @sailed
+
+  place = @place_in_line(passage.enters)
+  @cleared = @cleared[..place] + [passage] + @cleared[place..]
+}
+
+fn Channel.send_first(edit self) {
+  require not @cleared.is_empty()
+  claim @sailed == old @sailed + [(old @cleared)[0]] and @cleared == (old @cleared)[1..]
+  claim @now == old @now
+
+  passage = @cleared.remove(0)
+  @conditions.pilots[passage.pilot].take_through(passage, @conditions.rules.launch)
+  @sailed.push(passage)
+}
+
+// Sends in each ship whose turn comes before `until`.
+pub fn Channel.advance(edit self, until: Minute) {
+  require @now <= until
+
+  // Only cleared ships sail, just as they were cleared, and waiting costs no ship its turn.
+  claim @sailed + @cleared == old @sailed + old @cleared
+  claim @now == until
+
+  while @cleared.first() is some(first) and first.enters < until {
+    invariant @sailed + @cleared == old @sailed + old @cleared
+
+    @send_first()
+  }
+
+  for id in 0..@conditions.pilots.size {
+    next = @cleared.first_where(job => job.pilot == id)
+    @conditions.pilots[id].wait(until, next, @conditions.rules.launch)
+  }
+
+  @now = until
+}

@@ -1,0 +1,63 @@
+// What's known of the ships, the water and the pilots, and whether a passage is safe by it.
+import ./pilots { Pilot, Position }
+import ./traffic { News, Passage, PilotId, Rules, Ship, ShipId }
+import ./units { Minute }
+import ./water { Water }
+
+pub data Conditions {
+  rules: Rules,
+  water: Water,
+  pilots: List<Pilot>,
+  ready: Map<ShipId, Minute> = Map(),
+}
+
+pub table Obstacle | text: Str {
+  not_ready        | "the ship was delayed"
+  too_shallow      | "the water was too low"
+  no_pilot         | "no pilot could be there"
+}
+
+pub fn Conditions.learn(edit self, news: News) {
+  match news {
+    :arrival(ship, ready) => @ready[ship.id] = ready
+    :delay(ship, ready) => @ready[ship] = ready
+    :duty(pilot, is_on) => @pilots[pilot].is_on_duty = is_on
+    :surge(height) => @water.surge = height
+  }
+}
+
+pub fn Conditions.is_ready(self, ship: Ship, enters: Minute) -> Bool {
+  @ready.get(ship.id) is some(ready) and ready <= enters
+}
+
+pub fn Conditions.has_water(self, ship: Ship, enters: Minute) -> Bool {
+  @water.is_deep(ship.draft + @rules.under_keel, enters, enters + ship.minutes)
+}
+
+// Where a pilot will be once the passages that are `ahead` have been made.
+pub fn Conditions.position(self, pilot: PilotId, ahead: [Passage]) -> Position {
+  require pilot < @pilots.size
+
+  match ahead.last_where(job => job.pilot == pilot) {
+    some(job) => Position.after(job)
+    none => @pilots[pilot].position
+  }
+}
+
+pub fn Conditions.has_pilot(self, passage: Passage, ahead: [Passage]) -> Bool {
+  passage.pilot < @pilots.size
+    and @pilots[passage.pilot].is_on_duty
+    and @position(passage.pilot, ahead).can_meet(passage, @rules.launch)
+}
+
+// Why a passage would be unsafe after those that are `ahead` of it, or none if it's safe.
+pub fn Conditions.obstacle(self, passage: Passage, ahead: [Passage]) -> Obstacle? {
+  if not @is_ready(passage.ship, passage.enters) { return :not_ready }
+  if not @has_water(passage.ship, passage.enters) { return :too_shallow }
+  if not @has_pilot(passage, ahead) { return :no_pilot }
+  none
+}
+
+pub fn Conditions.allow(self, plan: [Passage]) -> Bool {
+  every i in 0..plan.size { @obstacle(plan[i], plan[..i]) is none }
+}
