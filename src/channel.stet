@@ -1,8 +1,8 @@
 // The ships that have entered the channel, and those that are cleared to. The safety rules are
 // claims on Channel, so they hold whatever the code that forms convoys asks for.
-import ./conditions { Conditions }
+import ./conditions { Conditions, Obstacle }
 import ./pilots { Pilot, Trip }
-import ./traffic { End, Passage, Rules, Ship }
+import ./traffic { End, News, Passage, Rules, Ship }
 import ./units { Minute, Span }
 import ./water { Water }
 
@@ -143,4 +143,54 @@ pub fn Channel.advance(edit self, until: Minute) {
   }
 
   @now = until
+}
+
+pub data Withdrawal { at: Minute, turn: Passage, reason: Obstacle }
+
+// Takes in the news, and withdraws the turns that it makes unsafe.
+pub fn Channel.hear(edit self, news: [News]) -> List<Withdrawal> {
+  // A cleared ship keeps its turn unless it's unsafe behind the ships that kept theirs.
+  claim every turn in old @cleared {
+    match @conditions.obstacle(turn, ahead_of(@cleared, turn.enters)) {
+      none => @cleared.has(turn)
+      some(reason) => result.has(Withdrawal { at: @now, turn, reason })
+    }
+  }
+
+  // News that endangers nobody changes nothing.
+  claim if @conditions.allow(old @cleared) { @cleared == old @cleared and result.is_empty() }
+  claim @sailed == old @sailed
+
+  for item in news { @conditions.learn(item) }
+
+  var kept = List<Passage>(), withdrawn = List<Withdrawal>()
+  for at, turn in @cleared {
+    invariant every later in @cleared[at..] {
+      every other in kept { other.enters < later.enters }
+    }
+
+    invariant every done in @cleared[..at] {
+      match @conditions.obstacle(done, ahead_of(kept, done.enters)) {
+        none => kept.has(done)
+        some(reason) => withdrawn.has(Withdrawal { at: @now, turn: done, reason })
+      }
+    }
+
+    prove ahead_of(kept, turn.enters) == kept
+    prove every done in @cleared[..=at] {
+      ahead_of(kept + [turn], done.enters) == ahead_of(kept, done.enters)
+    }
+
+    match @conditions.obstacle(turn, kept) {
+      none => kept.push(turn)
+      some(reason) => withdrawn.push(Withdrawal { at: @now, turn, reason })
+    }
+  }
+
+  @cleared = kept
+  withdrawn
+}
+
+spec fn ahead_of(plan: [Passage], enters: Minute) -> [Passage] {
+  plan.filter(other => other.enters < enters)
 }

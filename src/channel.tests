@@ -7,8 +7,8 @@ fn ship(id: Int, from: End, minutes: Span = 30) -> Ship { Ship { id, from, draft
 fn open_channel() -> Channel {
   water = Water { start: 0, depths: List.filled_by(1000, at => if at == 500 { 5.99 } else { 6 }) }
   var channel = Channel(usual_rules, water, [:sea, :sea, :harbor])
-  for id in 0..4 { channel.conditions.learn(:delay(id, 0)) }
-  for id in 0..3 { channel.conditions.learn(:duty(id, true)) }
+  for id in 0..4 { _ = channel.hear([:arrival(ship(id, :sea), 0)]) }
+  for id in 0..3 { _ = channel.hear([:duty(id, true)]) }
   channel
 }
 
@@ -59,4 +59,33 @@ test "a pilot isn't taken to the wrong end for a ship that's already cleared" {
   expect channel.book(ship(0, :harbor), 60).pilot == 2
   expect channel.offer(ship(1, :harbor), 0) is none
   expect channel.offer(ship(1, :harbor), 50)?.pilot == 0
+}
+
+test "news that leaves a passage safe doesn't touch it" {
+  var channel = open_channel()
+  turn = channel.book(ship(0, :sea), 100)
+  news: List<News> = each([:delay(0, 100)], [:duty(1, false)], [:surge(-1), :surge(0)])
+  expect channel.hear(news) == [] and channel.cleared == [turn]
+}
+
+test "an unsafe turn is withdrawn with its reason" {
+  var channel = open_channel()
+  turn = channel.book(ship(0, :sea), 100)
+  (news, reason) = each(
+    (News.delay(0, 101), Obstacle.not_ready),
+    (News.surge(-0.01), Obstacle.too_shallow),
+    (News.duty(0, false), Obstacle.no_pilot),
+  )
+  expect channel.hear([news]) == [Withdrawal { at: 0, turn, reason }] and channel.cleared == []
+}
+
+test "a delay strands the pilot's next ship only if it's too late for the launch" {
+  var channel = open_channel()
+  _ = channel.hear([:duty(1, false), :duty(2, false)])
+  _ = channel.book(ship(0, :sea), 100)
+  _ = channel.book(ship(1, :harbor), 140)
+  heard_at = each(90, 91)
+  channel.advance(heard_at)
+  expected: List<Obstacle> = if heard_at == 90 { [:not_ready] } else { [:not_ready, :no_pilot] }
+  expect channel.hear([:delay(0, 300)]).map(withdrawal => withdrawal.reason) == expected
 }
