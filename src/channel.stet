@@ -77,6 +77,13 @@ pub fn Channel.can_clear(self, passage: Passage) -> Bool {
     and @conditions.allow(@cleared[..place] + [passage] + @cleared[place..])
 }
 
+// Whether the ship could enter at this minute, if it had a pilot.
+pub fn Channel.is_open(self, ship: Ship, enters: Minute) -> Bool {
+  @has_room(Passage { ship, enters, pilot: 0 })
+    and @conditions.is_ready(ship, enters)
+    and @conditions.has_water(ship, enters)
+}
+
 // A passage for this ship at this minute, if there is one. A pilot who needs no launch is
 // preferred.
 pub fn Channel.offer(self, ship: Ship, enters: Minute) -> Passage? {
@@ -87,10 +94,7 @@ pub fn Channel.offer(self, ship: Ship, enters: Minute) -> Passage? {
     }
   }
 
-  // Most minutes are ruled out whoever the pilot is.
-  if not @has_room(Passage { ship, enters, pilot: 0 }) or not @conditions.has_water(ship, enters) {
-    return none
-  }
+  if not @is_open(ship, enters) { return none }
 
   ahead = @cleared[..@place_in_line(enters)]
   List

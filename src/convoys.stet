@@ -1,0 +1,60 @@
+// Chooses which waiting ship is cleared next. It only picks among the channel's offers, so a poor
+// choice here can cost time but can't be unsafe.
+//
+// The ship that can enter soonest usually goes next. That forms convoys, since a ship can follow
+// another after a headway, while an opposing one has to wait for the channel to empty.
+import ./channel { Channel }
+import ./traffic { Passage, Ship }
+
+// A tide that closes this soon after the next ship is through is treated as at risk.
+const tide_margin_minutes = 120
+
+// The first minute before `limit` at which any of these ships could enter.
+pub fn first_opening(channel: Channel, ships: [Ship], limit: Int) -> Passage? {
+  claim if result is some(passage) { channel.can_clear(passage) }
+
+  for minute in channel.now..min(limit, channel.conditions.water.end()) {
+    for ship in ships {
+      if channel.offer(ship, minute) is some(passage) { return passage }
+    }
+  }
+
+  none
+}
+
+// Decides whether `soonest` gives way. `waiting` begins with the ship that has waited longest.
+pub fn choose(channel: Channel, waiting: [Ship], soonest: Passage) -> Passage {
+  claim result == soonest or channel.can_clear(result)
+
+  rules = channel.conditions.rules
+  free_again = soonest.leaves() + rules.headway
+  rivals = waiting.filter_map(ship => first_opening(channel, [ship], free_again))
+
+  at_risk_until = free_again + max(tide_margin_minutes, rules.launch)
+  if rivals.min_by(rival => tide_closes(channel, rival, at_risk_until)) is some(urgent)
+      and tide_closes(channel, urgent, at_risk_until) < at_risk_until {
+    return urgent
+  }
+
+  if not is_convoy_full(channel, soonest) { return soonest }
+  rivals.filter(rival => rival.ship.from != soonest.ship.from).min_by(rival => rival.enters)
+    else soonest
+}
+
+// The first minute at which it would be too late to enter on this tide, or `limit` if that's
+// sooner.
+fn tide_closes(channel: Channel, passage: Passage, limit: Int) -> Int {
+  for minute in passage.enters..limit {
+    if not channel.conditions.has_water(passage.ship, minute) { return minute }
+  }
+
+  limit
+}
+
+// Whether a whole convoy goes the same way just ahead of this passage.
+fn is_convoy_full(channel: Channel, passage: Passage) -> Bool {
+  size = channel.conditions.rules.convoy
+  ahead =
+    channel.sailed.last_items(size) + channel.cleared.filter(other => other.enters < passage.enters)
+  ahead.last_items(size).count(other => other.ship.from == passage.ship.from) == size
+}

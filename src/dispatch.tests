@@ -1,0 +1,78 @@
+import ./samples { arrive, delay, off, on, pilot, port_with, surge, turns, usual_rules }
+import ./traffic { Rules }
+
+fn replayed(scenario: Scenario) -> Replay {
+  replay(scenario, Water.from_table(scenario.tides, scenario.charted))
+}
+
+fn run(lines: [Text], rules: Rules = usual_rules) -> Text {
+  scenario = port_with(lines, rules)
+  turns(scenario, replayed(scenario).passages)
+}
+
+fn staffed(lines: [Text]) -> Text {
+  run(
+    ["Ada", "Ben", "Cy", "Di"].map(name => pilot(0, name, "sea"))
+      + [pilot(0, "Eve", "harbor")]
+      + lines
+  )
+}
+
+expect run([]) == ""
+
+test "a full convoy gives way, but only if a ship is waiting at the other end" {
+  inbound = ["A", "B", "C", "D"].map(name => arrive(0, name, "sea"))
+  expect staffed(inbound) == "A 0 Ada, B 10 Ben, C 20 Cy, D 30 Di"
+  expect staffed(inbound + [arrive(0, "X", "harbor")])
+    == "A 0 Ada, B 10 Ben, C 20 Cy, X 60 Eve, D 100 Di"
+}
+
+test "a ship whose tide is closing goes first, and one with time to spare doesn't" {
+  expect staffed([arrive(430, "X", "harbor"), arrive(430, "Deep", "sea", draft: 11.7)])
+    == "Deep 430 Ada, X 470 Eve"
+  expect staffed([arrive(240, "X", "harbor"), arrive(240, "Deep", "sea", draft: 11.7)])
+    == "X 240 Eve, Deep 280 Ada"
+}
+
+test "a closing tide doesn't take a cleared ship's turn" {
+  expect staffed([arrive(400, "X", "harbor", 430), arrive(410, "Deep", "sea", draft: 11.7)])
+    == "X 430 Eve, Deep 960 Ada"
+}
+
+test "a ship waits for its pilot to come back by launch, however short the notice" {
+  lines = [pilot(0, "Ada", "sea"), arrive(0, "A", "sea"), arrive(0, "B", "sea")]
+  chatter = List.filled_by(100, at => surge(at, 0))
+  expect run(lines + chatter, Rules { ..usual_rules, notice: each(1, 60) }) == "A 0 Ada, B 80 Ada"
+}
+
+test "a pilot who goes off duty finishes the passage, and comes back at that end" {
+  expect run([
+    pilot(0, "Ada", "sea"),
+    arrive(0, "A", "sea"),
+    off(5, "Ada"),
+    arrive(10, "B", "sea"),
+    on(200, "Ada"),
+  ]) == "A 0 Ada, B 250 Ada"
+}
+
+test "a delayed ship is rescheduled, and those behind it stay put" {
+  expect staffed([arrive(0, "A", "sea", 20), arrive(0, "B", "sea", 20), delay(5, "A", 25)])
+    == "B 30 Ben, A 40 Ada"
+}
+
+test "a surge moves only the ship that it leaves short of water" {
+  expect staffed([
+    arrive(200, "Deep", "sea", draft: 11.7),
+    arrive(200, "B", "sea", 250),
+    surge(210, -0.3),
+  ]) == "B 250 Ben, Deep 270 Ada"
+}
+
+test "a ship that can never go holds up no other" {
+  expect staffed([
+    arrive(0, "Deep", "sea", draft: 13),
+    arrive(2850, "A", "sea"),
+    arrive(2851, "B", "sea"),
+  ]) == "A 2850 Ada"
+  expect run([arrive(0, "A", "sea")]) == ""
+}
