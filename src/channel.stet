@@ -2,7 +2,7 @@
 // claims on Channel, so they hold whatever the code that forms convoys asks for.
 import ./conditions { Conditions, Obstacle }
 import ./pilots { Pilot, Trip }
-import ./traffic { End, News, Passage, Rules, Ship }
+import ./traffic { End, News, Passage, Rules, Ship, has_turn }
 import ./units { Minute, Span }
 import ./water { Water }
 
@@ -115,6 +115,24 @@ pub fn Channel.clear(edit self, passage: Passage) {
 
   place = @place_in_line(passage.enters)
   @cleared = @cleared[..place] + [passage] + @cleared[place..]
+}
+
+// Switches to a plan that keeps every cleared turn, though it may add others and change pilots.
+pub fn Channel.restaff(edit self, take plan: List<Passage>) {
+  require @cleared.all(turn => has_turn(plan, turn))
+  require @conditions.allow(plan) and plan.all(turn => @now <= turn.enters)
+  require if @sailed.last() is some(last) {
+    plan.all(turn => follows(last, turn, @conditions.rules.headway))
+  }
+
+  require every j in 0..plan.size {
+    every i in 0..j { follows(plan[i], plan[j], @conditions.rules.headway) }
+  }
+
+  claim every turn in old @cleared { has_turn(@cleared, turn) }
+  claim @sailed == old @sailed
+
+  @cleared = plan
 }
 
 fn Channel.send_first(edit self) {

@@ -1,9 +1,10 @@
 // The replacement for the old queue. It hears the log a minute at a time, and never looks ahead.
 import ./channel { Channel, Withdrawal }
 import ./convoys
+import ./crew
 import ./pilots { Pilot }
 import ./scenario { Scenario }
-import ./traffic { News, Passage, Ship }
+import ./traffic { News, Passage, Ship, has_turn }
 import ./units { Minute }
 import ./water { Water }
 
@@ -47,6 +48,27 @@ fn Dispatcher.run(edit self, until: Minute) {
   @channel.advance(until)
 }
 
+// Gives back the turns that only lack a pilot, if pilots can be found. Earlier turns come first.
+fn Dispatcher.restore(edit self, withdrawn: [Passage]) {
+  turns =
+    withdrawn.filter(turn => @waiting.has(turn.ship) and @channel.is_open(turn.ship, turn.enters))
+  var next = 0
+  while next < turns.size { next += max(@restore_together(turns[next..]), 1) }
+}
+
+// Restores as many of the first turns as it can, and returns how many. Several may fit where one
+// alone doesn't, as when the second brings a pilot back for a later job.
+fn Dispatcher.restore_together(edit self, turns: [Passage]) -> Size {
+  for count in reverse 1..=turns.size {
+    plan = crew.staff(@channel.conditions, @channel.cleared, turns[..count]) else continue
+    @channel.restaff(plan)
+    @waiting.retain(ship => not turns[..count].any(turn => turn.ship == ship))
+    return count
+  }
+
+  0
+}
+
 fn Dispatcher.hear(edit self, news: [News]) {
   withdrawn = @channel.hear(news)
   for item in news {
@@ -55,7 +77,14 @@ fn Dispatcher.hear(edit self, news: [News]) {
 
   for withdrawal in withdrawn { @waiting.push(withdrawal.turn.ship) }
   @waiting.sort_by(ship => (@channel.conditions.ready[ship.id], ship.id))
-  @lost_turns.extend(withdrawn)
+
+  // A ship that's rescheduled may yet bring a pilot over in time, so try again after each one.
+  turns = withdrawn.map(withdrawal => withdrawal.turn)
+  @restore(turns)
+  while @clear_next() { @restore(turns) }
+  @lost_turns.extend(
+    withdrawn.filter(withdrawal => not has_turn(@channel.cleared, withdrawal.turn))
+  )
 }
 
 pub fn replay(scenario: Scenario, water: Water) -> Replay {

@@ -76,3 +76,48 @@ test "a ship that can never go holds up no other" {
   ]) == "A 2850 Ada"
   expect run([arrive(0, "A", "sea")]) == ""
 }
+
+test "a ship keeps its turn through a change of shift" {
+  scenario = port_with([
+    pilot(0, "Ada", "sea"),
+    arrive(0, "A", "sea", 40),
+    off(10, "Ada"),
+    pilot(10, "Ben", "sea"),
+    arrive(10, "B", "sea"),
+  ])
+  result = replayed(scenario)
+  expect turns(scenario, result.passages) == "A 40 Ben, B 120 Ben" and result.lost_turns == []
+}
+
+test "pilots swap jobs to save a turn" {
+  lines = [
+    pilot(0, "Ada", "sea"),
+    pilot(0, "Ben", "sea"),
+    pilot(0, "Eve", "harbor"),
+    arrive(0, "A", "sea", 20),
+    arrive(0, "B", "sea", 60),
+  ]
+  expect run(lines) == "A 20 Ada, B 60 Ben"
+  expect run(lines + [off(10, "Ada")]) == "A 20 Ben, B 60 Eve"
+}
+
+test "two turns are saved together when neither could be alone" {
+  lines = [
+    pilot(0, "Ada", "sea"),
+    pilot(0, "Ben", "sea"),
+    arrive(0, "A", "sea", 20),
+    arrive(0, "X", "harbor", 60),
+    arrive(0, "B", "sea", 100),
+  ]
+  rules = Rules { ..usual_rules, launch: 200 }
+  expect run(lines, rules) == "A 20 Ada, X 60 Ada, B 100 Ben"
+  expect run(lines + [off(10, "Ada")], rules) == "A 20 Ben, X 60 Ben, B 100 Ben"
+}
+
+test "a turn is only lost if the delayed ship can't bring its pilot in time" {
+  lines = [pilot(0, "Ada", "sea"), arrive(0, "A", "sea", 20), arrive(0, "X", "harbor", 80)]
+  rules = Rules { ..usual_rules, launch: 200 }
+  (ready, lost) = each((40, "[not_ready]"), (41, "[not_ready, no_pilot]"))
+  result = replayed(port_with(lines + [delay(10, "A", ready)], rules))
+  expect "{result.lost_turns.map(withdrawal => withdrawal.reason)}" == lost
+}

@@ -39,3 +39,8 @@ pub data Bulletin { at: Minute, news: List<News> }
 pub data Passage { ship: Ship, enters: Minute, pilot: PilotId }
 
 pub fn Passage.leaves(self) -> Int { @enters + @ship.minutes }
+
+// A turn is a ship's time to enter, whoever its pilot is.
+pub fn has_turn(plan: [Passage], turn: Passage) -> Bool {
+  plan.any(other => other.ship == turn.ship and other.enters == turn.enters)
+}
