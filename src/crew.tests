@@ -1,21 +1,10 @@
 import ./pilots { Pilot }
-import ./samples { usual_rules }
+import ./samples { can_be_staffed, usual_rules }
 import ./traffic { End, Ship }
 import ./water { Water }
 
 type Slack = Int where 0 <= it <= 5
 type Job { from: End, slack: Slack }
-
-// Tries every way to give the passages from `place` on a pilot.
-fn can_be_staffed(conditions: Conditions, take plan: List<Passage>, place: Size = 0) -> Bool {
-  if place == plan.size { return conditions.allow(plan) }
-  for pilot in 0..conditions.pilots.size {
-    plan[place].pilot = pilot
-    if can_be_staffed(conditions, plan, place + 1) { return true }
-  }
-
-  false
-}
 
 test "pilots are found whenever trying every way finds them" (
   posts: [(End, Bool); 3],

@@ -48,25 +48,30 @@ fn Dispatcher.run(edit self, until: Minute) {
   @channel.advance(until)
 }
 
-// Gives back the turns that only lack a pilot, if pilots can be found. Earlier turns come first.
+// Gives back the turns that only lack a pilot, if pilots can be found.
 fn Dispatcher.restore(edit self, withdrawn: [Passage]) {
-  turns =
-    withdrawn.filter(turn => @waiting.has(turn.ship) and @channel.is_open(turn.ship, turn.enters))
-  var next = 0
-  while next < turns.size { next += max(@restore_together(turns[next..]), 1) }
+  while @plan_with_more(withdrawn) is some(plan) {
+    @waiting.retain(ship => not plan.any(turn => turn.ship == ship))
+
+    // allow(slow-guard): the matching isn't proved, so each plan that it makes is checked.
+    @channel.restaff(plan)
+  }
 }
 
-// Restores as many of the first turns as it can, and returns how many. Several may fit where one
+// A plan that restores the earliest of these turns that it can. Several in a row may fit where one
 // alone doesn't, as when the second brings a pilot back for a later job.
-fn Dispatcher.restore_together(edit self, turns: [Passage]) -> Size {
-  for count in reverse 1..=turns.size {
-    plan = crew.staff(@channel.conditions, @channel.cleared, turns[..count]) else continue
-    @channel.restaff(plan)
-    @waiting.retain(ship => not turns[..count].any(turn => turn.ship == ship))
-    return count
+fn Dispatcher.plan_with_more(self, withdrawn: [Passage]) -> List<Passage>? {
+  turns =
+    withdrawn.filter(turn => @waiting.has(turn.ship) and @channel.is_open(turn.ship, turn.enters))
+  for first in 0..turns.size {
+    for last in first..turns.size {
+      if crew.staff(@channel.conditions, @channel.cleared, turns[first..=last]) is some(plan) {
+        return plan
+      }
+    }
   }
 
-  0
+  none
 }
 
 fn Dispatcher.hear(edit self, news: [News]) {

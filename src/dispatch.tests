@@ -1,4 +1,6 @@
-import ./samples { arrive, delay, off, on, pilot, port_with, surge, turns, usual_rules }
+import ./samples {
+  arrive, can_be_staffed, delay, off, on, pilot, port_with, random_port, surge, turns, usual_rules,
+}
 import ./traffic { Rules }
 
 fn replayed(scenario: Scenario) -> Replay {
@@ -120,4 +122,26 @@ test "a turn is only lost if the delayed ship can't bring its pilot in time" {
   (ready, lost) = each((40, "[not_ready]"), (41, "[not_ready, no_pilot]"))
   result = replayed(port_with(lines + [delay(10, "A", ready)], rules))
   expect "{result.lost_turns.map(withdrawal => withdrawal.reason)}" == lost
+}
+
+test "a turn is only lost to a delay, to low water, or if no pilots could cover it" (seed: u64) {
+  scenario = random_port(seed)
+  var dispatcher = Dispatcher(scenario, Water.from_table(scenario.tides, scenario.charted))
+  for bulletin in scenario.log.bulletins {
+    promised = dispatcher.channel.cleared
+    dispatcher.run(bulletin.at)
+    before = dispatcher.channel.cleared
+    expect promised.all(turn => before.has(turn) or dispatcher.channel.sailed.has(turn))
+
+    dispatcher.hear(bulletin.news)
+    kept = before.filter(turn => has_turn(dispatcher.channel.cleared, turn))
+    for turn in before {
+      if kept.has(turn) { continue }
+      expect dispatcher.lost_turns.any(lost => lost.turn == turn)
+      expect not can_be_staffed(
+        dispatcher.channel.conditions,
+        before.filter(other => other == turn or kept.has(other)),
+      )
+    }
+  }
 }

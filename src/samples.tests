@@ -1,4 +1,6 @@
 // A small port for the other tests. Its clock starts at 0, so that times are plain numbers.
+import random
+import ./conditions { Conditions }
 import ./logbook
 import ./scenario { Scenario }
 import ./tides { Tide }
@@ -45,4 +47,62 @@ pub fn turns(scenario: Scenario, passages: [Passage]) -> Text {
   passages
     .map(each => "{log.calls[each.ship.id].name} {each.enters} {log.pilots[each.pilot].name}")
     .join(", ")
+}
+
+// Two days of made-up traffic, from quiet to overloaded, with rules to match.
+pub fn random_port(seed: u64) -> Scenario {
+  var rng = random.new(seed), lines = List<Text>(), ready = List<Int>(), at = 0
+  ends = ["sea", "harbor"]
+  pilots = 1 + rng.below(4)
+  for id in 0..pilots { lines.push(pilot(0, "p{id}", ends[rng.below(2)])) }
+
+  pace = 5 + rng.below(40)
+  for _ in 0..50 {
+    at = min(at + rng.below(3) * rng.below(pace * 3), 2880)
+    match rng.below(12) {
+      0 => lines.push(surge(at, units.Meters.units(rng.below(160) - 100)))
+      1 => lines.push(off(at, "p{rng.below(pilots)}"))
+      2 | 3 => lines.push(on(at, "p{rng.below(pilots)}"))
+      4 | 5 if not ready.is_empty() => {
+        ship = ready.size - 1 - rng.below(min(ready.size, 4))
+        ready[ship] = max(ready[ship], at) + rng.below(60)
+        lines.push(delay(at, "s{ship}", ready[ship]))
+      }
+      else => {
+        ready.push(at + rng.below(2) * rng.below(120))
+        draft = units.Meters.units(600 + rng.below(680))
+        lines.push(
+          arrive(
+            at,
+            "s{ready.size - 1}",
+            ends[rng.below(2)],
+            ready.last(),
+            draft,
+            10 + rng.below(50),
+          )
+        )
+      }
+    }
+  }
+
+  port_with(lines, Rules {
+    under_keel: 1,
+    headway: 1 + rng.below(15),
+    convoy: 1 + rng.below(5),
+    launch: 1 + rng.below(150),
+    notice: 1 + rng.below(150),
+  })
+}
+
+// Tries every way to give the passages from `place` on a pilot.
+pub fn can_be_staffed(conditions: Conditions, take plan: List<Passage>, place: Size = 0) -> Bool {
+  if place == plan.size { return true }
+  for pilot in 0..conditions.pilots.size {
+    plan[place].pilot = pilot
+    if conditions.allow(plan[..=place]) and can_be_staffed(conditions, plan, place + 1) {
+      return true
+    }
+  }
+
+  false
 }

@@ -1,0 +1,102 @@
+// Checks whole replays against the rules in NOTES.md. The checks read the log and the depths for
+// themselves, and share no code with the scheduler.
+import ./dispatch { Replay }
+import ./samples { random_port }
+import ./scenario { Scenario }
+import ./traffic { Bulletin, News, Passage, Ship }
+import ./units { Meters }
+import ./water { Water }
+
+fn heard_by(scenario: Scenario, minute: Int) -> List<News> {
+  scenario.log.bulletins
+    .filter(bulletin => bulletin.at <= minute)
+    .flat_map(bulletin => bulletin.news)
+}
+
+fn is_ready(heard: [News], ship: Ship, minute: Int) -> Bool {
+  heard.any(news => news is :arrival(which, ready) and which == ship and ready <= minute)
+    and not heard.any(news => news is :delay(id, ready) and id == ship.id and ready > minute)
+}
+
+fn floats(heard: [News], water: Water, ship: Ship, enters: Int) -> Bool {
+  var surge: Meters = 0
+  for news in heard {
+    if news is :surge(height) { surge = height }
+  }
+
+  enters + ship.minutes < water.depths.size
+    and water.depths[enters..=enters + ship.minutes].all(depth => depth + surge >= ship.draft + 1)
+}
+
+fn is_on_duty(heard: [News], pilot: Int) -> Bool {
+  heard.last_where(news => news is :duty(id, _) and id == pilot) is some(:duty(_, true))
+}
+
+fn replayed(scenario: Scenario) -> (Water, Replay) {
+  water = Water.from_table(scenario.tides, scenario.charted)
+  (water, dispatch.replay(scenario, water))
+}
+
+test "every ship that sails is ready, has water, and meets no other" (seed: u64) {
+  scenario = random_port(seed)
+  (water, replay) = replayed(scenario)
+  for i, Passage { ship, enters, .. } in replay.passages {
+    heard = heard_by(scenario, enters)
+    expect is_ready(heard, ship, enters) and floats(heard, water, ship, enters)
+    for other in replay.passages[..i] {
+      expect other.ship.id != ship.id
+      expect other.ship.from == ship.from or other.enters + other.ship.minutes < enters
+    }
+  }
+}
+
+test "every ship has a pilot who was on duty, and had got to its end" (seed: u64) {
+  scenario = random_port(seed)
+  (_, replay) = replayed(scenario)
+  for id, posting in scenario.log.pilots {
+    var end = posting.end
+    var free_at = 0
+    var jobs = replay.passages.filter(passage => passage.pilot == id)
+    for trip in replay.pilots[id].trips {
+      expect trip.from == end and trip.starts >= free_at
+      expect is_on_duty(heard_by(scenario, trip.starts), id)
+      end = if end == :sea { :harbor } else { :sea }
+      if trip.ship is none {
+        free_at = trip.starts + scenario.rules.launch
+      } else {
+        job = jobs.remove(0)
+        expect job.enters == trip.starts and job.ship.from == trip.from
+        free_at = job.enters + job.ship.minutes
+      }
+    }
+
+    expect jobs == []
+  }
+}
+
+test "no ship is left behind that could have gone once all was quiet" (seed: u64) {
+  scenario = random_port(seed)
+  (water, replay) = replayed(scenario)
+  heard = heard_by(scenario, 2880)
+  if not any pilot in 0..scenario.log.pilots.size { is_on_duty(heard, pilot) } { return }
+
+  last_busy = (
+    scenario.log.bulletins.map(bulletin => Int(bulletin.at))
+      + replay.pilots.flat_map(pilot => pilot.trips.map(trip => trip.ends))
+  ).max() else 0
+  for call in scenario.log.calls {
+    if replay.passages.any(passage => passage.ship == call.ship) { continue }
+    for minute in last_busy + max(scenario.rules.launch, scenario.rules.headway)..2880 {
+      expect not (is_ready(heard, call.ship, minute) and floats(heard, water, call.ship, minute))
+    }
+  }
+}
+
+// If it looked ahead to the next event, empty bulletins would change its decisions.
+test "a replay is the same when it's run minute by minute" (seed: u64) {
+  scenario = random_port(seed)
+  var ticking = copy scenario
+  ticking.log.bulletins = List.filled_by(2881, at => Bulletin { at, news: [] })
+  for bulletin in scenario.log.bulletins { ticking.log.bulletins[bulletin.at] = bulletin }
+  expect replayed(ticking).1 == replayed(scenario).1
+}
