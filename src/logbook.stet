@@ -5,9 +5,9 @@ import ./traffic { Bulletin, End, News, PilotId, Ship, ShipId }
 import ./units { Depth, Height, Minute, Span }
 
 // A ship as it was announced, before any delay.
-pub data Call { name: Text, ship: Ship, ready: Minute }
+pub data Call { name: Text, ship: Ship, announced: Minute, ready: Minute }
 
-pub data Posting { name: Text, end: End }
+pub data Posting { name: Text, since: Minute, end: End }
 
 pub data Logbook {
   calls: List<Call> = [],
@@ -83,7 +83,7 @@ fn Reader.arrival(edit self, line: Int, row: Row, at: Minute) -> News {
   }
 
   @ships[name] = (ship.id, ready)
-  @logbook.calls.push(Call { name, ship, ready })
+  @logbook.calls.push(Call { name, ship, announced: at, ready })
   :arrival(ship, ready)
 }
 
@@ -99,12 +99,12 @@ fn Reader.delay(edit self, line: Int, row: Row, at: Minute) -> News {
   :delay(ship, ready)
 }
 
-fn Reader.new_pilot(edit self, line: Int, row: Row) -> News {
+fn Reader.new_pilot(edit self, line: Int, row: Row, at: Minute) -> News {
   name = row.name else fail missing(line, "name")
   if @pilots.has(name) { fail bad_line(line, "there's already a pilot named {name}") }
   pilot = @logbook.pilots.size
   @pilots[name] = pilot
-  @logbook.pilots.push(Posting { name, end: row.end else fail missing(line, "end") })
+  @logbook.pilots.push(Posting { name, since: at, end: row.end else fail missing(line, "end") })
   :duty(pilot, true)
 }
 
@@ -126,7 +126,7 @@ pub fn parse(text: Str, first: Minute, last: Minute) -> Logbook {
     news: News = match row.event {
       :arrive => reader.arrival(line, row, at)
       :delay => reader.delay(line, row, at)
-      :pilot => reader.new_pilot(line, row)
+      :pilot => reader.new_pilot(line, row, at)
       :off => :duty(reader.known_pilot(line, row), false)
       :on => :duty(reader.known_pilot(line, row), true)
       :surge => :surge(row.surge else fail missing(line, "surge"))

@@ -19,10 +19,10 @@ test "each kind of event is read, and those of one minute are grouped" {
     """)
   lark = Ship { id: 0, from: :sea, draft: 9.5, minutes: 40 }
   tern = Ship { id: 1, from: :harbor, draft: 6, minutes: 30 }
-  expect logbook.pilots == [Posting { name: "Ada", end: :harbor }]
+  expect logbook.pilots == [Posting { name: "Ada", since: 0, end: :harbor }]
   expect logbook.calls == [
-    Call { name: "Sea Lark", ship: lark, ready: 60 },
-    Call { name: "Tern", ship: tern, ready: 10 },
+    Call { name: "Sea Lark", ship: lark, announced: 0, ready: 60 },
+    Call { name: "Tern", ship: tern, announced: 10, ready: 10 },
   ]
   expect logbook.bulletins == [
     Bulletin { at: 0, news: [:duty(0, true), :arrival(lark, 60)] },

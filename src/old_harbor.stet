@@ -4,8 +4,8 @@ import ./tides { TideTable }
 import ./traffic { Bulletin, Passage, PilotId, Rules, ShipId }
 import ./units { Depth, Meters, Minute }
 
-// The charted depth plus the tide. It's below zero when the channel dries.
-pub type Sounding = Meters where -1000 <= it <= 2000
+// The charted depth plus the tide, with room to add a surge. It's below zero if the channel dries.
+pub type Sounding = Meters where -2000 <= it <= 3000
 
 pub data Entry { ship: ShipId, enters: Minute, pilot: PilotId }
 

@@ -1,0 +1,59 @@
+import ./samples { arrive, delay, pilot, port_with, random_port, surge }
+
+fn last_voyage(lines: [Text]) -> Voyage {
+  voyages = compare(port_with([pilot(0, "Eve", "harbor"), pilot(0, "Ada", "sea")] + lines)).voyages
+  voyages[voyages.size - 1]
+}
+
+test "the old queue misses a tide that the new one catches" {
+  deep = last_voyage([arrive(430, "X", "harbor"), arrive(430, "Deep", "sea", draft: 11.7)])
+  expect deep.differs()
+  expect deep.legacy.missed == [Window { opens: 430, closes: 450 }] and deep.legacy.wait == 530
+  expect deep.replacement.missed == [] and deep.replacement.wait == 0
+}
+
+test "a tide is only missed if the ship was due in time for it" {
+  (due, missed) = each((450, 1), (451, 0))
+  deep = last_voyage([arrive(0, "Deep", "sea", due, draft: 11.7), delay(1, "Deep", 500)])
+  expect not deep.differs() and deep.under(each(Scheduler.all)).missed.size == missed
+}
+
+test "a ship that never sails misses each tide that was deep enough, as the water turned out" {
+  lines = [arrive(0, "Deep", "sea", draft: 11.7), surge(700, -1), surge(2000, -0.3)]
+  fared = compare(port_with(lines)).voyages[0].under(each(Scheduler.all))
+  expect fared.passage is none and fared.wait == 2880
+  expect fared.missed == [Window { opens: 240, closes: 450 }, Window { opens: 2430, closes: 2580 }]
+}
+
+expect last_voyage([arrive(0, "Late", "sea", 5000)]).replacement
+  == Outcome { passage: none, wait: 0, missed: [], hazards: [] }
+
+test "a surge that catches a ship under way is reported, and isn't a missed tide" {
+  deep = last_voyage([arrive(0, "Deep", "harbor", draft: 11.7), surge(250, -0.5)])
+  fared = deep.under(each(Scheduler.all))
+  expect fared.hazards == [:caught_by_surge] and fared.missed == []
+}
+
+test "the old rota's pilot is reported if the launch couldn't have brought them" {
+  expect last_voyage([arrive(100, "A", "sea", 149)]).legacy.hazards == [:pilot_elsewhere]
+  expect last_voyage([arrive(100, "A", "sea", 150)]).legacy.hazards == []
+}
+
+test "the old queue keeps opposing ships apart too, and only a surge leaves one short" (seed: u64) {
+  scenario = random_port(seed)
+  voyages = compare(scenario).voyages
+  passages = voyages.filter_map(voyage => voyage.legacy.passage)
+  for made in passages {
+    expect passages.all(
+      other => other.ship.from == made.ship.from
+        or other.leaves() < made.enters
+        or made.leaves() < other.enters
+    )
+    if voyages[made.ship.id].legacy.hazards.has(:caught_by_surge) {
+      expect scenario.log.bulletins.any(
+        heard => made.enters < heard.at <= made.leaves()
+          and heard.news.any(news => news is :surge(_))
+      )
+    }
+  }
+}
