@@ -37,3 +37,6 @@ pub fn clock_text(minute: Minute) -> Text {
 }
 
 pub fn minute_text(minute: Minute) -> Text { "{date_text(minute)} {clock_text(minute)}" }
+
+// Writes 125 minutes as "2h05".
+pub fn duration_text(minutes: Size) -> Text { "{minutes / 60}h{(minutes % 60).zero_pad(2)}" }
