@@ -9,12 +9,15 @@ import ./traffic { Passage, Ship }
 // A tide that closes this soon after the next ship is through is treated as at risk.
 const tide_margin_minutes = 120
 
-// The first minute before `limit` at which any of these ships could enter.
+// The first minute before `limit` at which any of these ships could enter. They have to be in the
+// order that they're ready, since a log may announce thousands long before they're due.
 pub fn first_opening(channel: Channel, ships: [Ship], limit: Int) -> Passage? {
   claim if result is some(passage) { channel.can_clear(passage) }
 
+  if not channel.conditions.pilots.any(pilot => pilot.is_on_duty) { return none }
   for minute in channel.now..min(limit, channel.conditions.water.end()) {
     for ship in ships {
+      if not channel.conditions.is_ready(ship, minute) { break }
       if channel.offer(ship, minute) is some(passage) { return passage }
     }
   }
@@ -28,7 +31,8 @@ pub fn choose(channel: Channel, waiting: [Ship], soonest: Passage) -> Passage {
 
   rules = channel.conditions.rules
   free_again = soonest.leaves() + rules.headway
-  rivals = waiting.filter_map(ship => first_opening(channel, [ship], free_again))
+  due = waiting.partition_point(ship => channel.conditions.ready[ship.id] < free_again)
+  rivals = waiting[..due].filter_map(ship => first_opening(channel, [ship], free_again))
 
   at_risk_until = free_again + max(tide_margin_minutes, rules.launch)
   if rivals.min_by(rival => tide_closes(channel, rival, at_risk_until)) is some(urgent)

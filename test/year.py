@@ -1,0 +1,43 @@
+#!/usr/bin/env python3
+"""Replays a year of a busy port, with all 18,250 ships announced on the first day."""
+import datetime
+import os
+import random
+import re
+import subprocess
+
+MINUTES = 365 * 1440
+SHIPS = 365 * 50
+
+
+def time(minute):
+    return f"{datetime.datetime(2027, 1, 1) + datetime.timedelta(minutes=minute):%Y-%m-%d %H:%M}"
+
+
+random.seed(1)
+with open("tides.csv", "w") as tides:
+    print("time,height", file=tides)
+    for index, at in enumerate(range(0, MINUTES + 3 * 1440, 373)):
+        print(f"{time(at)},{4.3 if index % 2 else 0.6}", file=tides)
+
+with open("log.csv", "w") as log:
+    print("time,event,name,end,draft,minutes,ready,surge", file=log)
+    for pilot in range(8):
+        print(f"{time(0)},pilot,Pilot {pilot},sea,,,,", file=log)
+    for ship in range(SHIPS):
+        end = random.choice(["sea", "harbor"])
+        draft = random.uniform(11, 12.3) if ship % 4 == 0 else random.uniform(5, 9)
+        minutes, ready = random.randrange(30, 55), time(random.randrange(MINUTES))
+        print(f"{time(0)},arrive,Ship {ship},{end},{draft:.2f},{minutes},{ready},", file=log)
+
+command = [os.environ["PROGRAM"], "tides.csv", "log.csv", "--depth", "9.5"]
+report = subprocess.run(command, check=True, stdout=subprocess.PIPE, text=True, timeout=60).stdout
+
+
+def totals(title):
+    return [int(cell.replace(",", "")) for cell in re.search(rf"{title} +(\S+) +(\S+)", report).groups()]
+
+
+assert totals("Ships through") == [SHIPS, SHIPS], report[:400]
+old_missed, new_missed = totals("Tides missed")
+assert new_missed < old_missed / 2, report[:400]
