@@ -1,7 +1,8 @@
-// turns TIDES LOG --depth METERS
+// turns TIDES LOG --depth METERS [--chart FILE]
 import cli
 import io
 import system
+import ./chart
 import ./comparison
 import ./logbook
 import ./report
@@ -22,6 +23,7 @@ data Options {
   launch: Span = 45,       // how long a pilot takes to change ends without a ship
   notice: Span = 60,       // how long before its turn the new queue clears a ship
   all: Bool,               // list every ship, and not just those that differ
+  chart: cli.File?,        // also draw the comparison, as an SVG file
 }
 
 Options is cli.Cli {
@@ -32,28 +34,38 @@ Options is cli.Cli {
   headway as "--headway MINUTES",
   convoy as "--convoy SHIPS",
   launch as "--launch MINUTES",
-  notice as "--notice MINUTES"
+  notice as "--notice MINUTES",
+  chart as "--chart FILE"
 }
 
-fn read_file<T: Owned>(file: cli.File, parse: fn(Str) -> T fails BadInput) -> T {
+fn read_input<T: Owned>(file: cli.File, parse: fn(Str) -> T fails BadInput) -> T {
   text = io.read_text(file.path())
   parse(text) catch e { fail BadInput { message: "{file}: {e.message}" } }
 }
 
 fn read_scenario(options: Options) -> Scenario {
   Options { under_keel, headway, convoy, launch, notice, .. } = options
-  tide_table = read_file(options.tides, text => tides.parse(text))
+  tide_table = read_input(options.tides, text => tides.parse(text))
   last = tide_table[tide_table.size - 1]
   Scenario {
     tides: tide_table,
     charted: options.depth,
     rules: Rules { under_keel, headway, convoy, launch, notice },
-    log: read_file(options.log, text => logbook.parse(text, tide_table[0].at, last.at)),
+    log: read_input(options.log, text => logbook.parse(text, tide_table[0].at, last.at)),
   }
 }
 
 fn run(options: Options) {
   compared = comparison.compare(read_scenario(options))
+  if options.chart is some(file) {
+    if io.is_same_file(file.path(), options.tides.path())
+        or io.is_same_file(file.path(), options.log.path()) {
+      fail BadInput { message: "{file}: the chart would replace an input" }
+    }
+
+    io.save_or_print(file.path(), add => add(chart.svg(compared)))
+  }
+
   io.with_stdout(add => add(report.text(compared, options.all)))
 }
 

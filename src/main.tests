@@ -1,5 +1,5 @@
 // These tests run the real main, with the real C code, on a simulated machine.
-import server/scenarios { CommandResult, run_command, write_file }
+import server/scenarios { CommandResult, read_file, run_command, write_file }
 import ./samples
 
 const example_tides: Str = embed "../example/tides.csv"
@@ -69,4 +69,15 @@ test "a damaged file is either refused or replayed" (position: u16, digit: u8) {
   })
 
   expect report.text(compared, true).contains("of {log.calls.size}\n")
+}
+
+test "the chart is saved, but never over an input" with scenarios {
+  with_example(() => {
+    expect run_command("tides log --depth 9.5 --chart out.svg")
+      == CommandResult { stdout: example_report }
+    expect read_file("out.svg") is some(picture) and picture.contains("Iron Duchess")
+    expect run_command("tides log --depth 9.5 --chart ./log")
+      == CommandResult { exit_code: 1, stderr: "turns: ./log: the chart would replace an input\n" }
+    expect read_file("log") == example_log
+  })
 }

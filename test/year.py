@@ -5,6 +5,7 @@ import os
 import random
 import re
 import subprocess
+from xml.etree import ElementTree
 
 MINUTES = 365 * 1440
 SHIPS = 365 * 50
@@ -30,7 +31,7 @@ with open("log.csv", "w") as log:
         minutes, ready = random.randrange(30, 55), time(random.randrange(MINUTES))
         print(f"{time(0)},arrive,Ship {ship},{end},{draft:.2f},{minutes},{ready},", file=log)
 
-command = [os.environ["PROGRAM"], "tides.csv", "log.csv", "--depth", "9.5"]
+command = [os.environ["PROGRAM"], "tides.csv", "log.csv", "--depth", "9.5", "--chart", "year.svg"]
 report = subprocess.run(command, check=True, stdout=subprocess.PIPE, text=True, timeout=60).stdout
 
 
@@ -41,3 +42,4 @@ def totals(title):
 assert totals("Ships through") == [SHIPS, SHIPS], report[:400]
 old_missed, new_missed = totals("Tides missed")
 assert new_missed < old_missed / 2, report[:400]
+assert ElementTree.parse("year.svg").getroot().tag.endswith("svg")
