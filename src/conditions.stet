@@ -52,6 +52,11 @@ pub fn Conditions.has_pilot(self, passage: Passage, ahead: [Passage]) -> Bool {
 
 // Why a passage would be unsafe after those that are `ahead` of it, or none if it's safe.
 pub fn Conditions.obstacle(self, passage: Passage, ahead: [Passage]) -> Obstacle? {
+  claim (result is none)
+    == (@is_ready(passage.ship, passage.enters)
+      and stays_afloat(self, passage)
+      and is_met(self, passage, ahead))
+
   if not @is_ready(passage.ship, passage.enters) { return :not_ready }
   if not @has_water(passage.ship, passage.enters) { return :too_shallow }
   if not @has_pilot(passage, ahead) { return :no_pilot }
@@ -60,4 +65,22 @@ pub fn Conditions.obstacle(self, passage: Passage, ahead: [Passage]) -> Obstacle
 
 pub fn Conditions.allow(self, plan: [Passage]) -> Bool {
   every i in 0..plan.size { @obstacle(plan[i], plan[..i]) is none }
+}
+
+// These two say what "safe" means from the ship's side, without the code's helpers.
+spec fn stays_afloat(known: Conditions, passage: Passage) -> Bool {
+  every minute in passage.enters..=passage.enters + passage.ship.minutes {
+    known.water.depths.get(minute - known.water.start) is some(depth)
+      and depth + known.water.surge - passage.ship.draft >= known.rules.under_keel
+  }
+}
+
+spec fn is_met(known: Conditions, passage: Passage, ahead: [Passage]) -> Bool {
+  pilot = known.pilots.get(passage.pilot) else return false
+  (is_across, free_at) = match ahead.last_where(job => job.pilot == passage.pilot) {
+    some(job) => (job.ship.from == passage.ship.from, job.enters + job.ship.minutes)
+    none => (pilot.position.end != passage.ship.from, pilot.position.free_at)
+  }
+
+  pilot.is_on_duty and free_at + (if is_across { known.rules.launch } else { 0 }) <= passage.enters
 }
