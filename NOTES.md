@@ -11,3 +11,25 @@
 3. Every ship has a pilot who is on duty and at its end, and no pilot is in two places at once.
 4. A cleared ship keeps its turn unless its passage becomes unsafe.
 5. No ship is forgotten, sent twice, or sent before it's ready.
+
+## Other rules
+Both schedulers:
+- Depth follows the rule of twelfths between two tides, rounded down to the centimeter. A ship needs its draft plus `--under-keel` at the shallowest point, from the minute it enters to the minute it leaves.
+- Tides are at most a day apart. No passage runs past the table's end, and a ship that's left then is "still waiting".
+- All the events of one minute are heard together, before any ship enters in that minute.
+- Ships in a convoy are a headway apart at both ends. Traffic turns around a headway after the channel empties.
+- Each passage needs its own name. A delay can't make a ship earlier, and does nothing to one that has entered.
+- A pilot who goes off duty finishes the trip, and comes back on at the end where it finished.
+
+The new scheduler:
+- It clears a ship once one could enter within `--notice`, or within `--launch` if that's longer.
+- The ship that can enter soonest goes next, and a tie goes to the one that was ready first. It gives way to a ship that could enter before it's through and whose tide closes within two hours after that, or within the launch's time if that's longer.
+- After `--convoy` ships one way, a waiting ship at the other end goes next. A closing tide can make a convoy longer.
+- The launch is always available, doesn't block the channel, leaves as late as it can, and doesn't turn back.
+- A ship that loses its turn waits with the others, by the time that it's ready.
+
+The report:
+- A passage differs if its entry time does. A different pilot alone doesn't count.
+- Waits and missed tides count from when a ship was first due, so they include its own delays. A ship that's still waiting counts until the table ends.
+- A tide is missed if the water was deep enough for long enough after the ship was due, and fell again before it entered.
+- An old passage has its "pilot at the wrong end" only if a launch sent when the ship was announced couldn't have brought that pilot in time. Its times aren't corrected, which flatters the old queue.
