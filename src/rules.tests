@@ -18,14 +18,16 @@ fn is_ready(heard: [News], ship: Ship, minute: Int) -> Bool {
     and not heard.any(news => news is :delay(id, ready) and id == ship.id and ready > minute)
 }
 
-fn floats(heard: [News], water: Water, ship: Ship, enters: Int) -> Bool {
+fn floats(scenario: Scenario, heard: [News], water: Water, ship: Ship, enters: Int) -> Bool {
   var surge: Meters = 0
   for news in heard {
     if news is :surge(height) { surge = height }
   }
 
-  enters + ship.minutes < water.depths.size
-    and water.depths[enters..=enters + ship.minutes].all(depth => depth + surge >= ship.draft + 1)
+  first = enters - scenario.tides[0].at
+  needed = ship.draft + scenario.rules.under_keel
+  first + ship.minutes < water.depths.size
+    and water.depths[first..=first + ship.minutes].all(depth => depth + surge >= needed)
 }
 
 fn is_on_duty(heard: [News], pilot: Int) -> Bool {
@@ -42,7 +44,7 @@ test "every ship that sails is ready, has water, and meets no other" (seed: u64)
   (water, replay) = replayed(scenario)
   for i, Passage { ship, enters, .. } in replay.passages {
     heard = heard_by(scenario, enters)
-    expect is_ready(heard, ship, enters) and floats(heard, water, ship, enters)
+    expect is_ready(heard, ship, enters) and floats(scenario, heard, water, ship, enters)
     for other in replay.passages[..i] {
       expect other.ship.id != ship.id
       expect other.ship.from == ship.from or other.enters + other.ship.minutes < enters
@@ -77,7 +79,7 @@ test "every ship has a pilot who was on duty, and had got to its end" (seed: u64
 test "no ship is left behind that could have gone once all was quiet" (seed: u64) {
   scenario = random_port(seed)
   (water, replay) = replayed(scenario)
-  heard = heard_by(scenario, 2880)
+  heard = heard_by(scenario, water.end())
   if not any pilot in 0..scenario.log.pilots.size { is_on_duty(heard, pilot) } { return }
 
   last_busy = (
@@ -86,8 +88,9 @@ test "no ship is left behind that could have gone once all was quiet" (seed: u64
   ).max() else 0
   for call in scenario.log.calls {
     if replay.passages.any(passage => passage.ship == call.ship) { continue }
-    for minute in last_busy + max(scenario.rules.launch, scenario.rules.headway)..2880 {
-      expect not (is_ready(heard, call.ship, minute) and floats(heard, water, call.ship, minute))
+    for minute in last_busy + max(scenario.rules.launch, scenario.rules.headway)..water.end() {
+      expect not (is_ready(heard, call.ship, minute)
+        and floats(scenario, heard, water, call.ship, minute))
     }
   }
 }
@@ -96,7 +99,9 @@ test "no ship is left behind that could have gone once all was quiet" (seed: u64
 test "a replay is the same when it's run minute by minute" (seed: u64) {
   scenario = random_port(seed)
   var ticking = copy scenario
-  ticking.log.bulletins = List.filled_by(2881, at => Bulletin { at, news: [] })
-  for bulletin in scenario.log.bulletins { ticking.log.bulletins[bulletin.at] = bulletin }
+  (first, last) = (scenario.tides[0].at, scenario.tides[scenario.tides.size - 1].at)
+  ticking.log.bulletins =
+    List.filled_by(last - first + 1, i => Bulletin { at: first + i, news: [] })
+  for bulletin in scenario.log.bulletins { ticking.log.bulletins[bulletin.at - first] = bulletin }
   expect replayed(ticking).1 == replayed(scenario).1
 }

@@ -1,18 +1,21 @@
-// A small port for the other tests. Its clock starts at 0, so that times are plain numbers.
+// Ports for the other tests: a small one whose clock starts at 0, so that times are plain numbers,
+// and random ones.
 import random
 import ./conditions { Conditions }
 import ./logbook
 import ./scenario { Scenario }
 import ./tides { Tide }
 import ./traffic { Passage, Rules }
-import ./units { minute_text }
+import ./units { Meters, Minute, minute_text }
+
+const last_minute = 5_259_491_999  // 9999-12-31 23:59
 
 pub const usual_rules = Rules { under_keel: 1, headway: 10, convoy: 3, launch: 50, notice: 60 }
 
 pub fn pilot(at: Int, name: Str, end: Str) -> Text { "{minute_text(at)},pilot,{name},{end},,,," }
 pub fn off(at: Int, name: Str) -> Text { "{minute_text(at)},off,{name},,,,," }
 pub fn on(at: Int, name: Str) -> Text { "{minute_text(at)},on,{name},,,,," }
-pub fn surge(at: Int, height: units.Meters) -> Text { "{minute_text(at)},surge,,,,,,{height}" }
+pub fn surge(at: Int, height: Meters) -> Text { "{minute_text(at)},surge,,,,,,{height}" }
 
 pub fn delay(at: Int, name: Str, ready: Int) -> Text {
   "{minute_text(at)},delay,{name},,,,{minute_text(ready)},"
@@ -23,22 +26,24 @@ pub fn arrive(
   name: Str,
   end: Str,
   ready: Int? = none,
-  draft: units.Meters = 5,
+  draft: Meters = 5,
   minutes: Int = 30,
 ) -> Text {
   "{minute_text(at)},arrive,{name},{end},{draft},{minutes},{minute_text(ready else at)},"
 }
 
+pub fn log_text(lines: [Text]) -> Text {
+  "time,event,name,end,draft,minutes,ready,surge\n" + lines.join("\n")
+}
+
+fn even_tides() -> List<Tide> {
+  List.filled_by(9, i => Tide { at: i * 360, height: if i % 2 == 0 { 0 } else { 3.6 } })
+}
+
 // For two days, the depth goes from 10 m at 0 to 13.6 m at 360 and back every 720 minutes. A draft
 // of 11.7 m has its meter to spare from 240 to 480.
 pub fn port_with(lines: [Text], rules: Rules = usual_rules) -> Scenario {
-  header = "time,event,name,end,draft,minutes,ready,surge\n"
-  Scenario {
-    tides: List.filled_by(9, i => Tide { at: i * 360, height: if i % 2 == 0 { 0 } else { 3.6 } }),
-    charted: 10,
-    rules,
-    log: logbook.parse(header + lines.join("\n"), 0, 2880),
-  }
+  Scenario { tides: even_tides(), charted: 10, rules, log: logbook.parse(log_text(lines), 0, 2880) }
 }
 
 // Lists passages as in "Tern 40 Ada, Gull 50 Ben".
@@ -49,50 +54,86 @@ pub fn turns(scenario: Scenario, passages: [Passage]) -> Text {
     .join(", ")
 }
 
-// Two days of made-up traffic, from quiet to overloaded, with rules to match.
-pub fn random_port(seed: u64) -> Scenario {
-  var rng = random.new(seed), lines = List<Text>(), ready = List<Int>(), at = 0
+// About two days of tides, at the start of the calendar, at its end or in between. They're uneven
+// in height and in spacing, and a few are only minutes or up to a day apart.
+pub fn random_tides(edit rng: random.Rng) -> List<Tide> {
+  if rng.below(8) == 0 { return even_tides() }
+
+  var tides = List<Tide>(), at = 0, is_high = rng.below(2) == 0
+  loop {
+    height = if is_high { 200 + rng.below(250) } else { rng.below(200) - 80 }
+    tides.push(Tide { at, height: Meters.units(height) })
+    if at >= 2600 { break }
+    is_high = not is_high
+    at += match rng.below(12) {
+      0 => 1 + rng.below(30)
+      1 => 1 + rng.below(1440)
+      else => 300 + rng.below(150)
+    }
+  }
+
+  latest_start = last_minute - at
+  start = [0, latest_start, rng.below(latest_start), rng.below(latest_start)][rng.below(4)]
+  tides.map(tide => Tide { ..tide, at: start + tide.at })
+}
+
+// Made-up traffic, from quiet to overloaded. A draft of `even_draft` just floats at a height of 0.
+fn random_log(edit rng: random.Rng, first: Minute, last: Minute, even_draft: Meters) -> List<Text> {
+  var lines = List<Text>(), ready = List<Int>(), at = first + rng.below(2) * rng.below(300)
   ends = ["sea", "harbor"]
-  pilots = 1 + rng.below(4)
-  for id in 0..pilots { lines.push(pilot(0, "p{id}", ends[rng.below(2)])) }
+  var pilots = 1 + rng.below(4)
+  for id in 0..pilots { lines.push(pilot(at, "p{id}", ends[rng.below(2)])) }
 
   pace = 5 + rng.below(40)
   for _ in 0..50 {
-    at = min(at + rng.below(3) * rng.below(pace * 3), 2880)
-    match rng.below(12) {
-      0 => lines.push(surge(at, units.Meters.units(rng.below(160) - 100)))
+    at = min(at + rng.below(3) * rng.below(pace * 3), last)
+    match rng.below(13) {
+      0 => lines.push(surge(at, Meters.units(rng.below(160) - 100)))
       1 => lines.push(off(at, "p{rng.below(pilots)}"))
       2 | 3 => lines.push(on(at, "p{rng.below(pilots)}"))
       4 | 5 if not ready.is_empty() => {
         ship = ready.size - 1 - rng.below(min(ready.size, 4))
-        ready[ship] = max(ready[ship], at) + rng.below(60)
+        ready[ship] = on_calendar(max(ready[ship], at) + rng.below(60))
         lines.push(delay(at, "s{ship}", ready[ship]))
       }
+      6 if pilots < 4 and rng.below(3) == 0 => {
+        lines.push(pilot(at, "p{pilots}", ends[rng.below(2)]))
+        pilots += 1
+      }
       else => {
-        ready.push(at + rng.below(2) * rng.below(120))
-        draft = units.Meters.units(600 + rng.below(680))
-        lines.push(
-          arrive(
-            at,
-            "s{ready.size - 1}",
-            ends[rng.below(2)],
-            ready.last(),
-            draft,
-            10 + rng.below(50),
-          )
-        )
+        name = "s{ready.size}"
+        ready.push(on_calendar(at + rng.below(2) * rng.below(120)))
+        draft = even_draft + Meters.units(rng.below(680) - 300)
+        minutes = if rng.below(20) == 0 { 1 + rng.below(200) } else { 10 + rng.below(50) }
+        lines.push(arrive(at, name, ends[rng.below(2)], ready.last(), draft, minutes))
       }
     }
   }
 
-  port_with(lines, Rules {
-    under_keel: 1,
+  lines
+}
+
+fn on_calendar(minute: Int) -> Minute { min(minute, last_minute) }
+
+// A made-up port with its own tides and rules, and the lines that its log was read from.
+pub fn random_port_and_lines(seed: u64) -> (Scenario, List<Text>) {
+  var rng = random.new(seed)
+  tides = random_tides(edit rng)
+  charted = Meters.units(600 + rng.below(900))
+  rules = Rules {
+    under_keel: Meters.units(max(rng.below(340) - 40, 0)),
     headway: 1 + rng.below(15),
     convoy: 1 + rng.below(5),
     launch: 1 + rng.below(150),
     notice: 1 + rng.below(150),
-  })
+  }
+
+  (first, last) = (tides[0].at, tides[tides.size - 1].at)
+  lines = random_log(edit rng, first, last, charted - rules.under_keel)
+  (Scenario { tides, charted, rules, log: logbook.parse(log_text(lines), first, last) }, lines)
 }
+
+pub fn random_port(seed: u64) -> Scenario { random_port_and_lines(seed).0 }
 
 // Tries every way to give the passages from `place` on a pilot.
 pub fn can_be_staffed(conditions: Conditions, take plan: List<Passage>, place: Size = 0) -> Bool {
