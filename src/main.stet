@@ -44,6 +44,17 @@ fn read_input<T: Owned>(file: cli.File, parse: fn(Str) -> T fails BadInput) -> T
 }
 
 fn read_scenario(options: Options) -> Scenario {
+  claim if succeeds {
+    result.charted == options.depth
+      and result.rules == Rules {
+        under_keel: options.under_keel,
+        headway: options.headway,
+        convoy: options.convoy,
+        launch: options.launch,
+        notice: options.notice,
+      }
+  }
+
   Options { under_keel, headway, convoy, launch, notice, .. } = options
   tide_table = read_input(options.tides, text => tides.parse(text))
   last = tide_table[tide_table.size - 1]
