@@ -57,3 +57,64 @@ test "the old queue keeps opposing ships apart too, and only a surge leaves one 
     }
   }
 }
+
+// The depth at each minute of the table, with the latest surge by then.
+fn actual_depths(scenario: Scenario) -> List<Meters> {
+  predicted = Water.from_table(scenario.tides, scenario.charted)
+  var depths = predicted.depths.map(depth => Meters.units(depth.units))
+  for bulletin in scenario.log.bulletins {
+    for news in bulletin.news {
+      :surge(height) = news else continue
+      for offset in bulletin.at - predicted.start..depths.size {
+        depths[offset] = predicted.depths[offset] + height
+      }
+    }
+  }
+
+  depths
+}
+
+// Each run of minutes, once the ship was due, at which it could have entered and stayed afloat.
+fn chances(scenario: Scenario, depths: [Meters], call: Call) -> List<Window> {
+  var windows = List<Window>(), deep_minutes = 0
+  for offset, depth in depths {
+    is_deep = depth - call.ship.draft >= scenario.rules.under_keel
+    deep_minutes = if is_deep { deep_minutes + 1 } else { 0 }
+    enters = scenario.tides[0].at + offset - call.ship.minutes
+    if deep_minutes <= call.ship.minutes or enters < call.ready { continue }
+    opens = if windows.last()?.closes == enters - 1 {
+      windows.pop()?.opens else enters
+    } else {
+      enters
+    }
+
+    windows.push(Window { opens, closes: enters })
+  }
+
+  windows
+}
+
+test "each ship's passage, wait, missed tides and surge agree with a plain count" (seed: u64) {
+  scenario = random_port(seed)
+  compared = compare(scenario)
+  depths = actual_depths(scenario)
+  expect compared.voyages.map(voyage => voyage.call) == scenario.log.calls
+
+  new_passages =
+    dispatch.replay(scenario, Water.from_table(scenario.tides, scenario.charted)).passages
+  old_passages = old_harbor.replay(scenario)
+  for voyage in compared.voyages {
+    ship = voyage.call.ship
+    windows = chances(scenario, depths, voyage.call)
+    for (fared, passages) in [(voyage.legacy, old_passages), (voyage.replacement, new_passages)] {
+      expect fared.passage == passages.first_where(passage => passage.ship == ship)
+
+      until = fared.passage?.enters else scenario.tides[scenario.tides.size - 1].at
+      expect fared.wait == max(until - voyage.call.ready, 0)
+      expect fared.missed == windows.filter(window => window.closes + ship.minutes < until)
+      expect fared.hazards.has(:caught_by_surge)
+        == (fared.passage is not none
+          and not windows.any(window => window.opens <= until <= window.closes))
+    }
+  }
+}

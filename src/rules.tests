@@ -1,6 +1,7 @@
 // Checks whole replays against the rules in NOTES.md. The checks read the log and the depths for
-// themselves, and share no code with the scheduler.
+// themselves, and share no code with the schedulers.
 import ./dispatch { Replay }
+import ./old_harbor
 import ./samples { random_port }
 import ./scenario { Scenario }
 import ./traffic { Bulletin, News, Passage, Ship }
@@ -39,17 +40,35 @@ fn replayed(scenario: Scenario) -> (Water, Replay) {
   (water, dispatch.replay(scenario, water))
 }
 
+fn expect_safe(scenario: Scenario, water: Water, passages: [Passage]) {
+  headway = scenario.rules.headway
+  for i, Passage { ship, enters, pilot } in passages {
+    heard = heard_by(scenario, enters)
+    expect is_ready(heard, ship, enters) and floats(scenario, heard, water, ship, enters)
+    expect is_on_duty(heard, pilot)
+    for other in passages[..i] {
+      other_leaves = other.enters + other.ship.minutes
+      expect other.ship.id != ship.id
+      expect other.ship.from == ship.from or other_leaves + headway <= enters
+      expect other.enters + headway <= enters and other_leaves + headway <= enters + ship.minutes
+      expect other.pilot != pilot or other_leaves <= enters
+    }
+  }
+}
+
 test "every ship that sails is ready, has water, and meets no other" (seed: u64) {
   scenario = random_port(seed)
   (water, replay) = replayed(scenario)
-  for i, Passage { ship, enters, .. } in replay.passages {
-    heard = heard_by(scenario, enters)
-    expect is_ready(heard, ship, enters) and floats(scenario, heard, water, ship, enters)
-    for other in replay.passages[..i] {
-      expect other.ship.id != ship.id
-      expect other.ship.from == ship.from or other.enters + other.ship.minutes < enters
-    }
-  }
+  expect_safe(scenario, water, replay.passages)
+}
+
+test "the old queue keeps those rules too, and leaves no ship that could have gone" (seed: u64) {
+  scenario = random_port(seed)
+  water = Water.from_table(scenario.tides, scenario.charted)
+  passages = old_harbor.replay(scenario)
+  expect_safe(scenario, water, passages)
+  last_leaves = passages.last()?.leaves() else 0
+  expect_none_left(scenario, water, passages, last_leaves + scenario.rules.headway)
 }
 
 test "every ship has a pilot who was on duty, and had got to its end" (seed: u64) {
@@ -57,7 +76,7 @@ test "every ship has a pilot who was on duty, and had got to its end" (seed: u64
   (_, replay) = replayed(scenario)
   for id, posting in scenario.log.pilots {
     var end = posting.end
-    var free_at = 0
+    var free_at: Int = posting.since
     var jobs = replay.passages.filter(passage => passage.pilot == id)
     for trip in replay.pilots[id].trips {
       expect trip.from == end and trip.starts >= free_at
@@ -76,23 +95,30 @@ test "every ship has a pilot who was on duty, and had got to its end" (seed: u64
   }
 }
 
-test "no ship is left behind that could have gone once all was quiet" (seed: u64) {
-  scenario = random_port(seed)
-  (water, replay) = replayed(scenario)
+// No ship that's still waiting could have entered after the last news, from `free_at` on.
+fn expect_none_left(scenario: Scenario, water: Water, passages: [Passage], free_at: Int) {
   heard = heard_by(scenario, water.end())
   if not any pilot in 0..scenario.log.pilots.size { is_on_duty(heard, pilot) } { return }
 
-  last_busy = (
-    scenario.log.bulletins.map(bulletin => Int(bulletin.at))
-      + replay.pilots.flat_map(pilot => pilot.trips.map(trip => trip.ends))
-  ).max() else 0
+  last_news = scenario.log.bulletins.last()?.at else 0
   for call in scenario.log.calls {
-    if replay.passages.any(passage => passage.ship == call.ship) { continue }
-    for minute in last_busy + max(scenario.rules.launch, scenario.rules.headway)..water.end() {
+    if passages.any(passage => passage.ship == call.ship) { continue }
+    for minute in max(free_at, last_news)..water.end() {
       expect not (is_ready(heard, call.ship, minute)
         and floats(scenario, heard, water, call.ship, minute))
     }
   }
+}
+
+test "no ship is left behind that could have gone once all was quiet" (seed: u64) {
+  scenario = random_port(seed)
+  (water, replay) = replayed(scenario)
+  last_busy = (
+    scenario.log.bulletins.map(bulletin => Int(bulletin.at))
+      + replay.pilots.flat_map(pilot => pilot.trips.map(trip => trip.ends))
+  ).max() else 0
+  free_at = last_busy + max(scenario.rules.launch, scenario.rules.headway)
+  expect_none_left(scenario, water, replay.passages, free_at)
 }
 
 // If it looked ahead to the next event, empty bulletins would change its decisions.

@@ -1,4 +1,6 @@
 // These tests call the real C code.
+import random
+import ./samples { random_tides }
 import ./tides { Tide }
 import ./units { Span }
 
@@ -34,6 +36,35 @@ test "the water moves one way from each tide to the next" (
   expect depths.size == period + 1
   expect depths[0] == charted + from and depths[period] == charted + to
   expect depths.is_sorted() or depths.reversed().is_sorted()
+  for minute, depth in depths {
+    expect depth
+      == charted
+        + plain_height(Tide { at: 0, height: from }, Tide { at: period, height: to }, minute)
+  }
+}
+
+// The rule of twelfths, as the sum of the water that has moved in each sixth of the tide so far.
+fn plain_height(from: Tide, to: Tide, minute: Int) -> Meters {
+  period = to.at - from.at
+  var moved = 0
+  for sixth, twelfths in [1, 2, 3, 3, 2, 1] {
+    moved += twelfths * (6 * (minute - from.at) - sixth * period).clamp(0, period)
+  }
+
+  from.height + Meters.units(((to.height - from.height).units * moved).floor_div(12 * period))
+}
+
+test "every minute of an uneven table follows the rule of twelfths" (seed: u64, charted: Depth) {
+  var rng = random.new(seed)
+  tides = random_tides(edit rng)
+  water = Water.from_table(tides, charted)
+  expect water.start == tides[0].at and water.end() == tides[tides.size - 1].at + 1
+  for i in 1..tides.size {
+    for minute in tides[i - 1].at..=tides[i].at {
+      expect water.depths[minute - water.start]
+        == charted + plain_height(tides[i - 1], tides[i], minute)
+    }
+  }
 }
 
 test "the first and last minutes both count" {
