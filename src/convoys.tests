@@ -1,0 +1,162 @@
+// Checks the choice of convoys against NOTES.md, in ports where no ship has to wait for a pilot.
+import ./dispatch
+import ./logbook { Posting }
+import ./samples { arrive, pilot, port_with, random_port, turns, usual_rules }
+import ./scenario { Scenario }
+import ./traffic { Bulletin, News, Rules }
+import ./units { Meters }
+import ./water { Water }
+
+fn passages(scenario: Scenario) -> List<Passage> {
+  dispatch.replay(scenario, Water.from_table(scenario.tides, scenario.charted)).passages
+}
+
+// Deep's last chance is 450. X takes 30 minutes, and traffic can turn around 10 minutes later.
+test "a closing tide goes first within two hours, or within the launch's time if that's longer" {
+  (launch, at, expected) = each(
+    (50, 291, "X 291 Eve, Deep 331 Ada"),
+    (50, 292, "Deep 292 Ada, X 332 Eve"),
+    (150, 261, "X 261 Eve, Deep 301 Ada"),
+    (150, 262, "Deep 262 Ada, X 302 Eve"),
+  )
+  lines = [
+    pilot(0, "Ada", "sea"),
+    pilot(0, "Eve", "harbor"),
+    arrive(at, "X", "harbor"),
+    arrive(at, "Deep", "sea", draft: 11.7),
+  ]
+  scenario = port_with(lines, Rules { ..usual_rules, launch })
+  expect turns(scenario, passages(scenario)) == expected
+}
+
+data Turn { ship: Ship, enters: Int }
+
+fn Turn.leaves(self) -> Int { @enters + @ship.minutes }
+
+// The new scheduler without its pilots, which decides afresh in every minute.
+type Model {
+  rules: Rules,
+  water: Water,
+  surge: Meters = 0,
+  waiting: List<Ship> = [],
+  ready: List<Int> = [],
+  turns: List<Turn> = [],
+}
+
+fn Model.floats(self, ship: Ship, enters: Int) -> Bool {
+  every minute in enters..=enters + ship.minutes {
+    @water.depths.get(minute - @water.start) is some(depth)
+      and depth + @surge >= ship.draft + @rules.under_keel
+  }
+}
+
+fn Model.can_follow(self, ahead: Turn, behind: Turn) -> Bool {
+  gaps = [behind.enters - ahead.enters, behind.leaves() - ahead.leaves()]
+  if ahead.ship.from == behind.ship.from { return gaps.all(gap => gap >= @rules.headway) }
+  behind.enters - ahead.leaves() >= @rules.headway
+}
+
+// Each waiting ship's first chance from `now` until `limit`, in the order that they were ready.
+fn Model.chances(self, now: Int, limit: Int) -> List<Turn> {
+  var found = List<Turn>()
+  for ship in @waiting {
+    for enters in max(now, @ready[ship.id])..limit {
+      turn = Turn { ship, enters }
+      if not @floats(ship, enters) { continue }
+      if @turns.all(other => @can_follow(other, turn) or @can_follow(turn, other)) {
+        found.push(turn)
+        break
+      }
+    }
+  }
+
+  found.sorted_by(turn => (@ready[turn.ship.id], turn.ship.id))
+}
+
+fn Model.closes(self, turn: Turn) -> Int {
+  var minute = turn.enters
+  while @floats(turn.ship, minute) { minute += 1 }
+  minute
+}
+
+fn Model.next_turn(self, now: Int) -> Turn? {
+  soonest =
+    try @chances(now, now + max(@rules.notice, @rules.launch) + 1).min_by(turn => turn.enters)
+  through = soonest.leaves() + @rules.headway
+  rivals = @chances(now, through)
+  at_risk = rivals.filter(turn => @closes(turn) - through < max(120, @rules.launch))
+  if at_risk.min_by(turn => @closes(turn)) is some(urgent) { return urgent }
+
+  var convoy = 0
+  for turn in @turns.filter(turn => turn.enters < soonest.enters).sorted_by(turn => turn.enters) {
+    convoy = if turn.ship.from == soonest.ship.from { convoy + 1 } else { 0 }
+  }
+
+  opposing = rivals.filter(turn => turn.ship.from != soonest.ship.from).min_by(turn => turn.enters)
+  if convoy >= @rules.convoy and opposing is some(turn) { turn } else { soonest }
+}
+
+fn Model.hear(edit self, bulletin: Bulletin) {
+  for news in bulletin.news {
+    match news {
+      :arrival(ship, ready) => {
+        @waiting.push(ship)
+        @ready.push(ready)
+      }
+      :delay(id, ready) => @ready[id] = ready
+      :surge(height) => @surge = height
+      :duty(_, _) => {}
+    }
+  }
+
+  unsafe = @turns.filter(
+    turn => turn.enters >= bulletin.at
+      and (turn.enters < @ready[turn.ship.id] or not @floats(turn.ship, turn.enters))
+  )
+  @turns.retain(turn => not unsafe.has(turn))
+  @waiting.extend(unsafe.map(turn => turn.ship))
+}
+
+fn modeled_turns(scenario: Scenario) -> List<Turn> {
+  var model = Model {
+    rules: scenario.rules,
+    water: Water.from_table(scenario.tides, scenario.charted),
+  }
+
+  for now in model.water.start..model.water.end() {
+    if scenario.log.bulletins.first_where(each => each.at == now) is some(bulletin) {
+      model.hear(bulletin)
+    }
+
+    while model.next_turn(now) is some(turn) {
+      model.turns.push(turn)
+      model.waiting.retain(ship => ship != turn.ship)
+    }
+  }
+
+  model.turns.sorted_by(turn => turn.enters)
+}
+
+// Replaces the port's pilots with one for each ship, who comes on duty at its end as it's
+// announced.
+fn with_ample_pilots(take scenario: Scenario) -> Scenario {
+  edit log = scenario.log
+  log.pilots =
+    log.calls.map(call => Posting { name: call.name, since: call.announced, end: call.ship.from })
+  for edit bulletin in log.bulletins {
+    bulletin.news.retain(news => news is not :duty(_, _))
+    bulletin.news += bulletin.news.filter_map(news => if news is :arrival(ship, _) {
+      News.duty(ship.id, true)
+    } else {
+      none
+    })
+  }
+
+  scenario
+}
+
+test "with pilots to spare, every ship enters when a plain model says" (seed: u64) {
+  scenario = with_ample_pilots(random_port(seed))
+  expect passages(scenario).map(made => Turn { ship: made.ship, enters: made.enters })
+    == modeled_turns(scenario)
+}
