@@ -138,7 +138,7 @@ pub fn Channel.restaff(edit self, take plan: List<Passage>) {
 fn Channel.send_first(edit self) {
   require not @cleared.is_empty()
   claim @sailed == old @sailed + [(old @cleared)[0]] and @cleared == (old @cleared)[1..]
-  claim @now == old @now
+  claim @now == old @now and @conditions.is_updated(old @conditions, [])
 
   passage = @cleared.remove(0)
   @conditions.pilots[passage.pilot].take_through(passage, @conditions.rules.launch)
@@ -152,14 +152,18 @@ pub fn Channel.advance(edit self, until: Minute) {
   // Only cleared ships sail, just as they were cleared, and waiting costs no ship its turn.
   claim @sailed + @cleared == old @sailed + old @cleared
   claim @now == until
+  claim @conditions.is_updated(old @conditions, [])
 
   while @cleared.first() is some(first) and first.enters < until {
+    invariant @conditions.is_updated(old @conditions, [])
     invariant @sailed + @cleared == old @sailed + old @cleared
 
     @send_first()
   }
 
   for id in 0..@conditions.pilots.size {
+    invariant @conditions.is_updated(old @conditions, [])
+
     next = @cleared.first_where(job => job.pilot == id)
     @conditions.pilots[id].wait(until, next, @conditions.rules.launch)
   }
@@ -182,8 +186,13 @@ pub fn Channel.hear(edit self, news: [News]) -> List<Withdrawal> {
   // News that endangers nobody changes nothing.
   claim if @conditions.allow(old @cleared) { @cleared == old @cleared and result.is_empty() }
   claim @sailed == old @sailed
+  claim @conditions.is_updated(old @conditions, news)
 
-  for item in news { @conditions.learn(item) }
+  for at, item in news {
+    invariant @conditions.is_updated(old @conditions, news[..at])
+
+    @conditions.learn(item)
+  }
 
   var kept = List<Passage>(), withdrawn = List<Withdrawal>()
   for at, turn in @cleared {

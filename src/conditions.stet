@@ -1,4 +1,5 @@
 // What's known of the ships, the water and the pilots, and whether a passage is safe by it.
+import ./heard { latest_duty, latest_ready, latest_surge }
 import ./pilots { Pilot, Position }
 import ./traffic { News, Passage, PilotId, Rules, Ship, ShipId }
 import ./units { Minute }
@@ -17,7 +18,25 @@ pub table Obstacle | text: Str {
   no_pilot         | "no pilot could be there"
 }
 
+// Whether this has the latest word of the news on everything, and is otherwise what was known
+// `before`. It leaves out where the pilots are.
+pub spec fn Conditions.is_updated(self, before: Conditions, news: [News]) -> Bool {
+  @rules == before.rules
+    and @water.start == before.water.start
+    and @water.depths == before.water.depths
+    and @water.surge == (latest_surge(news) else before.water.surge)
+    and (every id: ShipId {
+      @ready.get(id) == (latest_ready(news, id) else before.ready.get(id))
+    })
+    and @pilots.size == before.pilots.size
+    and every id, pilot in @pilots {
+      pilot.is_on_duty == (latest_duty(news, id) else before.pilots[id].is_on_duty)
+    }
+}
+
 pub fn Conditions.learn(edit self, news: News) {
+  claim @is_updated(old self, [news])
+
   match news {
     :arrival(ship, ready) => @ready[ship.id] = ready
     :delay(ship, ready) => @ready[ship] = ready

@@ -1,0 +1,23 @@
+// What a list of news says, for claims to use. Each answer is none if the news doesn't say.
+import ./traffic { News, PilotId, ShipId }
+import ./units { Height, Minute }
+
+pub spec fn latest_surge(heard: [News]) -> Height? {
+  last = try heard.last()
+  if last is :surge(height) { height } else { latest_surge(heard[..heard.size - 1]) }
+}
+
+pub spec fn latest_ready(heard: [News], id: ShipId) -> Minute? {
+  match try heard.last() {
+    :arrival(ship, ready) if ship.id == id => ready
+    :delay(ship, ready) if ship == id => ready
+    else => latest_ready(heard[..heard.size - 1], id)
+  }
+}
+
+pub spec fn latest_duty(heard: [News], id: PilotId) -> Bool? {
+  match try heard.last() {
+    :duty(pilot, is_on) if pilot == id => is_on
+    else => latest_duty(heard[..heard.size - 1], id)
+  }
+}
