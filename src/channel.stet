@@ -22,11 +22,20 @@ pub type Channel {
   claim every passage in @cleared { @now <= passage.enters }
   // No plan counts on a launch that should already have left.
   claim every pilot in @conditions.pilots { @now <= pilot.position.free_at }
-  // Every ship that has sailed had its pilot aboard.
-  claim every passage in @sailed {
-    passage.pilot < @conditions.pilots.size
-      and @conditions.pilots[passage.pilot].trips.has(Trip.aboard(passage))
-  }
+  claim are_piloted(@sailed, @conditions.pilots, @conditions.rules.launch)
+
+// Every ship had its pilot aboard, and a pilot's only other trips are by launch, at its real speed.
+pub spec fn are_piloted(passages: [Passage], pilots: [Pilot], launch: Span) -> Bool {
+  (every passage in passages {
+    passage.pilot < pilots.size and pilots[passage.pilot].trips.has(Trip.aboard(passage))
+  })
+    and every id, pilot in pilots {
+      every trip in pilot.trips {
+        trip.is_launch(launch)
+          or any passage in passages { passage.pilot == id and trip == Trip.aboard(passage) }
+      }
+    }
+}
 
 // Opposing ships are never in the channel together, whether they've sailed or are only cleared.
 pub proof fn opposing_ships_never_meet(channel: Channel, a: Passage, b: Passage, minute: Int) {
@@ -135,10 +144,22 @@ pub fn Channel.restaff(edit self, take plan: List<Passage>) {
   @cleared = plan
 }
 
+// The pilots have only added trips, while on duty, that start from `first` and before `until`.
+pub spec fn have_worked(before: [Pilot], after: [Pilot], first: Int, until: Int) -> Bool {
+  after.size == before.size and every id, pilot in after {
+    pilot.first_end == before[id].first_end
+      and (every trip in before[id].trips { pilot.trips.has(trip) })
+      and every trip in pilot.trips {
+        before[id].trips.has(trip) or (before[id].is_on_duty and first <= trip.starts < until)
+      }
+  }
+}
+
 fn Channel.send_first(edit self) {
   require not @cleared.is_empty()
   claim @sailed == old @sailed + [(old @cleared)[0]] and @cleared == (old @cleared)[1..]
   claim @now == old @now and @conditions.is_updated(old @conditions, [])
+  claim have_worked(old @conditions.pilots, @conditions.pilots, @now, (old @cleared)[0].enters + 1)
 
   passage = @cleared.remove(0)
   @conditions.pilots[passage.pilot].take_through(passage, @conditions.rules.launch)
@@ -153,9 +174,11 @@ pub fn Channel.advance(edit self, until: Minute) {
   claim @sailed + @cleared == old @sailed + old @cleared
   claim @now == until
   claim @conditions.is_updated(old @conditions, [])
+  claim have_worked(old @conditions.pilots, @conditions.pilots, old @now, until)
 
   while @cleared.first() is some(first) and first.enters < until {
     invariant @conditions.is_updated(old @conditions, [])
+    invariant have_worked(old @conditions.pilots, @conditions.pilots, @now, until)
     invariant @sailed + @cleared == old @sailed + old @cleared
 
     @send_first()
@@ -163,6 +186,7 @@ pub fn Channel.advance(edit self, until: Minute) {
 
   for id in 0..@conditions.pilots.size {
     invariant @conditions.is_updated(old @conditions, [])
+    invariant have_worked(old @conditions.pilots, @conditions.pilots, @now, until)
 
     next = @cleared.first_where(job => job.pilot == id)
     @conditions.pilots[id].wait(until, next, @conditions.rules.launch)

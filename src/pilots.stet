@@ -14,6 +14,10 @@ pub fn Trip.aboard(passage: Passage) -> Trip {
   }
 }
 
+pub spec fn Trip.is_launch(self, launch: Span) -> Bool {
+  @ship is none and @ends == @starts + launch
+}
+
 pub data Position { end: End, free_at: Int }
 
 pub fn Position.after(passage: Passage) -> Position {
@@ -62,6 +66,11 @@ pub fn Pilot.take_through(edit self, passage: Passage, launch: Span) {
   proved require @is_on_duty and @position.can_meet(passage, launch)
   claim @position == Position.after(passage) and @is_on_duty
   claim @trips.has(Trip.aboard(passage)) and every trip in old @trips { @trips.has(trip) }
+  claim every trip in @trips {
+    (old @trips).has(trip)
+      or (old @position.free_at <= trip.starts <= passage.enters
+        and (trip == Trip.aboard(passage) or trip.is_launch(launch)))
+  }
 
   if @position.end != passage.ship.from { @cross_for(passage, launch) }
   @trips.push(Trip.aboard(passage))
@@ -74,6 +83,12 @@ pub fn Pilot.wait(edit self, until: Minute, next: Passage?, launch: Span) {
   claim if next is some(job) { @position.can_meet(job, launch) }
   claim until <= @position.free_at and @is_on_duty == old @is_on_duty
   claim every trip in old @trips { @trips.has(trip) }
+  claim every trip in @trips {
+    (old @trips).has(trip)
+      or (next is not none
+        and old @position.free_at <= trip.starts < until
+        and trip.is_launch(launch))
+  }
 
   if next is some(job) and @position.end != job.ship.from and job.enters - launch < until {
     @cross_for(job, launch)
