@@ -2,7 +2,7 @@
 // claims on Channel, so they hold whatever the code that forms convoys asks for.
 import ./conditions { Conditions, Obstacle }
 import ./pilots { Pilot, Trip }
-import ./traffic { End, News, Passage, Rules, Ship, has_turn }
+import ./traffic { End, News, Passage, Rules, Ship, has_turn, times_in }
 import ./units { Minute, Span }
 import ./water { Water }
 
@@ -120,6 +120,10 @@ pub fn Channel.clear(edit self, passage: Passage) {
 
   // Clearing one ship never costs another its turn.
   claim @cleared.has(passage) and every turn in old @cleared { @cleared.has(turn) }
+  claim every ship: Ship {
+    times_in(@cleared, ship) == times_in(old @cleared, ship) + Int(ship == passage.ship)
+  }
+
   claim @sailed == old @sailed
 
   place = @place_in_line(passage.enters)
@@ -211,6 +215,10 @@ pub fn Channel.hear(edit self, news: [News]) -> List<Withdrawal> {
   claim if @conditions.allow(old @cleared) { @cleared == old @cleared and result.is_empty() }
   claim @sailed == old @sailed
   claim @conditions.is_updated(old @conditions, news)
+  claim every ship: Ship {
+    times_in(@cleared, ship) + result.count(lost => lost.turn.ship == ship)
+      == times_in(old @cleared, ship)
+  }
 
   for at, item in news {
     invariant @conditions.is_updated(old @conditions, news[..at])
@@ -220,6 +228,11 @@ pub fn Channel.hear(edit self, news: [News]) -> List<Withdrawal> {
 
   var kept = List<Passage>(), withdrawn = List<Withdrawal>()
   for at, turn in @cleared {
+    invariant every ship: Ship {
+      times_in(kept, ship) + withdrawn.count(lost => lost.turn.ship == ship)
+        == times_in(@cleared[..at], ship)
+    }
+
     invariant every later in @cleared[at..] {
       every other in kept { other.enters < later.enters }
     }

@@ -49,6 +49,8 @@ pub data Comparison {
 }
 
 pub fn compare(scenario: Scenario) -> Comparison {
+  proved require scenario.log.is_consistent()
+
   predicted = Water.from_table(scenario.tides, scenario.charted)
   water = with_surges(predicted, scenario.log)
   old_passages = old_harbor.replay(scenario)

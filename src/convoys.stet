@@ -12,7 +12,7 @@ const tide_margin_minutes = 120
 // The first minute before `limit` at which any of these ships could enter. They have to be in the
 // order that they're ready, since a log may announce thousands long before they're due.
 pub fn first_opening(channel: Channel, ships: [Ship], limit: Int) -> Passage? {
-  claim if result is some(passage) { channel.can_clear(passage) }
+  claim if result is some(passage) { ships.has(passage.ship) and channel.can_clear(passage) }
 
   if not channel.conditions.pilots.any(pilot => pilot.is_on_duty) { return none }
   for minute in channel.now..min(limit, channel.conditions.water.end()) {
@@ -27,7 +27,7 @@ pub fn first_opening(channel: Channel, ships: [Ship], limit: Int) -> Passage? {
 
 // Decides whether `soonest` gives way. `waiting` begins with the ship that has waited longest.
 pub fn choose(channel: Channel, waiting: [Ship], soonest: Passage) -> Passage {
-  claim result == soonest or channel.can_clear(result)
+  claim result == soonest or (waiting.has(result.ship) and channel.can_clear(result))
 
   rules = channel.conditions.rules
   free_again = soonest.leaves() + rules.headway

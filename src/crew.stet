@@ -4,7 +4,7 @@
 // one. Each source serves one passage, so this is a bipartite matching, found by augmenting paths.
 import ./conditions { Conditions }
 import ./pilots { Position }
-import ./traffic { Passage, PilotId }
+import ./traffic { Passage, PilotId, Ship, times_in }
 import ./units { Span }
 
 type Origin = ashore(PilotId) | landed_by(Size)
@@ -14,6 +14,12 @@ type Source { origin: Origin, position: Position, serves: Size? = none }
 
 // Returns `cleared` and `extra` as one plan in which every ship has a pilot, if there is one.
 pub fn staff(conditions: Conditions, cleared: [Passage], extra: [Passage]) -> List<Passage>? {
+  claim if result is some(staffed) {
+    every ship: Ship {
+      times_in(staffed, ship) == times_in(cleared, ship) + times_in(extra, ship)
+    }
+  }
+
   var plan = (cleared + extra).sorted_by(passage => passage.enters)
   var sources = List<Source>()
 
@@ -39,6 +45,10 @@ pub fn staff(conditions: Conditions, cleared: [Passage], extra: [Passage]) -> Li
   }
 
   for place in 0..plan.size {
+    invariant every ship: Ship {
+      times_in(plan, ship) == times_in(cleared, ship) + times_in(extra, ship)
+    }
+
     source = sources.first_where(each => each.serves == place) else panic("every passage is served")
     plan[place].pilot = match source.origin {
       :ashore(id) => id

@@ -1,25 +1,43 @@
 // The replacement for the old queue. It hears the log a minute at a time, and never looks ahead.
+part proofs/dispatch
+
 import ./channel { Channel, Withdrawal }
+import ./conditions { Conditions }
 import ./convoys
 import ./crew
+import ./heard { arrivals, latest_duty, latest_ready, latest_surge, news_in }
+import ./logbook { Logbook }
 import ./pilots { Pilot }
 import ./scenario { Scenario }
-import ./traffic { News, Passage, Ship, has_turn }
+import ./traffic { Bulletin, News, Passage, Ship, has_turn, times_in }
 import ./units { Minute }
 import ./water { Water }
 
-pub data Replay { passages: List<Passage>, pilots: List<Pilot>, lost_turns: List<Withdrawal> }
+pub data Replay {
+  passages: List<Passage>,
+  waiting: List<Ship>,
+  pilots: List<Pilot>,
+  lost_turns: List<Withdrawal>,
+}
 
 type Dispatcher {
   channel: Channel,
   waiting: List<Ship> = [],  // The ships that aren't cleared, in the order that they're ready.
   lost_turns: List<Withdrawal> = [],
+  heard: ProofOnly<List<Bulletin>> = proof_only([]),
+  first_known: ProofOnly<Conditions>,
 }
+  claim @channel.conditions.is_updated(@first_known, news_in(@heard))
+  // Each ship that has been announced has sailed, is cleared or is waiting, and just once.
+  claim every ship: Ship {
+    times_in(@channel.sailed + @channel.cleared, ship) + @waiting.count_of(ship)
+      == arrivals(news_in(@heard)).count_of(ship)
+      <= 1
+  }
 
 fn Dispatcher.new(scenario: Scenario, water: Water) -> Dispatcher {
-  Dispatcher {
-    channel: Channel(scenario.rules, water, scenario.log.pilots.map(pilot => pilot.end)),
-  }
+  channel = Channel(scenario.rules, water, scenario.log.pilots.map(pilot => pilot.end))
+  Dispatcher { first_known: proof_only(channel.conditions), channel }
 }
 
 // With less notice than the launch takes, no pilot could ever be sent for.
@@ -33,13 +51,18 @@ fn Dispatcher.clear_next(edit self) -> Bool {
   soonest =
     convoys.first_opening(@channel, @waiting, @channel.now + @notice() + 1) else return false
   chosen = convoys.choose(@channel, @waiting, soonest)
+  prove @waiting.count_of(chosen.ship) == 1
   @channel.clear(chosen)
+  proof counts_after_filter(@waiting, ship => ship != chosen.ship)
   @waiting.retain(ship => ship != chosen.ship)
   true
 }
 
 // Makes every decision that falls before `until`.
 fn Dispatcher.run(edit self, until: Minute) {
+  claim @channel.now == until
+    and every turn in @channel.cleared { turn.leaves() < @first_known.water.end() }
+
   while convoys.first_opening(@channel, @waiting, until + @notice()) is some(opening) {
     @channel.advance(max(@channel.now, opening.enters - @notice()))
     if not @clear_next() { panic("an opening lasts until its notice is due") }
@@ -50,7 +73,14 @@ fn Dispatcher.run(edit self, until: Minute) {
 
 // Gives back the turns that only lack a pilot, if pilots can be found.
 fn Dispatcher.restore(edit self, withdrawn: [Passage]) {
+  proved require every ship: Ship { times_in(withdrawn, ship) <= 1 }
+
   while @plan_with_more(withdrawn) is some(plan) {
+    proof counts_after_filter(@waiting, ship => not plan.any(turn => turn.ship == ship))
+    prove every ship: Ship {
+      plan.any(turn => turn.ship == ship) == (times_in(plan, ship) > 0)
+    }
+
     @waiting.retain(ship => not plan.any(turn => turn.ship == ship))
 
     // allow(slow-guard): the matching isn't proved, so each plan that it makes is checked.
@@ -61,10 +91,27 @@ fn Dispatcher.restore(edit self, withdrawn: [Passage]) {
 // A plan that restores the earliest of these turns that it can. Several in a row may fit where one
 // alone doesn't, as when the second brings a pilot back for a later job.
 fn Dispatcher.plan_with_more(self, withdrawn: [Passage]) -> List<Passage>? {
+  proved require every ship: Ship { times_in(withdrawn, ship) <= 1 }
+  claim if result is some(plan) {
+    every ship: Ship {
+      0 <= times_in(plan, ship) - times_in(@channel.cleared, ship) <= @waiting.count_of(ship)
+    }
+  }
+
   turns =
     withdrawn.filter(turn => @waiting.has(turn.ship) and @channel.is_open(turn.ship, turn.enters))
+  proof counts_among_turns(
+    withdrawn,
+    turn => @waiting.has(turn.ship) and @channel.is_open(turn.ship, turn.enters),
+  )
+  prove every ship: Ship {
+    if times_in(turns, ship) > 0 { @waiting.has(ship) }
+  }
+
+  prove every ship: Ship { times_in(turns, ship) <= @waiting.count_of(ship) }
   for first in 0..turns.size {
     for last in first..turns.size {
+      proof counts_in_slice(turns, first, last + 1)
       if crew.staff(@channel.conditions, @channel.cleared, turns[first..=last]) is some(plan) {
         return plan
       }
@@ -75,12 +122,21 @@ fn Dispatcher.plan_with_more(self, withdrawn: [Passage]) -> List<Passage>? {
 }
 
 fn Dispatcher.hear(edit self, news: [News]) {
+  proved require every ship: Ship { arrivals(news_in(@heard) + news).count_of(ship) <= 1 }
+  claim @heard == old @heard + [Bulletin { at: old @channel.now, news }]
+
+  proof latest_of_both(news_in(@heard), news)
+  proof news_grows(@heard, Bulletin { at: @channel.now, news })
   withdrawn = @channel.hear(news)
-  for item in news {
+  proof counts_of_withdrawn(withdrawn)
+  @heard = proof_only(@heard + [Bulletin { at: @channel.now, news }])
+  for at, item in news {
+    invariant @waiting == old @waiting + arrivals(news[..at])
+
     if item is :arrival(ship, _) { @waiting.push(ship) }
   }
 
-  for withdrawal in withdrawn { @waiting.push(withdrawal.turn.ship) }
+  @waiting.extend(withdrawn.map(withdrawal => withdrawal.turn.ship))
   @waiting.sort_by(ship => (@channel.conditions.ready[ship.id], ship.id))
 
   // A ship that's rescheduled may yet bring a pilot over in time, so try again after each one.
@@ -93,15 +149,36 @@ fn Dispatcher.hear(edit self, news: [News]) {
 }
 
 pub fn replay(scenario: Scenario, water: Water) -> Replay {
+  proved require scenario.log.is_consistent()
+
+  // Each ship in the log either sails once or is still waiting, and no other ship does either.
+  claim every ship: Ship {
+    times_in(result.passages, ship) + result.waiting.count_of(ship)
+      == Int(scenario.log.calls.any(call => call.ship == ship))
+  }
+
   var dispatcher = Dispatcher(scenario, water)
-  for bulletin in scenario.log.bulletins {
+  for at, bulletin in scenario.log.bulletins {
+    invariant dispatcher.heard == scenario.log.bulletins[..at]
+
+    proof announced_once_so_far(scenario.log, at)
     dispatcher.run(bulletin.at)
     dispatcher.hear(bulletin.news)
   }
 
   dispatcher.run(water.end() - 1)
+  prove dispatcher.channel.cleared.is_empty()
+  prove dispatcher.heard == scenario.log.bulletins
+  prove every ship: Ship {
+    arrivals(news_in(scenario.log.bulletins)).count_of(ship)
+      == Int(scenario.log.calls.any(call => call.ship == ship))
+  } by {
+    announced_once(scenario.log, ship)
+  }
+
   Replay {
     passages: dispatcher.channel.sailed,
+    waiting: dispatcher.waiting,
     pilots: dispatcher.channel.conditions.pilots,
     lost_turns: dispatcher.lost_turns,
   }

@@ -1,5 +1,5 @@
 // What a list of news says, for claims to use. Each answer is none if the news doesn't say.
-import ./traffic { News, PilotId, ShipId }
+import ./traffic { Bulletin, News, PilotId, Ship, ShipId }
 import ./units { Height, Minute }
 
 pub spec fn latest_surge(heard: [News]) -> Height? {
@@ -20,4 +20,12 @@ pub spec fn latest_duty(heard: [News], id: PilotId) -> Bool? {
     :duty(pilot, is_on) if pilot == id => is_on
     else => latest_duty(heard[..heard.size - 1], id)
   }
+}
+
+pub spec fn arrivals(heard: [News]) -> [Ship] {
+  heard.filter_map(news => if news is :arrival(ship, _) { ship } else { none })
+}
+
+pub spec fn news_in(bulletins: [Bulletin]) -> [News] {
+  bulletins.flat_map(bulletin => bulletin.news)
 }

@@ -1,5 +1,6 @@
 // The log of arrivals, delays, pilots' shifts and surges that both schedulers replay.
 import csv
+import ./heard { arrivals, news_in }
 import ./rows { bad_line }
 import ./traffic { Bulletin, End, News, PilotId, Ship, ShipId }
 import ./units { Depth, Height, Minute, Span }
@@ -13,6 +14,12 @@ pub data Logbook {
   calls: List<Call> = [],
   pilots: List<Posting> = [],  // Where each pilot starts.
   bulletins: List<Bulletin> = [],
+}
+
+// The calls are the ships that the bulletins announce, and each has its own id.
+pub spec fn Logbook.is_consistent(self) -> Bool {
+  arrivals(news_in(@bulletins)) == @calls.map(call => call.ship)
+    and every id, call in @calls { call.ship.id == id }
 }
 
 data Row {
@@ -115,8 +122,12 @@ fn Reader.known_pilot(self, line: Int, row: Row) -> PilotId {
 
 // Reads a log whose events all fall from `first` to `last`, the times that the tide table covers.
 pub fn parse(text: Str, first: Minute, last: Minute) -> Logbook {
+  claim if succeeds { result.is_consistent() }
+
   var reader = Reader {}
   for (line, row) in rows.decode<Row>(text) {
+    invariant reader.logbook.is_consistent()
+
     at = rows.read_time(line, row.time)
     if not first <= at <= last {
       fail bad_line(line, "the tide table doesn't cover {row.time}")

@@ -44,6 +44,7 @@ fn read_input<T: Owned>(file: cli.File, parse: fn(Str) -> T fails BadInput) -> T
 }
 
 fn read_scenario(options: Options) -> Scenario {
+  claim if succeeds { result.log.is_consistent() }
   claim if succeeds {
     result.charted == options.depth
       and result.rules == Rules {

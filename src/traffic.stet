@@ -44,3 +44,7 @@ pub fn Passage.leaves(self) -> Int { @enters + @ship.minutes }
 pub fn has_turn(plan: [Passage], turn: Passage) -> Bool {
   plan.any(other => other.ship == turn.ship and other.enters == turn.enters)
 }
+
+pub spec fn times_in(plan: [Passage], ship: Ship) -> Int {
+  plan.count(passage => passage.ship == ship)
+}

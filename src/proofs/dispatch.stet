@@ -1,0 +1,73 @@
+// The lemmas that dispatch.stet's claims need.
+part of dispatch
+
+proof fn counts_after_filter(ships: [Ship], keep: fn(Ship) -> Bool) {
+  claim every ship: Ship {
+    ships.filter(keep).count_of(ship) == if keep(ship) { ships.count_of(ship) } else { 0 }
+  }
+}
+
+proof fn counts_among_turns(turns: [Passage], keep: fn(Passage) -> Bool) {
+  claim every ship: Ship { times_in(turns.filter(keep), ship) <= times_in(turns, ship) }
+}
+
+proof fn counts_in_slice(turns: [Passage], from: Int, to: Int) {
+  require 0 <= from <= to <= turns.size
+  claim every ship: Ship { times_in(turns[from..to], ship) <= times_in(turns, ship) }
+
+  prove turns == turns[..from] + turns[from..to] + turns[to..]
+}
+
+proof fn counts_of_withdrawn(withdrawn: [Withdrawal]) {
+  claim every ship: Ship {
+    withdrawn.map(lost => lost.turn.ship).count_of(ship)
+        == withdrawn.count(lost => lost.turn.ship == ship)
+      and times_in(withdrawn.map(lost => lost.turn), ship)
+        == withdrawn.count(lost => lost.turn.ship == ship)
+  }
+}
+
+proof fn news_grows(heard: [Bulletin], next: Bulletin) {
+  claim news_in(heard + [next]) == news_in(heard) + next.news
+  claim arrivals(news_in(heard) + next.news) == arrivals(news_in(heard)) + arrivals(next.news)
+}
+
+proof fn announced_once(log: Logbook, ship: Ship) {
+  require log.is_consistent()
+  claim arrivals(news_in(log.bulletins)).count_of(ship)
+    == Int(log.calls.any(call => call.ship == ship))
+
+  ships = log.calls.map(call => call.ship)
+  prove every n in 0..=ships.size {
+    ships[..n].count_of(ship) == Int(ship.id < n and ships[ship.id] == ship)
+  }
+}
+
+proof fn announced_once_so_far(log: Logbook, at: Int) {
+  require log.is_consistent() and 0 <= at < log.bulletins.size
+  claim every ship: Ship {
+    arrivals(news_in(log.bulletins[..at]) + log.bulletins[at].news).count_of(ship) <= 1
+  }
+
+  so_far = news_in(log.bulletins[..at]) + log.bulletins[at].news
+  rest = news_in(log.bulletins[at + 1..])
+  prove log.bulletins == log.bulletins[..at] + [log.bulletins[at]] + log.bulletins[at + 1..]
+  prove news_in(log.bulletins) == so_far + rest
+  prove arrivals(so_far + rest) == arrivals(so_far) + arrivals(rest)
+  prove every ship: Ship { arrivals(so_far + rest).count_of(ship) <= 1 } by {
+    announced_once(log, ship)
+  }
+}
+
+proof fn latest_of_both(earlier: [News], later: [News]) {
+  claim latest_surge(earlier + later) == (latest_surge(later) else latest_surge(earlier))
+  claim every id: Size {
+    latest_ready(earlier + later, id) == (latest_ready(later, id) else latest_ready(earlier, id))
+      and latest_duty(earlier + later, id) == (latest_duty(later, id) else latest_duty(earlier, id))
+  }
+
+  if not later.is_empty() {
+    latest_of_both(earlier, later[..later.size - 1])
+    prove (earlier + later)[..earlier.size + later.size - 1] == earlier + later[..later.size - 1]
+  }
+}
