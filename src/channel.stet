@@ -176,6 +176,11 @@ pub fn Channel.advance(edit self, until: Minute) {
 
   // Only cleared ships sail, just as they were cleared, and waiting costs no ship its turn.
   claim @sailed + @cleared == old @sailed + old @cleared
+  claim (old @sailed).is_prefix_of(@sailed)
+  claim every made in @sailed[old @sailed.size..] {
+    old @now <= made.enters < until and (old @cleared).has(made)
+  }
+
   claim @now == until
   claim @conditions.is_updated(old @conditions, [])
   claim have_worked(old @conditions.pilots, @conditions.pilots, old @now, until)
@@ -184,6 +189,8 @@ pub fn Channel.advance(edit self, until: Minute) {
     invariant @conditions.is_updated(old @conditions, [])
     invariant have_worked(old @conditions.pilots, @conditions.pilots, @now, until)
     invariant @sailed + @cleared == old @sailed + old @cleared
+    invariant (old @sailed).is_prefix_of(@sailed)
+    invariant every made in @sailed[old @sailed.size..] { made.enters < until }
 
     @send_first()
   }

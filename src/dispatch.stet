@@ -8,6 +8,7 @@ import ./crew
 import ./heard { arrivals, latest_duty, latest_ready, latest_surge, news_in }
 import ./logbook { Logbook }
 import ./pilots { Pilot }
+import ./safety { are_apart, heard_by, was_fit }
 import ./scenario { Scenario }
 import ./traffic { Bulletin, News, Passage, Ship, has_turn, times_in }
 import ./units { Minute }
@@ -27,7 +28,12 @@ type Dispatcher {
   heard: ProofOnly<List<Bulletin>> = proof_only([]),
   first_known: ProofOnly<Conditions>,
 }
+  claim @first_known.ready.is_empty() and @first_known.pilots.all(pilot => not pilot.is_on_duty)
   claim @channel.conditions.is_updated(@first_known, news_in(@heard))
+  claim every bulletin in @heard { bulletin.at <= @channel.now }
+  claim every made in @channel.sailed {
+    made.enters < @channel.now and was_fit(@heard, @first_known.water, @first_known.rules, made)
+  }
   // Each ship that has been announced has sailed, is cleared or is waiting, and just once.
   claim every ship: Ship {
     times_in(@channel.sailed + @channel.cleared, ship) + @waiting.count_of(ship)
@@ -58,17 +64,26 @@ fn Dispatcher.clear_next(edit self) -> Bool {
   true
 }
 
+fn Dispatcher.advance(edit self, until: Minute) {
+  proof all_is_heard(@heard)
+  prove every turn in @channel.cleared {
+    was_fit(@heard, @first_known.water, @first_known.rules, turn)
+  }
+
+  @channel.advance(until)
+}
+
 // Makes every decision that falls before `until`.
 fn Dispatcher.run(edit self, until: Minute) {
   claim @channel.now == until
     and every turn in @channel.cleared { turn.leaves() < @first_known.water.end() }
 
   while convoys.first_opening(@channel, @waiting, until + @notice()) is some(opening) {
-    @channel.advance(max(@channel.now, opening.enters - @notice()))
+    @advance(max(@channel.now, opening.enters - @notice()))
     if not @clear_next() { panic("an opening lasts until its notice is due") }
   }
 
-  @channel.advance(until)
+  @advance(until)
 }
 
 // Gives back the turns that only lack a pilot, if pilots can be found.
@@ -126,6 +141,7 @@ fn Dispatcher.hear(edit self, news: [News]) {
   claim @heard == old @heard + [Bulletin { at: old @channel.now, news }]
 
   proof latest_of_both(news_in(@heard), news)
+  proof past_is_settled(@heard, Bulletin { at: @channel.now, news })
   proof news_grows(@heard, Bulletin { at: @channel.now, news })
   withdrawn = @channel.hear(news)
   proof counts_of_withdrawn(withdrawn)
@@ -150,6 +166,11 @@ fn Dispatcher.hear(edit self, news: [News]) {
 
 pub fn replay(scenario: Scenario, water: Water) -> Replay {
   proved require scenario.log.is_consistent()
+
+  claim are_apart(result.passages, scenario.rules)
+  claim every made in result.passages {
+    was_fit(scenario.log.bulletins, water, scenario.rules, made)
+  }
 
   // Each ship in the log either sails once or is still waiting, and no other ship does either.
   claim every ship: Ship {

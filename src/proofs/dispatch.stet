@@ -71,3 +71,15 @@ proof fn latest_of_both(earlier: [News], later: [News]) {
     prove (earlier + later)[..earlier.size + later.size - 1] == earlier + later[..later.size - 1]
   }
 }
+
+proof fn all_is_heard(heard: [Bulletin]) {
+  claim every minute: Int {
+    if heard.all(bulletin => bulletin.at <= minute) { heard_by(heard, minute) == news_in(heard) }
+  }
+}
+
+proof fn past_is_settled(heard: [Bulletin], next: Bulletin) {
+  claim every minute: Int {
+    if minute < next.at { heard_by(heard + [next], minute) == heard_by(heard, minute) }
+  }
+}
