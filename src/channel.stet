@@ -151,11 +151,9 @@ pub fn Channel.restaff(edit self, take plan: List<Passage>) {
 // The pilots have only added trips, while on duty, that start from `first` and before `until`.
 pub spec fn have_worked(before: [Pilot], after: [Pilot], first: Int, until: Int) -> Bool {
   after.size == before.size and every id, pilot in after {
-    pilot.first_end == before[id].first_end
-      and (every trip in before[id].trips { pilot.trips.has(trip) })
-      and every trip in pilot.trips {
-        before[id].trips.has(trip) or (before[id].is_on_duty and first <= trip.starts < until)
-      }
+    (every trip in before[id].trips { pilot.trips.has(trip) }) and every trip in pilot.trips {
+      before[id].trips.has(trip) or (before[id].is_on_duty and first <= trip.starts < until)
+    }
   }
 }
 
@@ -222,6 +220,7 @@ pub fn Channel.hear(edit self, news: [News]) -> List<Withdrawal> {
   claim if @conditions.allow(old @cleared) { @cleared == old @cleared and result.is_empty() }
   claim @sailed == old @sailed
   claim @conditions.is_updated(old @conditions, news)
+  claim @conditions.have_same_trips(old @conditions)
   claim every ship: Ship {
     times_in(@cleared, ship) + result.count(lost => lost.turn.ship == ship)
       == times_in(old @cleared, ship)
@@ -229,6 +228,7 @@ pub fn Channel.hear(edit self, news: [News]) -> List<Withdrawal> {
 
   for at, item in news {
     invariant @conditions.is_updated(old @conditions, news[..at])
+    invariant @conditions.have_same_trips(old @conditions)
 
     @conditions.learn(item)
   }

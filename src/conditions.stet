@@ -19,7 +19,7 @@ pub table Obstacle | text: Str {
 }
 
 // Whether this has the latest word of the news on everything, and is otherwise what was known
-// `before`. It leaves out where the pilots are.
+// `before`. It leaves out where the pilots have got to.
 pub spec fn Conditions.is_updated(self, before: Conditions, news: [News]) -> Bool {
   @rules == before.rules
     and @water.start == before.water.start
@@ -30,12 +30,18 @@ pub spec fn Conditions.is_updated(self, before: Conditions, news: [News]) -> Boo
     })
     and @pilots.size == before.pilots.size
     and every id, pilot in @pilots {
-      pilot.is_on_duty == (latest_duty(news, id) else before.pilots[id].is_on_duty)
+      pilot.first_end == before.pilots[id].first_end
+        and pilot.is_on_duty == (latest_duty(news, id) else before.pilots[id].is_on_duty)
     }
 }
 
+pub spec fn Conditions.have_same_trips(self, before: Conditions) -> Bool {
+  @pilots.size == before.pilots.size
+    and every id, pilot in @pilots { pilot.trips == before.pilots[id].trips }
+}
+
 pub fn Conditions.learn(edit self, news: News) {
-  claim @is_updated(old self, [news])
+  claim @is_updated(old self, [news]) and @have_same_trips(old self)
 
   match news {
     :arrival(ship, ready) => @ready[ship.id] = ready

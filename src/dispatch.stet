@@ -1,16 +1,18 @@
 // The replacement for the old queue. It hears the log a minute at a time, and never looks ahead.
 part proofs/dispatch
 
-import ./channel { Channel, Withdrawal }
+import ./channel { Channel, Withdrawal, are_piloted }
 import ./conditions { Conditions }
 import ./convoys
 import ./crew
 import ./heard { arrivals, latest_duty, latest_ready, latest_surge, news_in }
 import ./logbook { Logbook }
-import ./pilots { Pilot }
-import ./safety { are_apart, heard_by, was_fit }
+import ./pilots { Pilot, Trip }
+import ./safety {
+  are_apart, could_be_staffed, gets_back, heard_by, is_on_duty, keep_their_shifts, was_fit,
+}
 import ./scenario { Scenario }
-import ./traffic { Bulletin, News, Passage, Ship, has_turn, times_in }
+import ./traffic { Bulletin, News, Passage, Rules, Ship, has_turn, times_in }
 import ./units { Minute }
 import ./water { Water }
 
@@ -33,6 +35,11 @@ type Dispatcher {
   claim every bulletin in @heard { bulletin.at <= @channel.now }
   claim every made in @channel.sailed {
     made.enters < @channel.now and was_fit(@heard, @first_known.water, @first_known.rules, made)
+  }
+  claim every id, pilot in @channel.conditions.pilots {
+    every trip in pilot.trips {
+      trip.starts < @channel.now and is_on_duty(heard_by(@heard, trip.starts), id)
+    }
   }
   // Each ship that has been announced has sailed, is cleared or is waiting, and just once.
   claim every ship: Ship {
@@ -172,6 +179,10 @@ pub fn replay(scenario: Scenario, water: Water) -> Replay {
     was_fit(scenario.log.bulletins, water, scenario.rules, made)
   }
 
+  claim are_piloted(result.passages, result.pilots, scenario.rules.launch)
+  claim keep_their_shifts(scenario.log, result.pilots)
+  claim could_be_staffed(result.passages, scenario.rules)
+
   // Each ship in the log either sails once or is still waiting, and no other ship does either.
   claim every ship: Ship {
     times_in(result.passages, ship) + result.waiting.count_of(ship)
@@ -189,6 +200,9 @@ pub fn replay(scenario: Scenario, water: Water) -> Replay {
 
   dispatcher.run(water.end() - 1)
   prove dispatcher.channel.cleared.is_empty()
+  proof pilot_gets_back(
+    dispatcher.channel.sailed, dispatcher.channel.conditions.pilots, scenario.rules,
+  )
   prove dispatcher.heard == scenario.log.bulletins
   prove every ship: Ship {
     arrivals(news_in(scenario.log.bulletins)).count_of(ship)

@@ -1,6 +1,8 @@
 // The rules in NOTES.md, in terms of the log alone. The claims on dispatch.replay use these, which
 // call none of the scheduler's code, and don't go by what it has recorded.
 import ./heard { latest_duty, latest_ready, latest_surge, news_in }
+import ./logbook { Logbook }
+import ./pilots { Pilot }
 import ./traffic { Bulletin, News, Passage, PilotId, Rules, Ship }
 import ./water { Water }
 
@@ -39,5 +41,36 @@ pub spec fn are_apart(passages: [Passage], rules: Rules) -> Bool {
         and clear_at <= later.enters + later.ship.minutes
         and (earlier.ship.from == later.ship.from or clear_at <= later.enters)
     }
+  }
+}
+
+// Each pilot starts where the log says, and only ever sets off while on duty.
+pub spec fn keep_their_shifts(log: Logbook, pilots: [Pilot]) -> Bool {
+  pilots.size == log.pilots.size and every id, pilot in pilots {
+    pilot.first_end == log.pilots[id].end
+      and every trip in pilot.trips { is_on_duty(heard_by(log.bulletins, trip.starts), id) }
+  }
+}
+
+pub spec fn could_be_staffed(passages: [Passage], rules: Rules) -> Bool {
+  every earlier in passages {
+    every later in passages {
+      if earlier.pilot == later.pilot and earlier.enters < later.enters {
+        gets_back(passages, rules, earlier, later)
+      }
+    }
+  }
+}
+
+// A pilot isn't aboard both ships at once. If they start at the same end, the pilot has either had
+// time for the launch, or has brought another ship back in between.
+pub spec fn gets_back(passages: [Passage], rules: Rules, earlier: Passage, later: Passage) -> Bool {
+  landed = earlier.enters + earlier.ship.minutes
+  if earlier.ship.from != later.ship.from { return landed <= later.enters }
+  landed + rules.launch <= later.enters or any back in passages {
+    back.pilot == later.pilot
+      and back.ship.from != later.ship.from
+      and landed <= back.enters
+      and back.enters + back.ship.minutes <= later.enters
   }
 }

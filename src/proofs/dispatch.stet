@@ -83,3 +83,32 @@ proof fn past_is_settled(heard: [Bulletin], next: Bulletin) {
     if minute < next.at { heard_by(heard + [next], minute) == heard_by(heard, minute) }
   }
 }
+
+proof fn trips_are_in_order(pilot: Pilot, first: Int, second: Int) {
+  require every trip in pilot.trips { trip.starts < trip.ends }
+  require 0 <= first < second < pilot.trips.size
+  claim pilot.trips[first].ends <= pilot.trips[second].starts
+  decreases second
+
+  if first < second - 1 { trips_are_in_order(pilot, first, second - 1) }
+}
+
+proof fn pilot_gets_back(passages: [Passage], pilots: [Pilot], rules: Rules) {
+  require are_piloted(passages, pilots, rules.launch)
+  claim could_be_staffed(passages, rules)
+
+  prove every earlier in passages {
+    every later in passages {
+      if earlier.pilot == later.pilot and earlier.enters < later.enters {
+        gets_back(passages, rules, earlier, later)
+      }
+    }
+  } by {
+    pilot = pilots[later.pilot]
+    first = pilot.trips.find(Trip.aboard(earlier)) else 0
+    second = pilot.trips.find(Trip.aboard(later)) else 0
+    if second < first { trips_are_in_order(pilot, second, first) }
+    trips_are_in_order(pilot, first, second)
+    if first + 1 < second { trips_are_in_order(pilot, first + 1, second) }
+  }
+}
