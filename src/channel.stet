@@ -206,6 +206,25 @@ pub fn Channel.advance(edit self, until: Minute) {
 
 pub data Withdrawal { at: Minute, turn: Passage, reason: Obstacle }
 
+// Whether a ship that's held back was the one to bring the pilot for another.
+pub spec fn strands(held: Withdrawal, other: Withdrawal) -> Bool {
+  held.at == other.at
+    and held.reason != :no_pilot
+    and held.turn.pilot == other.turn.pilot
+    and held.turn.enters < other.turn.enters
+}
+
+// The reason is true by what's known, or follows from another of the withdrawals.
+pub spec fn is_explained(known: Conditions, withdrawn: [Withdrawal], lost: Withdrawal) -> Bool {
+  Passage { ship, enters, pilot } = lost.turn
+  match lost.reason {
+    :not_ready => not known.is_ready(ship, enters)
+    :too_shallow => not known.has_water(ship, enters)
+    :no_pilot => known.pilots.get(pilot)?.is_on_duty != true
+      or any held in withdrawn { strands(held, lost) }
+  }
+}
+
 // Takes in the news, and withdraws the turns that it makes unsafe.
 pub fn Channel.hear(edit self, news: [News]) -> List<Withdrawal> {
   // A cleared ship keeps its turn unless it's unsafe behind the ships that kept theirs.
@@ -214,6 +233,10 @@ pub fn Channel.hear(edit self, news: [News]) -> List<Withdrawal> {
       none => @cleared.has(turn)
       some(reason) => result.has(Withdrawal { at: @now, turn, reason })
     }
+  }
+
+  claim every lost in result {
+    lost.at == @now and (old @cleared).has(lost.turn) and is_explained(@conditions, result, lost)
   }
 
   // News that endangers nobody changes nothing.
@@ -240,6 +263,18 @@ pub fn Channel.hear(edit self, news: [News]) -> List<Withdrawal> {
         == times_in(@cleared[..at], ship)
     }
 
+    invariant every lost in withdrawn {
+      lost.at == @now
+        and @cleared[..at].has(lost.turn)
+        and is_explained(@conditions, withdrawn, lost)
+    }
+
+    invariant every id in 0..@conditions.pilots.size {
+      kept.last_where(job => job.pilot == id) == @cleared[..at].last_where(job => job.pilot == id)
+        or not @conditions.pilots[id].is_on_duty
+        or any held in withdrawn { held.turn.pilot == id and held.reason != :no_pilot }
+    }
+
     invariant every later in @cleared[at..] {
       every other in kept { other.enters < later.enters }
     }
@@ -254,6 +289,12 @@ pub fn Channel.hear(edit self, news: [News]) -> List<Withdrawal> {
     prove ahead_of(kept, turn.enters) == kept
     prove every done in @cleared[..=at] {
       ahead_of(kept + [turn], done.enters) == ahead_of(kept, done.enters)
+    }
+
+    prove every held in withdrawn { held.turn.enters < turn.enters }
+    prove (old @conditions).has_pilot(turn, @cleared[..at])
+    prove if @conditions.obstacle(turn, kept) is some(reason) {
+      is_explained(@conditions, withdrawn, Withdrawal { at: @now, turn, reason })
     }
 
     match @conditions.obstacle(turn, kept) {

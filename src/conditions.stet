@@ -36,8 +36,9 @@ pub spec fn Conditions.is_updated(self, before: Conditions, news: [News]) -> Boo
 }
 
 pub spec fn Conditions.have_same_trips(self, before: Conditions) -> Bool {
-  @pilots.size == before.pilots.size
-    and every id, pilot in @pilots { pilot.trips == before.pilots[id].trips }
+  @pilots.size == before.pilots.size and every id, pilot in @pilots {
+    pilot.trips == before.pilots[id].trips and pilot.position == before.pilots[id].position
+  }
 }
 
 pub fn Conditions.learn(edit self, news: News) {

@@ -1,7 +1,7 @@
 // The replacement for the old queue. It hears the log a minute at a time, and never looks ahead.
 part proofs/dispatch
 
-import ./channel { Channel, Withdrawal, are_piloted }
+import ./channel { Channel, Withdrawal, are_piloted, is_explained }
 import ./conditions { Conditions }
 import ./convoys
 import ./crew
@@ -9,7 +9,8 @@ import ./heard { arrivals, latest_duty, latest_ready, latest_surge, news_in }
 import ./logbook { Logbook }
 import ./pilots { Pilot, Trip }
 import ./safety {
-  are_apart, could_be_staffed, gets_back, heard_by, is_on_duty, keep_their_shifts, was_fit,
+  are_apart, could_be_staffed, gets_back, heard_by, holds_turn, is_on_duty, keep_their_shifts,
+  was_fit, was_unsafe,
 }
 import ./scenario { Scenario }
 import ./traffic { Bulletin, News, Passage, Rules, Ship, has_turn, times_in }
@@ -41,6 +42,17 @@ type Dispatcher {
       trip.starts < @channel.now and is_on_duty(heard_by(@heard, trip.starts), id)
     }
   }
+  claim every lost in @lost_turns {
+    @heard.any(bulletin => bulletin.at == lost.at)
+      and was_unsafe(@heard, @first_known.water, @first_known.rules, @lost_turns, lost)
+  }
+  // A cleared ship sails at its turn, still has it, or is listed as having lost it.
+  claim every method {
+    (old @lost_turns).is_prefix_of(@lost_turns) and every turn in old @channel.cleared {
+      holds_turn(@channel.sailed + @channel.cleared, turn)
+        or any lost in @lost_turns[old @lost_turns.size..] { lost.turn == turn }
+    }
+  }
   // Each ship that has been announced has sailed, is cleared or is waiting, and just once.
   claim every ship: Ship {
     times_in(@channel.sailed + @channel.cleared, ship) + @waiting.count_of(ship)
@@ -61,6 +73,9 @@ fn Dispatcher.notice(self) -> Int {
 
 // Clears one ship, or returns false if none could enter within the notice.
 fn Dispatcher.clear_next(edit self) -> Bool {
+  claim identical(@channel.conditions, old @channel.conditions)
+  claim every turn in old @channel.cleared { @channel.cleared.has(turn) }
+
   soonest =
     convoys.first_opening(@channel, @waiting, @channel.now + @notice() + 1) else return false
   chosen = convoys.choose(@channel, @waiting, soonest)
@@ -86,6 +101,8 @@ fn Dispatcher.run(edit self, until: Minute) {
     and every turn in @channel.cleared { turn.leaves() < @first_known.water.end() }
 
   while convoys.first_opening(@channel, @waiting, until + @notice()) is some(opening) {
+    invariant every turn in old @channel.cleared { (@channel.sailed + @channel.cleared).has(turn) }
+
     @advance(max(@channel.now, opening.enters - @notice()))
     if not @clear_next() { panic("an opening lasts until its notice is due") }
   }
@@ -96,8 +113,12 @@ fn Dispatcher.run(edit self, until: Minute) {
 // Gives back the turns that only lack a pilot, if pilots can be found.
 fn Dispatcher.restore(edit self, withdrawn: [Passage]) {
   proved require every ship: Ship { times_in(withdrawn, ship) <= 1 }
+  claim identical(@channel.conditions, old @channel.conditions)
+  claim every turn in old @channel.cleared { holds_turn(@channel.cleared, turn) }
 
   while @plan_with_more(withdrawn) is some(plan) {
+    invariant every turn in old @channel.cleared { holds_turn(@channel.cleared, turn) }
+
     proof counts_after_filter(@waiting, ship => not plan.any(turn => turn.ship == ship))
     prove every ship: Ship {
       plan.any(turn => turn.ship == ship) == (times_in(plan, ship) > 0)
@@ -145,6 +166,7 @@ fn Dispatcher.plan_with_more(self, withdrawn: [Passage]) -> List<Passage>? {
 
 fn Dispatcher.hear(edit self, news: [News]) {
   proved require every ship: Ship { arrivals(news_in(@heard) + news).count_of(ship) <= 1 }
+  proved require every bulletin in @heard { bulletin.at < @channel.now }
   claim @heard == old @heard + [Bulletin { at: old @channel.now, news }]
 
   proof latest_of_both(news_in(@heard), news)
@@ -153,6 +175,14 @@ fn Dispatcher.hear(edit self, news: [News]) {
   withdrawn = @channel.hear(news)
   proof counts_of_withdrawn(withdrawn)
   @heard = proof_only(@heard + [Bulletin { at: @channel.now, news }])
+  proof all_is_heard(@heard)
+  prove every lost in withdrawn {
+    was_unsafe(@heard, @first_known.water, @first_known.rules, withdrawn, lost)
+  } by {
+    log_explains(@first_known, @channel.conditions, @heard, withdrawn, lost)
+  }
+
+  spec known = @channel.conditions
   for at, item in news {
     invariant @waiting == old @waiting + arrivals(news[..at])
 
@@ -164,11 +194,30 @@ fn Dispatcher.hear(edit self, news: [News]) {
 
   // A ship that's rescheduled may yet bring a pilot over in time, so try again after each one.
   turns = withdrawn.map(withdrawal => withdrawal.turn)
+  spec kept = @channel.cleared
+  prove every turn in old @channel.cleared {
+    kept.has(turn) or any lost in withdrawn { lost.turn == turn }
+  }
+
   @restore(turns)
-  while @clear_next() { @restore(turns) }
+  while @clear_next() {
+    invariant identical(@channel.conditions, known)
+    invariant every turn in kept { holds_turn(@channel.cleared, turn) }
+
+    @restore(turns)
+  }
+
+  prove every lost in withdrawn {
+    lost.reason == :no_pilot or not has_turn(@channel.cleared, lost.turn)
+  } by {
+    only_a_pilot_is_found(@channel, withdrawn, lost)
+  }
+
   @lost_turns.extend(
     withdrawn.filter(withdrawal => not has_turn(@channel.cleared, withdrawal.turn))
   )
+  proof reasons_carry_over(@heard, @first_known, old @lost_turns, @lost_turns)
+  proof reasons_carry_over(@heard, @first_known, withdrawn, @lost_turns)
 }
 
 pub fn replay(scenario: Scenario, water: Water) -> Replay {
@@ -182,6 +231,10 @@ pub fn replay(scenario: Scenario, water: Water) -> Replay {
   claim are_piloted(result.passages, result.pilots, scenario.rules.launch)
   claim keep_their_shifts(scenario.log, result.pilots)
   claim could_be_staffed(result.passages, scenario.rules)
+
+  claim every lost in result.lost_turns {
+    was_unsafe(scenario.log.bulletins, water, scenario.rules, result.lost_turns, lost)
+  }
 
   // Each ship in the log either sails once or is still waiting, and no other ship does either.
   claim every ship: Ship {

@@ -16,10 +16,14 @@ pub data Logbook {
   bulletins: List<Bulletin> = [],
 }
 
-// The calls are the ships that the bulletins announce, and each has its own id.
+// The calls are the ships that the bulletins announce, and each has its own id. The bulletins are
+// in order, with no two in one minute.
 pub spec fn Logbook.is_consistent(self) -> Bool {
   arrivals(news_in(@bulletins)) == @calls.map(call => call.ship)
-    and every id, call in @calls { call.ship.id == id }
+    and (every id, call in @calls { call.ship.id == id })
+    and every i, bulletin in @bulletins {
+      every earlier in @bulletins[..i] { earlier.at < bulletin.at }
+    }
 }
 
 data Row {
@@ -149,8 +153,11 @@ pub fn parse(text: Str, first: Minute, last: Minute) -> Logbook {
       fail bad_line(line, "this is earlier than the line above")
     }
 
+    spec earlier = news_in(bulletins)
     if latest != at { bulletins.push(Bulletin { at, news: [] }) }
     bulletins[bulletins.size - 1].news.push(news)
+    prove news_in(bulletins) == earlier + [news]
+    prove arrivals(earlier + [news]) == arrivals(earlier) + arrivals([news])
   }
 
   reader.logbook

@@ -1,5 +1,6 @@
 // The rules in NOTES.md, in terms of the log alone. The claims on dispatch.replay use these, which
 // call none of the scheduler's code, and don't go by what it has recorded.
+import ./channel { Withdrawal, strands }
 import ./heard { latest_duty, latest_ready, latest_surge, news_in }
 import ./logbook { Logbook }
 import ./pilots { Pilot }
@@ -72,5 +73,28 @@ pub spec fn gets_back(passages: [Passage], rules: Rules, earlier: Passage, later
       and back.ship.from != later.ship.from
       and landed <= back.enters
       and back.enters + back.ship.minutes <= later.enters
+  }
+}
+
+// A turn is a ship's time to enter, whoever its pilot is.
+pub spec fn holds_turn(plan: [Passage], turn: Passage) -> Bool {
+  any held in plan { held.ship == turn.ship and held.enters == turn.enters }
+}
+
+// The log bears out the reason that a turn was lost. A ship only loses its pilot if that pilot is
+// off duty, or was to take an earlier ship that's been held back in the same minute.
+pub spec fn was_unsafe(
+  bulletins: [Bulletin],
+  water: Water,
+  rules: Rules,
+  lost_turns: [Withdrawal],
+  lost: Withdrawal,
+) -> Bool {
+  heard = heard_by(bulletins, lost.at)
+  Passage { ship, enters, pilot } = lost.turn
+  match lost.reason {
+    :not_ready => not is_ready(heard, ship, enters)
+    :too_shallow => not floats(heard, water, rules, ship, enters)
+    :no_pilot => not is_on_duty(heard, pilot) or any other in lost_turns { strands(other, lost) }
   }
 }

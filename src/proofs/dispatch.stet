@@ -112,3 +112,38 @@ proof fn pilot_gets_back(passages: [Passage], pilots: [Pilot], rules: Rules) {
     if first + 1 < second { trips_are_in_order(pilot, first + 1, second) }
   }
 }
+
+proof fn log_explains(
+  first: Conditions,
+  known: Conditions,
+  heard: [Bulletin],
+  withdrawn: [Withdrawal],
+  lost: Withdrawal,
+) {
+  require first.ready.is_empty() and known.is_updated(first, heard_by(heard, lost.at))
+  require is_explained(known, withdrawn, lost) and first.pilots.all(pilot => not pilot.is_on_duty)
+  require lost.turn.pilot < known.pilots.size
+  claim was_unsafe(heard, first.water, first.rules, withdrawn, lost)
+}
+
+proof fn only_a_pilot_is_found(channel: Channel, withdrawn: [Withdrawal], lost: Withdrawal) {
+  require is_explained(channel.conditions, withdrawn, lost)
+  claim lost.reason == :no_pilot or not has_turn(channel.cleared, lost.turn)
+
+  prove every turn in channel.cleared {
+    channel.conditions.is_ready(turn.ship, turn.enters)
+      and channel.conditions.has_water(turn.ship, turn.enters)
+  }
+}
+
+// A reason stays true in any list that has all the ships that were held back.
+proof fn reasons_carry_over(
+  heard: [Bulletin],
+  first: Conditions,
+  from: [Withdrawal],
+  to: [Withdrawal],
+) {
+  require every lost in from { was_unsafe(heard, first.water, first.rules, from, lost) }
+  require every lost in from { lost.reason == :no_pilot or to.has(lost) }
+  claim every lost in from { was_unsafe(heard, first.water, first.rules, to, lost) }
+}
