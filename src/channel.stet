@@ -22,7 +22,15 @@ pub type Channel {
   claim every passage in @cleared { @now <= passage.enters }
   // No plan counts on a launch that should already have left.
   claim every pilot in @conditions.pilots { @now <= pilot.position.free_at }
+  // Nor is a pilot kept busy by anything but a ship, or a launch that has already left.
+  claim every pilot in @conditions.pilots {
+    is_free_by(pilot, @sailed, @now + @conditions.rules.launch)
+  }
   claim are_piloted(@sailed, @conditions.pilots, @conditions.rules.launch)
+
+spec fn is_free_by(pilot: Pilot, sailed: [Passage], minute: Int) -> Bool {
+  pilot.position.free_at <= minute or any made in sailed { pilot.position.free_at == made.leaves() }
+}
 
 // Every ship had its pilot aboard, and a pilot's only other trips are by launch, at its real speed.
 pub spec fn are_piloted(passages: [Passage], pilots: [Pilot], launch: Span) -> Bool {
@@ -84,6 +92,29 @@ pub fn Channel.can_clear(self, passage: Passage) -> Bool {
   @now <= passage.enters
     and @has_room(passage)
     and @conditions.allow(@cleared[..place] + [passage] + @cleared[place..])
+}
+
+// No two turns share a minute, so adding one can't overfill a list.
+pub proof fn has_few_turns(channel: Channel) {
+  claim channel.cleared.size <= 1 << 33
+
+  prove every i in 0..channel.cleared.size { i <= channel.cleared[i].enters }
+
+  if channel.cleared.last() is some(last) { prove channel.cleared.size - 1 <= last.enters }
+}
+
+// The channel doesn't just refuse: a ship that's fit to go can be cleared behind all the others.
+pub proof fn clears_when_quiet(channel: Channel, passage: Passage) {
+  require channel.conditions.is_ready(passage.ship, passage.enters)
+  require channel.conditions.has_water(passage.ship, passage.enters)
+  require channel.conditions.pilots.get(passage.pilot)?.is_on_duty == true
+  require channel.now + 2 * channel.conditions.rules.launch <= passage.enters
+  require every other in channel.sailed + channel.cleared {
+    other.leaves() + max(channel.conditions.rules.launch, channel.conditions.rules.headway)
+      <= passage.enters
+  }
+
+  claim channel.can_clear(passage)
 }
 
 // Whether the ship could enter at this minute, if it had a pilot.
@@ -196,6 +227,9 @@ pub fn Channel.advance(edit self, until: Minute) {
   for id in 0..@conditions.pilots.size {
     invariant @conditions.is_updated(old @conditions, [])
     invariant have_worked(old @conditions.pilots, @conditions.pilots, @now, until)
+    invariant every pilot in @conditions.pilots {
+      is_free_by(pilot, @sailed, until + @conditions.rules.launch)
+    }
 
     next = @cleared.first_where(job => job.pilot == id)
     @conditions.pilots[id].wait(until, next, @conditions.rules.launch)

@@ -4,19 +4,45 @@
 // The ship that can enter soonest usually goes next. That forms convoys, since a ship can follow
 // another after a headway, while an opposing one has to wait for the channel to empty.
 import ./channel { Channel }
+import ./conditions { Conditions }
 import ./traffic { Passage, Ship }
 
 // A tide that closes this soon after the next ship is through is treated as at risk.
 const tide_margin_minutes = 120
 
+pub spec fn are_in_ready_order(known: Conditions, ships: [Ship]) -> Bool {
+  every j, later in ships {
+    every earlier in ships[..j] {
+      known.ready.get(earlier.id) is some(first)
+        and known.ready.get(later.id) is some(second)
+        and first <= second
+    }
+  }
+}
+
 // The first minute before `limit` at which any of these ships could enter. They have to be in the
 // order that they're ready, since a log may announce thousands long before they're due.
 pub fn first_opening(channel: Channel, ships: [Ship], limit: Int) -> Passage? {
+  proved require are_in_ready_order(channel.conditions, ships)
   claim if result is some(passage) { ships.has(passage.ship) and channel.can_clear(passage) }
+
+  claim every other: Passage {
+    if ships.has(other.ship) and other.enters < (result?.enters else limit) {
+      not channel.can_clear(other)
+    }
+  }
 
   if not channel.conditions.pilots.any(pilot => pilot.is_on_duty) { return none }
   for minute in channel.now..min(limit, channel.conditions.water.end()) {
-    for ship in ships {
+    invariant every other: Passage {
+      if ships.has(other.ship) and other.enters < minute { not channel.can_clear(other) }
+    }
+
+    for at, ship in ships {
+      invariant every other: Passage {
+        if ships[..at].has(other.ship) and other.enters == minute { not channel.can_clear(other) }
+      }
+
       if not channel.conditions.is_ready(ship, minute) { break }
       if channel.offer(ship, minute) is some(passage) { return passage }
     }

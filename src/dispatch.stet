@@ -1,7 +1,9 @@
 // The replacement for the old queue. It hears the log a minute at a time, and never looks ahead.
 part proofs/dispatch
 
-import ./channel { Channel, Withdrawal, are_piloted, is_explained }
+import ./channel {
+  Channel, Withdrawal, are_piloted, clears_when_quiet, has_few_turns, is_explained,
+}
 import ./conditions { Conditions }
 import ./convoys
 import ./crew
@@ -9,8 +11,8 @@ import ./heard { arrivals, latest_duty, latest_ready, latest_surge, news_in }
 import ./logbook { Logbook }
 import ./pilots { Pilot, Trip }
 import ./safety {
-  are_apart, could_be_staffed, gets_back, heard_by, holds_turn, is_on_duty, keep_their_shifts,
-  was_fit, was_unsafe,
+  are_apart, could_be_staffed, could_go, is_quiet, gets_back, heard_by, holds_turn, is_on_duty,
+  keep_their_shifts, was_fit, was_unsafe,
 }
 import ./scenario { Scenario }
 import ./traffic { Bulletin, News, Passage, Rules, Ship, has_turn, times_in }
@@ -34,6 +36,7 @@ type Dispatcher {
   claim @first_known.ready.is_empty() and @first_known.pilots.all(pilot => not pilot.is_on_duty)
   claim @channel.conditions.is_updated(@first_known, news_in(@heard))
   claim every bulletin in @heard { bulletin.at <= @channel.now }
+  claim convoys.are_in_ready_order(@channel.conditions, @waiting)
   claim every made in @channel.sailed {
     made.enters < @channel.now and was_fit(@heard, @first_known.water, @first_known.rules, made)
   }
@@ -75,6 +78,7 @@ fn Dispatcher.notice(self) -> Int {
 fn Dispatcher.clear_next(edit self) -> Bool {
   claim identical(@channel.conditions, old @channel.conditions)
   claim every turn in old @channel.cleared { @channel.cleared.has(turn) }
+  claim if result { not @channel.cleared.is_empty() }
 
   soonest =
     convoys.first_opening(@channel, @waiting, @channel.now + @notice() + 1) else return false
@@ -95,16 +99,40 @@ fn Dispatcher.advance(edit self, until: Minute) {
   @channel.advance(until)
 }
 
+// The ship is waiting, though nothing would stand in the way of this turn.
+spec fn Dispatcher.is_overdue(self, turn: Passage) -> Bool {
+  @waiting.has(turn.ship)
+    and turn.pilot < @first_known.pilots.size
+    and is_quiet(@heard, @channel.sailed + @channel.cleared, @first_known.rules, turn.enters)
+    and could_go(news_in(@heard), @first_known.water, @first_known.rules, turn)
+}
+
 // Makes every decision that falls before `until`.
 fn Dispatcher.run(edit self, until: Minute) {
   claim @channel.now == until
     and every turn in @channel.cleared { turn.leaves() < @first_known.water.end() }
+  claim every turn: Passage {
+    if turn.enters <= until and @is_overdue(turn) {
+      turn.enters < old @channel.now + 2 * @first_known.rules.launch
+    }
+  }
 
   while convoys.first_opening(@channel, @waiting, until + @notice()) is some(opening) {
     invariant every turn in old @channel.cleared { (@channel.sailed + @channel.cleared).has(turn) }
 
+    invariant @channel.now == old @channel.now or not @channel.cleared.is_empty()
+
     @advance(max(@channel.now, opening.enters - @notice()))
     if not @clear_next() { panic("an opening lasts until its notice is due") }
+  }
+
+  proof has_few_turns(@channel)
+  prove every turn: Passage {
+    if @is_overdue(turn) and old @channel.now + 2 * @first_known.rules.launch <= turn.enters {
+      @channel.can_clear(turn)
+    }
+  } by {
+    can_be_cleared(self, turn)
   }
 
   @advance(until)
@@ -242,9 +270,19 @@ pub fn replay(scenario: Scenario, water: Water) -> Replay {
       == Int(scenario.log.calls.any(call => call.ship == ship))
   }
 
+  // No ship is left waiting that could have gone once all was quiet.
+  claim every turn: Passage {
+    if result.waiting.has(turn.ship)
+        and turn.pilot < scenario.log.pilots.size
+        and is_quiet(scenario.log.bulletins, result.passages, scenario.rules, turn.enters) {
+      not could_go(news_in(scenario.log.bulletins), water, scenario.rules, turn)
+    }
+  }
+
   var dispatcher = Dispatcher(scenario, water)
   for at, bulletin in scenario.log.bulletins {
     invariant dispatcher.heard == scenario.log.bulletins[..at]
+    invariant at == 0 or dispatcher.channel.now == scenario.log.bulletins[at - 1].at
 
     proof announced_once_so_far(scenario.log, at)
     dispatcher.run(bulletin.at)

@@ -81,6 +81,7 @@ pub fn Pilot.take_through(edit self, passage: Passage, launch: Span) {
 pub fn Pilot.wait(edit self, until: Minute, next: Passage?, launch: Span) {
   proved require if next is some(job) { until <= job.enters and @position.can_meet(job, launch) }
   claim if next is some(job) { @position.can_meet(job, launch) }
+  claim @position.free_at <= until + launch or @position.free_at == old @position.free_at
   claim until <= @position.free_at and @is_on_duty == old @is_on_duty
   claim every trip in old @trips { @trips.has(trip) }
   claim every trip in @trips {

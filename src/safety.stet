@@ -98,3 +98,22 @@ pub spec fn was_unsafe(
     :no_pilot => not is_on_duty(heard, pilot) or any other in lost_turns { strands(other, lost) }
   }
 }
+
+// Nothing is left to hold up a ship at this minute: the log has ended, the channel is empty, and a
+// launch has had time to finish one crossing and make another.
+pub spec fn is_quiet(
+  bulletins: [Bulletin],
+  passages: [Passage],
+  rules: Rules,
+  minute: Int,
+) -> Bool {
+  settled = minute - max(2 * rules.launch, rules.headway)
+  (every bulletin in bulletins { bulletin.at <= settled })
+    and every made in passages { made.enters + made.ship.minutes <= settled }
+}
+
+pub spec fn could_go(heard: [News], water: Water, rules: Rules, turn: Passage) -> Bool {
+  is_ready(heard, turn.ship, turn.enters)
+    and floats(heard, water, rules, turn.ship, turn.enters)
+    and is_on_duty(heard, turn.pilot)
+}

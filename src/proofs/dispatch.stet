@@ -147,3 +147,14 @@ proof fn reasons_carry_over(
   require every lost in from { lost.reason == :no_pilot or to.has(lost) }
   claim every lost in from { was_unsafe(heard, first.water, first.rules, to, lost) }
 }
+
+proof fn can_be_cleared(dispatcher: Dispatcher, turn: Passage) {
+  require dispatcher.is_overdue(turn)
+  require dispatcher.channel.now + 2 * dispatcher.first_known.rules.launch <= turn.enters
+    or not dispatcher.channel.cleared.is_empty()
+  claim dispatcher.channel.can_clear(turn)
+
+  channel = dispatcher.channel
+  if channel.cleared.first() is some(first) { prove (channel.sailed + channel.cleared).has(first) }
+  clears_when_quiet(channel, turn)
+}
