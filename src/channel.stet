@@ -99,8 +99,6 @@ pub proof fn has_few_turns(channel: Channel) {
   claim channel.cleared.size <= 1 << 33
 
   prove every i in 0..channel.cleared.size { i <= channel.cleared[i].enters }
-
-  if channel.cleared.last() is some(last) { prove channel.cleared.size - 1 <= last.enters }
 }
 
 // The channel doesn't just refuse: a ship that's fit to go can be cleared behind all the others.

@@ -45,10 +45,6 @@ pub fn staff(conditions: Conditions, cleared: [Passage], extra: [Passage]) -> Li
   }
 
   for place in 0..plan.size {
-    invariant every ship: Ship {
-      times_in(plan, ship) == times_in(cleared, ship) + times_in(extra, ship)
-    }
-
     source = sources.first_where(each => each.serves == place) else panic("every passage is served")
     plan[place].pilot = match source.origin {
       :ashore(id) => id

@@ -120,8 +120,6 @@ fn Dispatcher.run(edit self, until: Minute) {
   while convoys.first_opening(@channel, @waiting, until + @notice()) is some(opening) {
     invariant every turn in old @channel.cleared { (@channel.sailed + @channel.cleared).has(turn) }
 
-    invariant @channel.now == old @channel.now or not @channel.cleared.is_empty()
-
     @advance(max(@channel.now, opening.enters - @notice()))
     if not @clear_next() { panic("an opening lasts until its notice is due") }
   }
@@ -147,7 +145,6 @@ fn Dispatcher.restore(edit self, withdrawn: [Passage]) {
   while @plan_with_more(withdrawn) is some(plan) {
     invariant every turn in old @channel.cleared { holds_turn(@channel.cleared, turn) }
 
-    proof counts_after_filter(@waiting, ship => not plan.any(turn => turn.ship == ship))
     prove every ship: Ship {
       plan.any(turn => turn.ship == ship) == (times_in(plan, ship) > 0)
     }

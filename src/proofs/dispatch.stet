@@ -14,8 +14,6 @@ proof fn counts_among_turns(turns: [Passage], keep: fn(Passage) -> Bool) {
 proof fn counts_in_slice(turns: [Passage], from: Int, to: Int) {
   require 0 <= from <= to <= turns.size
   claim every ship: Ship { times_in(turns[from..to], ship) <= times_in(turns, ship) }
-
-  prove turns == turns[..from] + turns[from..to] + turns[to..]
 }
 
 proof fn counts_of_withdrawn(withdrawn: [Withdrawal]) {
@@ -36,11 +34,6 @@ proof fn announced_once(log: Logbook, ship: Ship) {
   require log.is_consistent()
   claim arrivals(news_in(log.bulletins)).count_of(ship)
     == Int(log.calls.any(call => call.ship == ship))
-
-  ships = log.calls.map(call => call.ship)
-  prove every n in 0..=ships.size {
-    ships[..n].count_of(ship) == Int(ship.id < n and ships[ship.id] == ship)
-  }
 }
 
 proof fn announced_once_so_far(log: Logbook, at: Int) {
@@ -52,8 +45,6 @@ proof fn announced_once_so_far(log: Logbook, at: Int) {
   so_far = news_in(log.bulletins[..at]) + log.bulletins[at].news
   rest = news_in(log.bulletins[at + 1..])
   prove log.bulletins == log.bulletins[..at] + [log.bulletins[at]] + log.bulletins[at + 1..]
-  prove news_in(log.bulletins) == so_far + rest
-  prove arrivals(so_far + rest) == arrivals(so_far) + arrivals(rest)
   prove every ship: Ship { arrivals(so_far + rest).count_of(ship) <= 1 } by {
     announced_once(log, ship)
   }
@@ -66,10 +57,7 @@ proof fn latest_of_both(earlier: [News], later: [News]) {
       and latest_duty(earlier + later, id) == (latest_duty(later, id) else latest_duty(earlier, id))
   }
 
-  if not later.is_empty() {
-    latest_of_both(earlier, later[..later.size - 1])
-    prove (earlier + later)[..earlier.size + later.size - 1] == earlier + later[..later.size - 1]
-  }
+  if not later.is_empty() { latest_of_both(earlier, later[..later.size - 1]) }
 }
 
 proof fn all_is_heard(heard: [Bulletin]) {
@@ -129,11 +117,6 @@ proof fn log_explains(
 proof fn only_a_pilot_is_found(channel: Channel, withdrawn: [Withdrawal], lost: Withdrawal) {
   require is_explained(channel.conditions, withdrawn, lost)
   claim lost.reason == :no_pilot or not has_turn(channel.cleared, lost.turn)
-
-  prove every turn in channel.cleared {
-    channel.conditions.is_ready(turn.ship, turn.enters)
-      and channel.conditions.has_water(turn.ship, turn.enters)
-  }
 }
 
 // A reason stays true in any list that has all the ships that were held back.
