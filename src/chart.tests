@@ -19,6 +19,19 @@ test "a missed tide is drawn in the lane of the scheduler that missed it" {
   expect picture.contains("&lt;Deep&gt;") and not picture.contains("<Deep>")
 }
 
+test "a passage is drawn from its own end to the other, and so is a launch" {
+  picture = svg(comparison.compare(port_with([pilot(0, "Eve", "harbor"), arrive(0, "A", "sea")])))
+  expect picture.contains(
+    "<line x1='0' y1='80' x2='270' y2='0' stroke='{color(:legacy)}' stroke-width='2'"
+  )
+  expect picture.contains(
+    "<line x1='450' y1='80' x2='720' y2='0' stroke='{color(:replacement)}' stroke-width='2'"
+  )
+  expect picture.contains(
+    "<line x1='0' y1='0' x2='450' y2='80' stroke='{same_color}' stroke-width='1' stroke-dasharray='3'/>"
+  )
+}
+
 test "with nothing to show, there's still one sheet" {
   lines: List<Text> =
     each([], [arrive(0, "Late", "sea", 5000)], [arrive(0, "X", "harbor"), arrive(2000, "A", "sea")])

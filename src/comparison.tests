@@ -39,6 +39,16 @@ test "the old rota's pilot is reported if the launch couldn't have brought them"
   expect last_voyage([arrive(100, "A", "sea", 150)]).legacy.hazards == []
 }
 
+test "that launch can't leave before the pilot comes on duty, or has landed" {
+  (ready, hazards) = each((149, 1), (150, 0))
+  late_pilot = port_with([arrive(0, "A", "sea", ready), pilot(100, "Eve", "harbor")])
+  expect compare(late_pilot).voyages[0].legacy.hazards.size == hazards
+
+  second_ship =
+    port_with([pilot(0, "Ada", "sea"), arrive(0, "A", "sea", 70), arrive(0, "B", "sea", ready)])
+  expect compare(second_ship).voyages[1].legacy.hazards.size == hazards
+}
+
 test "the old queue keeps opposing ships apart too, and only a surge leaves one short" (seed: u64) {
   scenario = random_port(seed)
   voyages = compare(scenario).voyages

@@ -29,6 +29,14 @@ test "a full convoy gives way, but only if a ship is waiting at the other end" {
     == "A 0 Ada, B 10 Ben, C 20 Cy, X 60 Eve, D 100 Di"
 }
 
+test "ships that have already entered count toward a full convoy" {
+  pilots = ["Ada", "Ben", "Cy", "Di"].map(name => pilot(0, name, "sea"))
+  inbound = ["A", "B", "C", "D"].map(name => arrive(0, name, "sea"))
+  rules = Rules { ..usual_rules, launch: 1, notice: 1 }
+  expect run(pilots + inbound + [arrive(0, "X", "harbor")], rules)
+    == "A 0 Ada, B 10 Ben, C 20 Cy, X 60 Ada, D 100 Ada"
+}
+
 test "a ship whose tide is closing goes first, and one with time to spare doesn't" {
   expect staffed([arrive(430, "X", "harbor"), arrive(430, "Deep", "sea", draft: 11.7)])
     == "Deep 430 Ada, X 470 Eve"

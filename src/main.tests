@@ -156,6 +156,7 @@ test "the chart is saved, but never over an input" with scenarios {
     expect read_file("out.svg") is some(picture) and picture.contains("Iron Duchess")
     expect run_command("tides log --depth 9.5 --chart ./log")
       == CommandResult { exit_code: 1, stderr: "turns: ./log: the chart would replace an input\n" }
-    expect read_file("log") == example_log
+    expect run_command("tides log --depth 9.5 --chart tides").exit_code == 1
+    expect read_file("log") == example_log and read_file("tides") == example_tides
   })
 }
