@@ -11,7 +11,7 @@ import ./heard { arrivals, latest_duty, latest_ready, latest_surge, news_in }
 import ./logbook { Logbook }
 import ./pilots { Pilot, Trip }
 import ./safety {
-  are_apart, could_be_staffed, could_go, is_quiet, gets_back, heard_by, holds_turn, is_on_duty,
+  are_apart, could_be_staffed, could_go, gets_back, heard_by, holds_turn, is_on_duty, is_quiet,
   keep_their_shifts, was_fit, was_unsafe,
 }
 import ./scenario { Scenario }
@@ -21,7 +21,7 @@ import ./water { Water }
 
 pub data Replay {
   passages: List<Passage>,
-  waiting: List<Ship>,
+  waiting: List<Ship>,  // The ships that were left when the tide table ended.
   pilots: List<Pilot>,
   lost_turns: List<Withdrawal>,
 }
@@ -31,12 +31,14 @@ type Dispatcher {
   waiting: List<Ship> = [],  // The ships that aren't cleared, in the order that they're ready.
   lost_turns: List<Withdrawal> = [],
   heard: ProofOnly<List<Bulletin>> = proof_only([]),
-  first_known: ProofOnly<Conditions>,
+  first_known: ProofOnly<Conditions>,  // As they were before any news.
 }
   claim @first_known.ready.is_empty() and @first_known.pilots.all(pilot => not pilot.is_on_duty)
+  // The channel's record is just what the news so far has said.
   claim @channel.conditions.is_updated(@first_known, news_in(@heard))
   claim every bulletin in @heard { bulletin.at <= @channel.now }
   claim convoys.are_in_ready_order(@channel.conditions, @waiting)
+  // What has happened was right by what had been heard at the time, and no later news changes that.
   claim every made in @channel.sailed {
     made.enters < @channel.now and was_fit(@heard, @first_known.water, @first_known.rules, made)
   }
@@ -90,6 +92,7 @@ fn Dispatcher.clear_next(edit self) -> Bool {
   true
 }
 
+// Every ship that this sends in is fit to go by the log, since the channel's record matches it.
 fn Dispatcher.advance(edit self, until: Minute) {
   proof all_is_heard(@heard)
   prove every turn in @channel.cleared {
@@ -111,6 +114,8 @@ spec fn Dispatcher.is_overdue(self, turn: Passage) -> Bool {
 fn Dispatcher.run(edit self, until: Minute) {
   claim @channel.now == until
     and every turn in @channel.cleared { turn.leaves() < @first_known.water.end() }
+
+  // A ship is only left waiting if it's too soon to be sure of a pilot.
   claim every turn: Passage {
     if turn.enters <= until and @is_overdue(turn) {
       turn.enters < old @channel.now + 2 * @first_known.rules.launch
@@ -253,6 +258,7 @@ pub fn replay(scenario: Scenario, water: Water) -> Replay {
     was_fit(scenario.log.bulletins, water, scenario.rules, made)
   }
 
+  // With Pilot's own claims, these put each ship's pilot at its end.
   claim are_piloted(result.passages, result.pilots, scenario.rules.launch)
   claim keep_their_shifts(scenario.log, result.pilots)
   claim could_be_staffed(result.passages, scenario.rules)

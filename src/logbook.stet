@@ -153,6 +153,7 @@ pub fn parse(text: Str, first: Minute, last: Minute) -> Logbook {
       fail bad_line(line, "this is earlier than the line above")
     }
 
+    // These steps make the proof much quicker.
     spec earlier = news_in(bulletins)
     if latest != at { bulletins.push(Bulletin { at, news: [] }) }
     bulletins[bulletins.size - 1].news.push(news)

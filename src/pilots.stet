@@ -6,6 +6,10 @@ import ./units { Minute, Span }
 pub data Trip { from: End, starts: Int, ends: Int, ship: ShipId? }
 
 pub fn Trip.aboard(passage: Passage) -> Trip {
+  // The claims about pilots' trips use this, so they'd share a slip in it.
+  claim result.from == passage.ship.from and result.ship == passage.ship.id
+  claim result.starts == passage.enters and result.ends == passage.enters + passage.ship.minutes
+
   Trip {
     from: passage.ship.from,
     starts: passage.enters,

@@ -26,10 +26,15 @@ pub spec fn floats(heard: [News], water: Water, rules: Rules, ship: Ship, enters
 
 pub spec fn is_on_duty(heard: [News], pilot: PilotId) -> Bool { latest_duty(heard, pilot) == true }
 
-// By all that had been heard when it entered, the ship was ready and had its water.
+pub spec fn could_go(heard: [News], water: Water, rules: Rules, turn: Passage) -> Bool {
+  is_ready(heard, turn.ship, turn.enters)
+    and floats(heard, water, rules, turn.ship, turn.enters)
+    and is_on_duty(heard, turn.pilot)
+}
+
+// By all that had been heard when it entered, the ship was ready, and had its water and its pilot.
 pub spec fn was_fit(bulletins: [Bulletin], water: Water, rules: Rules, made: Passage) -> Bool {
-  heard = heard_by(bulletins, made.enters)
-  is_ready(heard, made.ship, made.enters) and floats(heard, water, rules, made.ship, made.enters)
+  could_go(heard_by(bulletins, made.enters), water, rules, made)
 }
 
 // The passages are in order, a headway apart at both ends. An opposing ship doesn't enter until a
@@ -110,10 +115,4 @@ pub spec fn is_quiet(
   settled = minute - max(2 * rules.launch, rules.headway)
   (every bulletin in bulletins { bulletin.at <= settled })
     and every made in passages { made.enters + made.ship.minutes <= settled }
-}
-
-pub spec fn could_go(heard: [News], water: Water, rules: Rules, turn: Passage) -> Bool {
-  is_ready(heard, turn.ship, turn.enters)
-    and floats(heard, water, rules, turn.ship, turn.enters)
-    and is_on_duty(heard, turn.pilot)
 }
