@@ -34,14 +34,26 @@ The tide table has `time,height` for each high and low water, and has to cover t
 | `surge` | surge | From now on, the water is this far above the table, or below it if negative. |
 
 ## What's proved and what's tested
-Proved of the new scheduler's channel (src/channel.stet), whichever ships it's asked to clear:
-- Opposing ships are never in the channel together.
-- Only cleared ships sail. By the latest news, every cleared ship has enough depth for each minute of its passage, and a pilot on duty who can be at its end in time.
-- Each of a pilot's trips starts where the last one ended, and after it.
-- Neither waiting nor clearing another ship costs a cleared ship its turn. News withdraws a turn only if the ship won't be ready, won't have the depth, or won't have its pilot.
+Proved of the passages that the new scheduler returns, for any log that's accepted (`replay` in src/dispatch.stet, in the terms of src/safety.stet):
+- Opposing ships are never in the channel together, and ships keep a headway apart.
+- By all that the log had said when it entered, each ship was ready, and had its draft and the under-keel clearance for every minute of its passage. A later surge can still catch it.
+- Each ship has a pilot aboard who was on duty when it entered. A pilot starts at the end that the log gives, is never in two places at once, and only changes ends aboard a ship or by a launch that takes its full time.
+- Each ship in the log sails once or is still waiting. None is left waiting that would have been ready, with water and a pilot on duty, once all was quiet. That's after the last event and the last passage, by two launch crossings or a headway, whichever is longer.
+- A cleared ship sails at its turn, or is listed as having lost it. It's only listed if the log shows that it won't be ready, that it won't have the depth, or that its pilot is off duty or was to come on a ship that's been held back. In that last case, the turn stays if the pilot can still get there.
 
-A ship that has lost its pilot gets its turn back if the pilots can be shared out again. Each such plan is checked at run time, and finding one is only tested, against trying every way.
+It's also proved that the port's rules and charted depth are read from the options as given.
 
-Also only tested: all the C code, including the depths that the proofs take as given; reading the files and recording the news; that no ship is forgotten or sent early; the choice of convoys; and the report and the chart. That no ship is sent twice is checked on every run.
+The proofs stop there. They take the depths from the C code and the events from the log's parser as given, and they're about replays that finish. They don't rule out a crash or a hang, and don't say that a ship goes as early as it could.
 
-A year of 50 ships a day takes a few seconds. Time grows with the backlog, to about a minute if 900 of those ships can never go.
+**Checked on every run:** a ship that has lost its pilot gets its turn back if the pilots can be shared out again, and each such plan is checked for safety before it's used. So is that the old queue sends no ship twice.
+
+**Only tested,** with examples and, where it says so, on random ports with their own tides, dates and rules:
+- The depths, against a plain rule of twelfths on random tables.
+- The old queue. On random ports it keeps ships apart, ready and afloat, and leaves none behind.
+- The choice of convoys, against a plain model on random ports with pilots to spare. With few pilots there are only examples.
+- That pilots are shared out again whenever they can be, against trying every way.
+- That the scheduler's passages reach the report, with their waits, missed tides and surges, against a plain count on random ports.
+- That the options reach both schedulers, by running the command on examples and random ports.
+- Reading the files, the old passages with a pilot at the wrong end, the report's text and the chart.
+
+A year of 50 ships a day takes about ten seconds. Time grows with the backlog, to about a minute if 900 of those ships can never go.
