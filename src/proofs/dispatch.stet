@@ -45,9 +45,7 @@ proof fn announced_once_so_far(log: Logbook, at: Int) {
   so_far = news_in(log.bulletins[..at]) + log.bulletins[at].news
   rest = news_in(log.bulletins[at + 1..])
   prove log.bulletins == log.bulletins[..at] + [log.bulletins[at]] + log.bulletins[at + 1..]
-  prove every ship: Ship { arrivals(so_far + rest).count_of(ship) <= 1 } by {
-    announced_once(log, ship)
-  }
+  prove every ship: Ship { arrivals(so_far + rest).count_of(ship) <= 1 }
 }
 
 proof fn latest_of_both(earlier: [News], later: [News]) {
