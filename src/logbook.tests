@@ -57,3 +57,9 @@ test "a mistake is refused with its line" {
     "@01:00,pilot,Ada,sea,,,,\n@01:00,arrive,Tern,sea,6,30,@02:00,\n{line}"
   ) fails rows.BadInput { message: "line 4: {message}" }
 }
+
+test "a file without the log's header is refused, even if it has no other lines" {
+  text =
+    each("", "export failed\n", "time,height\n", "0000-01-01 00:10,arrive,Tern,harbor,6,30,,\n")
+  expect parse(text, 0, 600) fails rows.BadInput { .. }
+}
