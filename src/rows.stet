@@ -11,11 +11,13 @@ pub fn bad_line(line: Int, message: Str) -> BadInput {
 // Returns each row after the header, with the number of its line.
 pub fn decode<T: csv.Csv + Owned>(text: Str) -> List<(Int, T)> {
   var rows = List<(Int, T)>()
+  options = csv.RecordOptions { trim_cells: true }
   {
     var reader = csv.named_reader(text, ',')
-    while reader.next() {
-      rows.push((reader.line, reader.decode<T>(csv.RecordOptions { trim_cells: true })))
-    }
+    while reader.next() { rows.push((reader.line, reader.decode<T>(options))) }
+
+    // A Reader only checks the header as it decodes a row, but csv.decode always does.
+    if rows.is_empty() { _ = csv.decode<T>(text, ',', options) }
   } catch e {
     fail BadInput { message: "{e}" }
   }
