@@ -1,4 +1,4 @@
-import ./samples { arrive, delay, pilot, port_with, random_port, surge }
+import ./samples { arrive, delay, off, on, pilot, port_with, random_port, surge }
 
 fn last_voyage(lines: [Text]) -> Voyage {
   voyages = compare(port_with([pilot(0, "Eve", "harbor"), pilot(0, "Ada", "sea")] + lines)).voyages
@@ -47,6 +47,17 @@ test "that launch can't leave before the pilot comes on duty, or has landed" {
   second_ship =
     port_with([pilot(0, "Ada", "sea"), arrive(0, "A", "sea", 70), arrive(0, "B", "sea", ready)])
   expect compare(second_ship).voyages[1].legacy.hazards.size == hazards
+}
+
+test "nor can it leave while the pilot is off duty" {
+  (goes_off, ready, hazards) = each((10, 100, 1), (10, 149, 1), (10, 150, 0), (11, 100, 0))
+  scenario = port_with([
+    pilot(0, "Eve", "harbor"),
+    arrive(10, "A", "sea", ready),
+    off(goes_off, "Eve"),
+    on(100, "Eve"),
+  ])
+  expect compare(scenario).voyages[0].legacy.hazards.size == hazards
 }
 
 test "the old queue keeps opposing ships apart too, and only a surge leaves one short" (seed: u64) {
