@@ -139,3 +139,32 @@ test "each ship's passage, wait, missed tides and surge agree with a plain count
     }
   }
 }
+
+fn is_on_duty(log: Logbook, id: Int, minute: Int) -> Bool {
+  var is_on = false
+  for bulletin in log.bulletins {
+    for news in bulletin.news {
+      if bulletin.at <= minute and news is :duty(which, state) and which == id { is_on = state }
+    }
+  }
+
+  is_on
+}
+
+test "an old passage is reported just if its pilot had no way to be there" (seed: u64) {
+  scenario = random_port(seed)
+  voyages = compare(scenario).voyages
+  passages = old_harbor.replay(scenario)
+  for i, made in passages {
+    voyage = voyages[made.ship.id]
+    previous = passages[..i].last_where(job => job.pilot == made.pilot)
+    end = previous?.ship.from.other() else scenario.log.pilots[made.pilot].end
+    sent_for = max(previous?.leaves() else 0, voyage.call.announced)
+    could_cross = any minute in sent_for..=made.enters - scenario.rules.launch {
+      is_on_duty(scenario.log, made.pilot, minute)
+    }
+
+    expect voyage.legacy.hazards.has(:pilot_elsewhere)
+      == (end != made.ship.from and not could_cross)
+  }
+}
