@@ -127,17 +127,43 @@ fn missed_tides(call: Call, water: Water, needed: Meters, waited_until: Int) -> 
 }
 
 // The old module's ships whose pilots couldn't have reached them, even by a launch that left as
-// soon as the ship was announced.
+// soon as the ship was announced and the pilot was on duty.
 fn unstaffed(scenario: Scenario, passages: [Passage]) -> List<ShipId> {
   var positions =
     scenario.log.pilots.map(pilot => Position { end: pilot.end, free_at: pilot.since })
+  shifts = duty_changes(scenario.log)
   var ships = List<ShipId>()
   for passage in passages {
     edit position = positions[passage.pilot]
-    position.free_at = max(position.free_at, scenario.log.calls[passage.ship.id].announced)
+    sent_for = max(position.free_at, scenario.log.calls[passage.ship.id].announced)
+    position.free_at = next_on_duty(shifts[passage.pilot], sent_for)
+      else panic("the old queue only uses pilots who are on duty")
     if not position.can_meet(passage, scenario.rules.launch) { ships.push(passage.ship.id) }
     position = Position.after(passage)
   }
 
   ships
+}
+
+// For each pilot, whether they were on duty after each minute's news of them, in order of time.
+fn duty_changes(log: Logbook) -> List<Map<Minute, Bool>> {
+  var changes = List.filled(log.pilots.size, Map<Minute, Bool>())
+  for bulletin in log.bulletins {
+    for news in bulletin.news {
+      if news is :duty(pilot, is_on) { changes[pilot][bulletin.at] = is_on }
+    }
+  }
+
+  changes
+}
+
+// The first minute, from this one on, at which a pilot is on duty.
+fn next_on_duty(changes: Map<Minute, Bool>, minute: Int) -> Int? {
+  var first: Int? = none
+  for at, is_on in changes {
+    if at > minute and first is not none { break }
+    first = if is_on { max(at, minute) } else { none }
+  }
+
+  first
 }
