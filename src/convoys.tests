@@ -29,6 +29,23 @@ test "a closing tide goes first within two hours, or within the launch's time if
   expect turns(scenario, passages(scenario)) == expected
 }
 
+// Deep can only enter from 340 to 350. A is out of its way by then, but X wouldn't be.
+test "a ship that's moved up gives way to a closing tide too" {
+  (convoy, draft): (Int, Meters) = each(
+    (1, 5),     // X is moved up because the convoy is full.
+    (3, 11.7),  // X is moved up for its own tide, which closes later than Deep's.
+  )
+  lines = [
+    arrive(0, "Deep", "sea", draft: 12.5),
+    arrive(0, "First", "sea", 200),
+    arrive(0, "A", "sea", 300),
+    arrive(0, "X", "harbor", 310, draft, minutes: 60),
+  ]
+  pilots = ["Ada", "Ben", "Cy"].map(name => pilot(0, name, "sea"))
+  scenario = port_with(pilots + lines, Rules { ..usual_rules, convoy })
+  expect turns(scenario, passages(scenario)) == "First 200 Ada, A 300 Cy, Deep 340 Ben, X 380 Ada"
+}
+
 data Turn { ship: Ship, enters: Int }
 
 fn Turn.leaves(self) -> Int { @enters + @ship.minutes }
