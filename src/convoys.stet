@@ -6,6 +6,7 @@
 import ./channel { Channel }
 import ./conditions { Conditions }
 import ./traffic { Passage, Ship }
+import ./units { Minute }
 
 // A tide that closes this soon after the next ship is through is treated as at risk.
 const tide_margin_minutes = 120
@@ -51,9 +52,29 @@ pub fn first_opening(channel: Channel, ships: [Ship], limit: Int) -> Passage? {
   none
 }
 
+// Whether the ship could put off this passage until then, and still go on the same tide.
+spec fn can_wait(known: Conditions, passage: Passage, until: Int) -> Bool {
+  every minute: Minute {
+    if passage.enters <= minute <= until { known.has_water(passage.ship, minute) }
+  }
+}
+
 // Decides whether `soonest` gives way. `waiting` begins with the ship that has waited longest.
 pub fn choose(channel: Channel, waiting: [Ship], soonest: Passage) -> Passage {
-  claim result == soonest or (waiting.has(result.ship) and channel.can_clear(result))
+  proved require are_in_ready_order(channel.conditions, waiting)
+  proved require waiting.has(soonest.ship) and channel.can_clear(soonest)
+  claim waiting.has(result.ship) and channel.can_clear(result)
+
+  // No ship's tide closes while the channel is given to one that could have waited longer.
+  claim every other: Passage {
+    every minute in other.enters..=result.leaves() + channel.conditions.rules.headway {
+      if waiting.has(other.ship)
+          and channel.can_clear(other)
+          and can_wait(channel.conditions, result, minute) {
+        can_wait(channel.conditions, other, minute)
+      }
+    }
+  }
 
   rules = channel.conditions.rules
   free_again = soonest.leaves() + rules.headway
