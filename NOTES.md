@@ -25,6 +25,7 @@ The new scheduler:
 - It clears a ship once one could enter within `--notice`, or within `--launch` if that's longer.
 - The ship that can enter soonest goes next, and a tie goes to the one that was ready first. It gives way to a ship that could enter before it's through and whose tide closes within two hours after that, or within the launch's time if that's longer.
 - After `--convoy` ships one way, a waiting ship at the other end goes next. A closing tide can make a convoy longer.
+- A ship that's moved up for either reason gives way to a closing tide in the same way. The tide that closes first wins.
 - The launch is always available, doesn't block the channel, leaves as late as it can, and doesn't turn back.
 - A ship that loses its turn waits with the others, by the time that it's ready.
 

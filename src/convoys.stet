@@ -59,42 +59,90 @@ spec fn can_wait(known: Conditions, passage: Passage, until: Int) -> Bool {
   }
 }
 
+// No ship's tide closes while the channel is given to one that could have waited longer.
+spec fn spares_tides(channel: Channel, waiting: [Ship], chosen: Passage) -> Bool {
+  every other: Passage {
+    every minute in other.enters..=chosen.leaves() + channel.conditions.rules.headway {
+      if waiting.has(other.ship)
+          and channel.can_clear(other)
+          and can_wait(channel.conditions, chosen, minute) {
+        can_wait(channel.conditions, other, minute)
+      }
+    }
+  }
+}
+
 // Decides whether `soonest` gives way. `waiting` begins with the ship that has waited longest.
 pub fn choose(channel: Channel, waiting: [Ship], soonest: Passage) -> Passage {
   proved require are_in_ready_order(channel.conditions, waiting)
   proved require waiting.has(soonest.ship) and channel.can_clear(soonest)
   claim waiting.has(result.ship) and channel.can_clear(result)
+  claim spares_tides(channel, waiting, result)
 
-  // No ship's tide closes while the channel is given to one that could have waited longer.
+  var chosen = soonest
+  var next = most_urgent(channel, waiting, soonest) else other_ends_turn(channel, waiting, soonest)
+
+  // A ship that's moved up may be in the channel for longer, and put other tides at risk. This
+  // ends, since each ship is among its own rivals, and so only gives way to a more urgent one.
+  while next is some(moved_up) and moved_up != chosen {
+    chosen = moved_up
+    next = most_urgent(channel, waiting, chosen)
+  }
+
+  chosen
+}
+
+// The first opening of each ship that could enter before this passage is out of the way.
+fn rivals(channel: Channel, waiting: [Ship], passage: Passage) -> List<Passage> {
+  proved require are_in_ready_order(channel.conditions, waiting)
+  claim every rival in result { waiting.has(rival.ship) and channel.can_clear(rival) }
   claim every other: Passage {
-    every minute in other.enters..=result.leaves() + channel.conditions.rules.headway {
-      if waiting.has(other.ship)
-          and channel.can_clear(other)
-          and can_wait(channel.conditions, result, minute) {
-        can_wait(channel.conditions, other, minute)
-      }
+    if waiting.has(other.ship)
+        and channel.can_clear(other)
+        and other.enters < passage.leaves() + channel.conditions.rules.headway {
+      any rival in result { rival.ship == other.ship and rival.enters <= other.enters }
     }
   }
 
-  rules = channel.conditions.rules
-  free_again = soonest.leaves() + rules.headway
+  free_again = passage.leaves() + channel.conditions.rules.headway
   due = waiting.partition_point(ship => channel.conditions.ready[ship.id] < free_again)
-  rivals = waiting[..due].filter_map(ship => first_opening(channel, [ship], free_again))
+  waiting[..due].filter_map(ship => first_opening(channel, [ship], free_again))
+}
 
-  at_risk_until = free_again + max(tide_margin_minutes, rules.launch)
-  if rivals.min_by(rival => tide_closes(channel, rival, at_risk_until)) is some(urgent)
-      and tide_closes(channel, urgent, at_risk_until) < at_risk_until {
-    return urgent
-  }
+// Of the rivals whose tides this passage puts at risk, the one whose tide closes first.
+fn most_urgent(channel: Channel, waiting: [Ship], passage: Passage) -> Passage? {
+  proved require are_in_ready_order(channel.conditions, waiting)
+  claim if result is some(urgent) { waiting.has(urgent.ship) and channel.can_clear(urgent) }
+  claim if (result else passage) == passage { spares_tides(channel, waiting, passage) }
 
-  if not is_convoy_full(channel, soonest) { return soonest }
-  rivals.filter(rival => rival.ship.from != soonest.ship.from).min_by(rival => rival.enters)
-    else soonest
+  rules = channel.conditions.rules
+  at_risk_until = passage.leaves() + rules.headway + max(tide_margin_minutes, rules.launch)
+  urgent = try rivals(channel, waiting, passage)
+    .min_by(rival => tide_closes(channel, rival, at_risk_until))
+  if tide_closes(channel, urgent, at_risk_until) < at_risk_until { urgent } else { none }
+}
+
+// The opposing ship that goes instead, if this passage would follow a full convoy.
+fn other_ends_turn(channel: Channel, waiting: [Ship], passage: Passage) -> Passage? {
+  proved require are_in_ready_order(channel.conditions, waiting)
+  claim if result is some(opposing) { waiting.has(opposing.ship) and channel.can_clear(opposing) }
+
+  if not is_convoy_full(channel, passage) { return none }
+  rivals(channel, waiting, passage)
+    .filter(rival => rival.ship.from != passage.ship.from)
+    .min_by(rival => rival.enters)
 }
 
 // The first minute at which it would be too late to enter on this tide, or `limit` if that's
 // sooner.
 fn tide_closes(channel: Channel, passage: Passage, limit: Int) -> Int {
+  claim result <= limit
+  claim every minute: Int {
+    if minute < limit {
+      can_wait(channel.conditions, passage, minute) == (minute < result)
+    }
+  }
+
   for minute in passage.enters..limit {
     if not channel.conditions.has_water(passage.ship, minute) { return minute }
   }

@@ -96,19 +96,29 @@ fn Model.closes(self, turn: Turn) -> Int {
   minute
 }
 
+fn Model.urgent(self, now: Int, instead_of: Turn) -> Turn? {
+  through = instead_of.leaves() + @rules.headway
+  at_risk = @chances(now, through).filter(turn => @closes(turn) - through < max(120, @rules.launch))
+  at_risk.min_by(turn => @closes(turn))
+}
+
 fn Model.next_turn(self, now: Int) -> Turn? {
+  var turn = try @first_choice(now)
+  for _ in @waiting { turn = @urgent(now, turn) else break }
+  turn
+}
+
+fn Model.first_choice(self, now: Int) -> Turn? {
   soonest =
     try @chances(now, now + max(@rules.notice, @rules.launch) + 1).min_by(turn => turn.enters)
-  through = soonest.leaves() + @rules.headway
-  rivals = @chances(now, through)
-  at_risk = rivals.filter(turn => @closes(turn) - through < max(120, @rules.launch))
-  if at_risk.min_by(turn => @closes(turn)) is some(urgent) { return urgent }
+  if @urgent(now, soonest) is some(urgent) { return urgent }
 
   var convoy = 0
   for turn in @turns.filter(turn => turn.enters < soonest.enters).sorted_by(turn => turn.enters) {
     convoy = if turn.ship.from == soonest.ship.from { convoy + 1 } else { 0 }
   }
 
+  rivals = @chances(now, soonest.leaves() + @rules.headway)
   opposing = rivals.filter(turn => turn.ship.from != soonest.ship.from).min_by(turn => turn.enters)
   if convoy >= @rules.convoy and opposing is some(turn) { turn } else { soonest }
 }
