@@ -132,6 +132,13 @@ test "a turn is only lost if the delayed ship can't bring its pilot in time" {
   expect "{result.lost_turns.map(withdrawal => withdrawal.reason)}" == lost
 }
 
+test "the delayed ship brings that pilot, even if a third ship wants the channel or the pilot" {
+  lines = [pilot(0, "Ada", "sea"), arrive(0, "A", "sea", 20), arrive(0, "X", "harbor", 70)]
+  third = each(arrive(10, "B", "sea", minutes: 70), arrive(0, "B", "sea", 110))
+  expect run(lines + [third, delay(10, "A", 25)], Rules { ..usual_rules, launch: 120 })
+    == "A 25 Ada, X 70 Ada, B 110 Ada"
+}
+
 test "a turn is only lost to a delay, to low water, or if no pilots could cover it" (seed: u64) {
   scenario = random_port(seed)
   var dispatcher = Dispatcher(scenario, Water.from_table(scenario.tides, scenario.charted))
