@@ -1,7 +1,9 @@
+import random
 import ./samples {
   arrive, can_be_staffed, delay, off, on, pilot, port_with, random_port, surge, turns, usual_rules,
 }
 import ./traffic { Rules }
+import ./units { Meters }
 
 fn replayed(scenario: Scenario) -> Replay {
   replay(scenario, Water.from_table(scenario.tides, scenario.charted))
@@ -157,6 +159,73 @@ test "a turn is only lost to a delay, to low water, or if no pilots could cover 
         dispatcher.channel.conditions,
         before.filter(other => other == turn or kept.has(other)),
       )
+    }
+  }
+}
+
+// A run of turns for few pilots, who can seldom wait for the launch, and then bad news at
+// minute 10.
+fn upset_port(seed: u64) -> Scenario {
+  var rng = random.new(seed)
+  ends = ["sea", "harbor"]
+  pilots = 1 + rng.below(3)
+  ready = List.filled_by(3 + rng.below(4), _ => 10 + rng.below(150))
+  var lines = List.filled_by(pilots, id => pilot(0, "p{id}", ends[rng.below(2)]))
+  for id, at in ready {
+    draft: Meters = if rng.below(4) == 0 { 9 } else { 5 }
+    lines.push(arrive(0, "s{id}", ends[rng.below(2)], at, draft, minutes: 5 + rng.below(25)))
+  }
+
+  for id, at in ready {
+    if rng.below(4) == 0 { lines.push(delay(10, "s{id}", at + rng.below(30))) }
+  }
+
+  for id in 1..pilots {
+    if rng.below(3) == 0 { lines.push(off(10, "p{id}")) }
+  }
+
+  if rng.below(4) == 0 { lines.push(surge(10, -0.3)) }
+  lines.push(arrive(10, "newcomer", ends[rng.below(2)], minutes: 5 + rng.below(90)))
+  port_with(lines, Rules { ..usual_rules, launch: 40 + rng.below(160), notice: 200 })
+}
+
+// Whether these passages could all be made safely, with any pilots.
+fn is_possible(known: Conditions, passages: [Passage]) -> Bool {
+  plan = passages.sorted_by(passage => passage.enters)
+  for i in 1..plan.size {
+    (ahead, behind) = (plan[i - 1], plan[i])
+    gap = if ahead.ship.from == behind.ship.from {
+      min(behind.enters - ahead.enters, behind.leaves() - ahead.leaves())
+    } else {
+      behind.enters - ahead.leaves()
+    }
+
+    if gap < known.rules.headway { return false }
+  }
+
+  can_be_staffed(known, plan)
+}
+
+test "no turn is lost that other lost turns, or a ship that's held back, could save" (seed: u64) {
+  scenario = upset_port(seed)
+  var dispatcher = Dispatcher(scenario, Water.from_table(scenario.tides, scenario.charted))
+  dispatcher.hear(scenario.log.bulletins[0].news)
+  dispatcher.run(10)
+  before = dispatcher.channel.cleared
+  dispatcher.hear(scenario.log.bulletins[1].news)
+
+  known = dispatcher.channel.conditions
+  kept = before.filter(turn => has_turn(dispatcher.channel.cleared, turn))
+  stranded = dispatcher.lost_turns.filter(lost => lost.reason == :no_pilot).map(lost => lost.turn)
+  var groups: List<List<Passage>> = [[]]
+  for turn in stranded { groups += groups.map(group => group + [turn]) }
+  for group in groups[1..] { expect not is_possible(known, kept + group) }
+
+  for held in dispatcher.lost_turns.filter(lost => lost.reason != :no_pilot) {
+    for turn in stranded {
+      for enters in 10..400 {
+        expect not is_possible(known, kept + [turn, Passage { ..held.turn, enters }])
+      }
     }
   }
 }
