@@ -27,7 +27,7 @@ The new scheduler:
 - After `--convoy` ships one way, a waiting ship at the other end goes next. A closing tide can make a convoy longer.
 - A ship that's moved up for either reason gives way to a closing tide in the same way. The tide that closes first wins.
 - The launch is always available, doesn't block the channel, leaves as late as it can, and doesn't turn back.
-- A ship that loses its turn waits with the others, by the time that it's ready.
+- A ship that loses its turn waits with the others, by the time that it's ready. But one that's held back by a delay or low water is cleared again first, if carrying a pilot across would save another ship's turn.
 
 The report:
 - A passage differs if its entry time does. A different pilot alone doesn't count.

@@ -64,6 +64,10 @@ fn follows(ahead: Passage, behind: Passage, headway: Span) -> Bool {
   }
 }
 
+pub fn keep_apart(a: Passage, b: Passage, headway: Span) -> Bool {
+  follows(a, b, headway) or follows(b, a, headway)
+}
+
 spec fn in_order(passages: [Passage], headway: Span) -> Bool {
   every j in 0..passages.size {
     every i in 0..j { follows(passages[i], passages[j], headway) }
@@ -79,7 +83,7 @@ pub fn Channel.new(rules: Rules, take water: Water, pilots_at: [End]) -> Channel
 fn Channel.has_room(self, passage: Passage) -> Bool {
   headway = @conditions.rules.headway
   if @sailed.last() is some(last) and not follows(last, passage, headway) { return false }
-  @cleared.all(other => follows(other, passage, headway) or follows(passage, other, headway))
+  @cleared.all(other => keep_apart(other, passage, headway))
 }
 
 fn Channel.place_in_line(self, enters: Minute) -> Size {

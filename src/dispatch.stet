@@ -2,7 +2,7 @@
 part proofs/dispatch
 
 import ./channel {
-  Channel, Withdrawal, are_piloted, clears_when_quiet, has_few_turns, is_explained,
+  Channel, Withdrawal, are_piloted, clears_when_quiet, has_few_turns, is_explained, keep_apart,
 }
 import ./conditions { Conditions }
 import ./convoys
@@ -142,12 +142,12 @@ fn Dispatcher.run(edit self, until: Minute) {
 }
 
 // Gives back the turns that only lack a pilot, if pilots can be found.
-fn Dispatcher.restore(edit self, withdrawn: [Passage]) {
+fn Dispatcher.restore(edit self, withdrawn: [Passage], held_back: [Passage]) {
   proved require every ship: Ship { times_in(withdrawn, ship) <= 1 }
   claim identical(@channel.conditions, old @channel.conditions)
   claim every turn in old @channel.cleared { holds_turn(@channel.cleared, turn) }
 
-  while @plan_with_more(withdrawn) is some(plan) {
+  while @plan_with_more(withdrawn, held_back) is some(plan) {
     invariant every turn in old @channel.cleared { holds_turn(@channel.cleared, turn) }
 
     prove every ship: Ship {
@@ -161,15 +161,17 @@ fn Dispatcher.restore(edit self, withdrawn: [Passage]) {
   }
 }
 
+spec fn Dispatcher.only_adds_waiting_ships(self, plan: [Passage]) -> Bool {
+  every ship: Ship {
+    0 <= times_in(plan, ship) - times_in(@channel.cleared, ship) <= @waiting.count_of(ship)
+  }
+}
+
 // A plan that restores the earliest of these turns that it can. Several in a row may fit where one
 // alone doesn't, as when the second brings a pilot back for a later job.
-fn Dispatcher.plan_with_more(self, withdrawn: [Passage]) -> List<Passage>? {
+fn Dispatcher.plan_with_more(self, withdrawn: [Passage], held_back: [Passage]) -> List<Passage>? {
   proved require every ship: Ship { times_in(withdrawn, ship) <= 1 }
-  claim if result is some(plan) {
-    every ship: Ship {
-      0 <= times_in(plan, ship) - times_in(@channel.cleared, ship) <= @waiting.count_of(ship)
-    }
-  }
+  claim if result is some(plan) { @only_adds_waiting_ships(plan) }
 
   turns =
     withdrawn.filter(turn => @waiting.has(turn.ship) and @channel.is_open(turn.ship, turn.enters))
@@ -186,6 +188,36 @@ fn Dispatcher.plan_with_more(self, withdrawn: [Passage]) -> List<Passage>? {
     for last in first..turns.size {
       proof counts_in_slice(turns, first, last + 1)
       if crew.staff(@channel.conditions, @channel.cleared, turns[first..=last]) is some(plan) {
+        return plan
+      }
+    }
+  }
+
+  for turn in turns {
+    for held in held_back {
+      if @plan_with_late_ship(turn, held) is some(plan) { return plan }
+    }
+  }
+
+  none
+}
+
+// A plan that restores a turn by giving a later one to a ship that was held back, so that it still
+// carries a pilot across. That only helps if it's in time for a job that the launch would miss.
+fn Dispatcher.plan_with_late_ship(self, turn: Passage, held: Passage) -> List<Passage>? {
+  proved require @waiting.has(turn.ship)
+  claim if result is some(plan) { @only_adds_waiting_ships(plan) }
+
+  if held.ship == turn.ship or not @waiting.has(held.ship) { return none }
+
+  rules = @channel.conditions.rules
+  jobs = (@channel.cleared + [turn]).filter(job => job.ship.from != held.ship.from)
+  for job in jobs.sorted_by(each => each.enters) {
+    for enters in max(@channel.now, job.enters - rules.launch)..job.enters {
+      late = Passage { ..held, enters }
+      if keep_apart(late, turn, rules.headway)
+          and @channel.is_open(late.ship, enters)
+          and crew.staff(@channel.conditions, @channel.cleared, [turn, late]) is some(plan) {
         return plan
       }
     }
@@ -222,19 +254,20 @@ fn Dispatcher.hear(edit self, news: [News]) {
   @waiting.extend(withdrawn.map(withdrawal => withdrawal.turn.ship))
   @waiting.sort_by(ship => (@channel.conditions.ready[ship.id], ship.id))
 
-  // A ship that's rescheduled may yet bring a pilot over in time, so try again after each one.
+  // Any ship that's cleared may yet bring a pilot over in time, so try again after each one.
   turns = withdrawn.map(withdrawal => withdrawal.turn)
+  held_back = withdrawn.filter(lost => lost.reason != :no_pilot).map(lost => lost.turn)
   spec kept = @channel.cleared
   prove every turn in old @channel.cleared {
     kept.has(turn) or any lost in withdrawn { lost.turn == turn }
   }
 
-  @restore(turns)
+  @restore(turns, held_back)
   while @clear_next() {
     invariant identical(@channel.conditions, known)
     invariant every turn in kept { holds_turn(@channel.cleared, turn) }
 
-    @restore(turns)
+    @restore(turns, held_back)
   }
 
   prove every lost in withdrawn {
