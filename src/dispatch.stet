@@ -11,8 +11,8 @@ import ./heard { arrivals, latest_duty, latest_ready, latest_surge, news_in }
 import ./logbook { Logbook }
 import ./pilots { Pilot, Trip }
 import ./safety {
-  are_apart, could_be_staffed, could_go, gets_back, heard_by, holds_turn, is_on_duty, is_quiet,
-  keep_their_shifts, was_fit, was_unsafe,
+  are_apart, could_be_staffed, could_go, gets_back, heard_by, holds_turn, is_accounted_for,
+  is_on_duty, is_quiet, keep_their_shifts, was_fit, was_unsafe,
 }
 import ./scenario { Scenario }
 import ./traffic { Bulletin, News, Passage, Rules, Ship, has_turn, times_in }
@@ -24,6 +24,7 @@ pub data Replay {
   waiting: List<Ship>,  // The ships that were left when the tide table ended.
   pilots: List<Pilot>,
   lost_turns: List<Withdrawal>,
+  promised: ProofOnly<List<Passage>>,  // The turns that ships held, each time that news came.
 }
 
 type Dispatcher {
@@ -296,6 +297,8 @@ pub fn replay(scenario: Scenario, water: Water) -> Replay {
   claim keep_their_shifts(scenario.log, result.pilots)
   claim could_be_staffed(result.passages, scenario.rules)
 
+  // A cleared ship keeps its turn, or is listed with a reason that the log bears out.
+  claim every turn in result.promised { is_accounted_for(result.passages, result.lost_turns, turn) }
   claim every lost in result.lost_turns {
     was_unsafe(scenario.log.bulletins, water, scenario.rules, result.lost_turns, lost)
   }
@@ -316,12 +319,21 @@ pub fn replay(scenario: Scenario, water: Water) -> Replay {
   }
 
   var dispatcher = Dispatcher(scenario, water)
+  spec var promised: [Passage] = []
   for at, bulletin in scenario.log.bulletins {
     invariant dispatcher.heard == scenario.log.bulletins[..at]
     invariant at == 0 or dispatcher.channel.now == scenario.log.bulletins[at - 1].at
+    invariant every turn in promised {
+      is_accounted_for(
+        dispatcher.channel.sailed + dispatcher.channel.cleared,
+        dispatcher.lost_turns,
+        turn,
+      )
+    }
 
     proof announced_once_so_far(scenario.log, at)
     dispatcher.run(bulletin.at)
+    spec promised += dispatcher.channel.cleared
     dispatcher.hear(bulletin.news)
   }
 
@@ -343,5 +355,6 @@ pub fn replay(scenario: Scenario, water: Water) -> Replay {
     waiting: dispatcher.waiting,
     pilots: dispatcher.channel.conditions.pilots,
     lost_turns: dispatcher.lost_turns,
+    promised: proof_only(promised),
   }
 }

@@ -129,5 +129,7 @@ test "a replay is the same when it's run minute by minute" (seed: u64) {
   ticking.log.bulletins =
     List.filled_by(last - first + 1, i => Bulletin { at: first + i, news: [] })
   for bulletin in scenario.log.bulletins { ticking.log.bulletins[bulletin.at - first] = bulletin }
-  expect replayed(ticking).1 == replayed(scenario).1
+  (ticked, whole) = (replayed(ticking).1, replayed(scenario).1)
+  expect ticked.passages == whole.passages and ticked.waiting == whole.waiting
+  expect ticked.pilots == whole.pilots and ticked.lost_turns == whole.lost_turns
 }

@@ -86,6 +86,12 @@ pub spec fn holds_turn(plan: [Passage], turn: Passage) -> Bool {
   any held in plan { held.ship == turn.ship and held.enters == turn.enters }
 }
 
+pub spec fn is_accounted_for(plan: [Passage], lost_turns: [Withdrawal], turn: Passage) -> Bool {
+  holds_turn(plan, turn) or any lost in lost_turns {
+    lost.turn.ship == turn.ship and lost.turn.enters == turn.enters
+  }
+}
+
 // The log bears out the reason that a turn was lost. A ship only loses its pilot if that pilot is
 // off duty, or was to take an earlier ship that's been held back in the same minute.
 pub spec fn was_unsafe(
