@@ -4,6 +4,10 @@
 - **What if the water drops while a ship is already in the channel?** It can't be called back. We take "enough modeled depth" to mean by all that was known when it entered, and the report lists a ship that a later surge catches.
 - **What is a "turn"?** We take it to be the minute at which a ship enters, which is stricter than its place in line. So a cleared ship isn't moved up when an earlier slot comes free. Its pilot may change.
 - **Do the rules bind the older module too?** We take them to bind the replacement. The older module doesn't know which end a pilot is at, and the report lists the passages that it couldn't really have staffed.
+- **Should a tide table with two high waters in a row be refused?** We accept it, since some ports have double tides. But if a low water was left out by mistake, the modeled depth stays high, and a deep ship is sent at low tide with no warning.
+- **Should an unsafe turn be held in case things improve?** We withdraw it at once. So if a relief pilot comes on a minute after the other goes off, another ship may get in first. If the ship does get the same minute back, the turn is still listed as withdrawn. Holding turns would sometimes leave the channel idle.
+- **Should a ship that was never cleared jump the queue, to carry a pilot over and save a turn?** We only do that with a ship that has just been held back, and one at a time. It only matters if the launch is slower than a passage and a headway.
+- **Should pilots be kept or swapped for a closing tide?** We only keep the channel for it. So a ship can miss its tide because the only pilot took another just before, or because the one at its end is booked for a later ship that another pilot could take.
 
 ## Rules that must always hold
 1. Opposing ships are never in the channel together.
@@ -18,13 +22,14 @@ Both schedulers:
 - Tides are at most a day apart. No passage runs past the table's end, and a ship that's left then is "still waiting".
 - All the events of one minute are heard together, before any ship enters in that minute.
 - Ships in a convoy are a headway apart at both ends. Traffic turns around a headway after the channel empties.
+- A file needs its header even if it has no rows. Other columns are ignored.
 - Each passage needs its own name. A delay can't make a ship earlier, and does nothing to one that has entered.
 - A pilot who goes off duty finishes the trip, and comes back on at the end where it finished.
 
 The new scheduler:
 - It clears a ship once one could enter within `--notice`, or within `--launch` if that's longer.
 - The ship that can enter soonest goes next, and a tie goes to the one that was ready first. It gives way to a ship that could enter before it's through and whose tide closes within two hours after that, or within the launch's time if that's longer.
-- After `--convoy` ships one way, a waiting ship at the other end goes next. A closing tide can make a convoy longer.
+- After `--convoy` ships one way, however long ago, a ship at the other end goes next if it could enter before the next one is through. A convoy can be longer for a closing tide, or if ships fit in ahead of others that are already cleared.
 - A ship that's moved up for either reason gives way to a closing tide in the same way. The tide that closes first wins.
 - The launch is always available, doesn't block the channel, leaves as late as it can, and doesn't turn back.
 - A ship that loses its turn waits with the others, by the time that it's ready. But one that's held back by a delay or low water is cleared again first, if carrying a pilot across would save another ship's turn.
@@ -32,5 +37,5 @@ The new scheduler:
 The report:
 - A passage differs if its entry time does. A different pilot alone doesn't count.
 - Waits and missed tides count from when a ship was first due, so they include its own delays. A ship that's still waiting counts until the table ends.
-- A tide is missed if the water was deep enough for long enough after the ship was due, and fell again before it entered.
-- An old passage has its "pilot at the wrong end" only if a launch sent when the ship was announced couldn't have brought that pilot in time. Its times aren't corrected, which flatters the old queue.
+- A tide is missed if the water was deep enough for long enough after the ship was due, and fell again before it entered. That's as the water turned out, so a short surge can split one tide into two.
+- An old passage has its "pilot at the wrong end" only if a launch, sent as soon as the ship was announced and the pilot was free and on duty, couldn't have brought that pilot in time. Its times aren't corrected, which flatters the old queue.

@@ -39,21 +39,23 @@ Proved of the passages that the new scheduler returns, for any log that's accept
 - By all that the log had said when it entered, each ship was ready, and had its draft and the under-keel clearance for every minute of its passage. A later surge can still catch it.
 - Each ship has a pilot aboard who was on duty when it entered. A pilot starts at the end that the log gives, is never in two places at once, and only changes ends aboard a ship or by a launch that takes its full time.
 - Each ship in the log sails once or is still waiting. None is left waiting that would have been ready, with water and a pilot on duty, once all was quiet. That's after the last event and the last passage, by two launch crossings or a headway, whichever is longer.
-- A cleared ship sails at its turn, or is listed as having lost it. It's only listed if the log shows that it won't be ready, that it won't have the depth, or that its pilot is off duty or was to come on a ship that's been held back. In that last case, the turn stays if the pilot can still get there.
+- A cleared ship sails at its turn, or is listed as having lost it. It's only listed if the log shows that it won't be ready, that it won't have the depth, or that its pilot is off duty or was to come on a ship that's been held back. In that last case, the turn stays if the pilot can get there without that ship.
 
-It's also proved that the port's rules and charted depth are read from the options as given.
+Also proved:
+- When the next ship is chosen (`choose` in src/convoys.stet), no other that could be cleared has its tide close before that one is through, unless the chosen ship's own tide closes at least as soon. A ship can still miss its tide for want of a pilot, or behind turns that were already given.
+- The port's rules and charted depth are read from the options as given.
 
 The proofs stop there. They take the depths from the C code and the events from the log's parser as given, and they're about replays that finish. They don't rule out a crash or a hang, and don't say that a ship goes as early as it could.
 
-**Checked on every run:** a ship that has lost its pilot gets its turn back if the pilots can be shared out again, and each such plan is checked for safety before it's used. So is that the old queue sends no ship twice.
+**Checked on every run:** a ship that has lost its pilot gets its turn back if the pilots can be shared out again, or a ship that's held back can still carry one across, and each such plan is checked for safety before it's used. So is that the old queue sends no ship twice.
 
 **Only tested,** with examples and, where it says so, on random ports with their own tides, dates and rules:
 - The depths, against a plain rule of twelfths on random tables.
 - The old queue. On random ports it keeps ships apart, ready and afloat, and leaves none behind.
 - The choice of convoys, against a plain model on random ports with pilots to spare. With few pilots there are only examples.
-- That pilots are shared out again whenever they can be, against trying every way.
-- That the scheduler's passages reach the report, with their waits, missed tides and surges, against a plain count on random ports.
+- That a turn is saved whenever sharing out the pilots again would do it, alone or with a later turn for one ship that's held back, against trying every way.
+- That the schedulers' passages reach the report, with their waits, missed tides, surges and the old passages with a pilot at the wrong end, against a plain count on random ports.
 - That the options reach both schedulers, by running the command on examples and random ports.
-- Reading the files, the old passages with a pilot at the wrong end, the report's text and the chart.
+- Reading the files, the report's text and the chart.
 
-A year of 50 ships a day takes about ten seconds. Time grows with the backlog, to about a minute if 900 of those ships can never go.
+A year of 50 ships a day takes about ten seconds. Time grows with the backlog times the length of the log: about a minute if 900 of those ships can never go, and about nine if there's only one pilot and half of them are left waiting.
