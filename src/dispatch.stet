@@ -346,8 +346,6 @@ pub fn replay(scenario: Scenario, water: Water) -> Replay {
   prove every ship: Ship {
     arrivals(news_in(scenario.log.bulletins)).count_of(ship)
       == Int(scenario.log.calls.any(call => call.ship == ship))
-  } by {
-    announced_once(scenario.log, ship)
   }
 
   Replay {

@@ -30,12 +30,6 @@ proof fn news_grows(heard: [Bulletin], next: Bulletin) {
   claim arrivals(news_in(heard) + next.news) == arrivals(news_in(heard)) + arrivals(next.news)
 }
 
-proof fn announced_once(log: Logbook, ship: Ship) {
-  require log.is_consistent()
-  claim arrivals(news_in(log.bulletins)).count_of(ship)
-    == Int(log.calls.any(call => call.ship == ship))
-}
-
 proof fn announced_once_so_far(log: Logbook, at: Int) {
   require log.is_consistent() and 0 <= at < log.bulletins.size
   claim every ship: Ship {
