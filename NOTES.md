@@ -1,19 +1,14 @@
 # Notes
 
 ## Open questions
-- **What if the water drops while a ship is already in the channel?** It can't be called back. We take "enough modeled depth" to mean by all that was known when it entered, and the report lists a ship that a later surge catches.
-- **What is a "turn"?** We take it to be the minute at which a ship enters, which is stricter than its place in line. So a cleared ship isn't moved up when an earlier slot comes free. Its pilot may change.
-- **Do the rules bind the older module too?** We take them to bind the replacement. The older module doesn't know which end a pilot is at, and the report lists the passages that it couldn't really have staffed.
 - **Should a tide table with two high waters in a row be refused?** We accept it, since some ports have double tides. But if a low water was left out by mistake, the modeled depth stays high, and a deep ship is sent at low tide with no warning.
-- **Should an unsafe turn be held in case things improve?** We withdraw it at once. So if a relief pilot comes on a minute after the other goes off, another ship may get in first. If the ship does get the same minute back, the turn is still listed as withdrawn. Holding turns would sometimes leave the channel idle.
-- **Should a ship that was never cleared jump the queue, to carry a pilot over and save a turn?** We only do that with a ship that has just been held back, and one at a time. It only matters if the launch is slower than a passage and a headway.
-- **Should pilots be kept or swapped for a closing tide?** We only keep the channel for it. So a ship can miss its tide because the only pilot took another just before, or because the one at its end is booked for a later ship that another pilot could take.
 
 ## Rules that must always hold
+These bind the new scheduler. The old queue's faults are listed, and not corrected.
 1. Opposing ships are never in the channel together.
-2. No ship enters without enough modeled depth for its whole passage.
+2. No ship enters without enough modeled depth for its whole passage, judged by what was known at entry. A ship that a later surge catches is listed.
 3. Every ship has a pilot who is on duty and at its end, and no pilot is in two places at once.
-4. A cleared ship keeps its turn unless its passage becomes unsafe.
+4. A cleared ship keeps its turn unless its passage becomes unsafe. A turn is the minute of entry, so the ship isn't moved up when an earlier slot comes free. Its pilot may change.
 5. No ship is forgotten, sent twice, or sent before it's ready.
 
 ## Other rules
@@ -32,7 +27,10 @@ The new scheduler:
 - After `--convoy` ships one way, however long ago, a ship at the other end goes next if it could enter before the next one is through. A convoy can be longer for a closing tide, or if ships fit in ahead of others that are already cleared.
 - A ship that's moved up for either reason gives way to a closing tide in the same way. The tide that closes first wins.
 - The launch is always available, doesn't block the channel, leaves as late as it can, and doesn't turn back.
+- An unsafe turn is withdrawn at once, and stays listed even if later news gives the ship the same minute back.
 - A ship that loses its turn waits with the others, by the time that it's ready. But one that's held back by a delay or low water is cleared again first, if carrying a pilot across would save another ship's turn.
+- A ship that was never cleared isn't moved up to carry a pilot for another's turn.
+- Pilots aren't kept or swapped for a closing tide.
 
 The report:
 - A passage differs if its entry time does. A different pilot alone doesn't count.

@@ -51,6 +51,20 @@ test "a closing tide doesn't take a cleared ship's turn" {
     == "X 430 Eve, Deep 960 Ada"
 }
 
+test "a pilot isn't kept or swapped for a closing tide" {
+  ada = pilot(0, "Ada", "sea")
+  expect run([ada, arrive(380, "A", "sea"), arrive(380, "Deep", "sea", 440, draft: 11.7)])
+    == "A 380 Ada, Deep 960 Ada"
+
+  // Eve could cross in time for A, and leave Ada free.
+  expect run([
+    ada,
+    pilot(0, "Eve", "harbor"),
+    arrive(430, "A", "sea", 490),
+    arrive(440, "Deep", "sea", draft: 11.7),
+  ]) == "A 490 Ada, Deep 960 Ada"
+}
+
 test "a ship waits for its pilot to come back by launch, however short the notice" {
   lines = [pilot(0, "Ada", "sea"), arrive(0, "A", "sea"), arrive(0, "B", "sea")]
   chatter = List.filled_by(100, at => surge(at, 0))
@@ -101,6 +115,18 @@ test "a ship keeps its turn through a change of shift" {
   expect turns(scenario, result.passages) == "A 40 Ben, B 120 Ben" and result.lost_turns == []
 }
 
+test "a turn is withdrawn at once, and stays listed if the ship gets the same minute back" {
+  scenario = port_with([
+    pilot(0, "Ada", "sea"),
+    arrive(0, "A", "sea", 40),
+    off(10, "Ada"),
+    pilot(11, "Ben", "sea"),
+  ])
+  result = replayed(scenario)
+  expect turns(scenario, result.passages) == "A 40 Ben"
+  expect turns(scenario, result.lost_turns.map(lost => lost.turn)) == "A 40 Ada"
+}
+
 test "pilots swap jobs to save a turn" {
   lines = [
     pilot(0, "Ada", "sea"),
@@ -139,6 +165,20 @@ test "the delayed ship brings that pilot, even if a third ship wants the channel
   third = each(arrive(10, "B", "sea", minutes: 70), arrive(0, "B", "sea", 110))
   expect run(lines + [third, delay(10, "A", 25)], Rules { ..usual_rules, launch: 120 })
     == "A 25 Ada, X 70 Ada, B 110 Ada"
+}
+
+test "a ship that was never cleared isn't moved up to bring that pilot" {
+  lines = [
+    pilot(0, "Ada", "sea"),
+    arrive(0, "A", "sea", 20),
+    arrive(0, "X", "harbor", 80),
+    delay(10, "A", 600),
+    arrive(10, "B", "sea", 15),
+  ]
+  rules = Rules { ..usual_rules, launch: 200 }
+  expect run(lines, rules) == "B 15 Ada, X 80 Ada, A 600 Ada"
+  expect run(lines + [arrive(10, "Slow", "sea", minutes: 70)], rules)
+    == "Slow 10 Ada, X 90 Ada, B 130 Ada, A 600 Ada"
 }
 
 test "a turn is only lost to a delay, to low water, or if no pilots could cover it" (seed: u64) {
