@@ -132,6 +132,32 @@ test "each kind of mistake has its message and exit code" with scenarios {
   })
 }
 
+// One ship that needs 13 m, and is ready just before the example's low water of 12:46.
+const midday_log = """
+  time,event,name,end,draft,minutes,ready,surge
+  2027-01-07 11:00,pilot,Ada,sea,,,,
+  2027-01-07 12:30,arrive,Deep,sea,12.0,40,,
+  """
+
+test "a table with a low water left out is refused, and no chart is written or replaced"
+    with scenarios {
+  with_example(() => {
+    write_file("log", midday_log)
+    expect run_command("tides log --depth 9.5 --all").stdout
+      .ends_with("2027-01-07 17:06 Ada  2027-01-07 17:06 Ada  same\n")
+
+    write_file("tides", example_tides.replace("2027-01-07 12:46,0.6\n", ""))
+    write_file("old.svg", "an earlier chart")
+    option = each("--all", "--chart new.svg", "--chart old.svg")
+    expect run_command("tides log --depth 9.5 {option}") == CommandResult {
+      exit_code: 1,
+      stderr: "turns: tides: line 4: a tide may be missing: this one is 745 minutes after the one above it, and --tide-gap is 540\n",
+    }
+
+    expect read_file("new.svg") is none and read_file("old.svg") == "an earlier chart"
+  })
+}
+
 test "a damaged file is either refused or replayed" (position: u16, digit: u8) {
   var files = [copy example_tides.bytes, copy example_log.bytes]
   edit damaged = files[each(0, 1)]
