@@ -22,6 +22,7 @@ data Options {
   convoy: ConvoySize = 4,  // how many ships go one way before the other end gets a turn
   launch: Span = 45,       // how long a pilot takes to change ends without a ship
   notice: Span = 60,       // how long before its turn the new queue clears a ship
+  tide_gap: Span = 540,    // the longest time allowed from one row of the tide table to the next
   all: Bool,               // list every ship, and not just those that differ
   chart: cli.File?,        // also draw the comparison, as an SVG file
 }
@@ -35,7 +36,20 @@ Options is cli.Cli {
   convoy as "--convoy SHIPS",
   launch as "--launch MINUTES",
   notice as "--notice MINUTES",
+  tide_gap as "--tide-gap MINUTES",
   chart as "--chart FILE"
+}
+
+// No report or chart is made from a tide table with neighboring rows more than --tide-gap apart.
+claim before report.text(compared, _) { keeps_tide_gap(compared) }
+claim before chart.svg(compared) { keeps_tide_gap(compared) }
+
+spec fn keeps_tide_gap(compared: comparison.Comparison) -> Bool {
+  any cli.read<Options> returned options {
+    any comparison.compare(scenario) returned made {
+      made == compared and tides.has_gaps_within(scenario.tides, options.tide_gap)
+    }
+  }
 }
 
 fn read_input<T: Owned>(file: cli.File, parse: fn(Str) -> T fails BadInput) -> T {

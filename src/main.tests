@@ -1,6 +1,8 @@
 // These tests run the real main, with the real C code, on a simulated machine.
+import random
 import server/scenarios { CommandResult, read_file, run_command, write_file }
-import ./samples { arrive, log_text, pilot, random_port_and_lines }
+import ./samples { arrive, log_text, pilot, random_port_and_lines, random_tides }
+import ./tides { Tide }
 import ./units { minute_text }
 
 const example_tides: Str = embed "../example/tides.csv"
@@ -88,13 +90,20 @@ test "--notice sets when a turn is given, and so whether a latecomer can go firs
   })
 }
 
+fn table_text(tide_table: [Tide]) -> Text {
+  "time,height\n" + tide_table.map(tide => "{minute_text(tide.at)},{tide.height}\n").join("")
+}
+
+fn gaps_in(tide_table: [Tide]) -> List<Int> {
+  List.filled_by(tide_table.size - 1, i => tide_table[i + 1].at - tide_table[i].at)
+}
+
 test "the command reports on the very port that its files and options describe" (seed: u64)
     with scenarios {
   (scenario, lines) = random_port_and_lines(seed)
   Rules { under_keel, headway, convoy, launch, notice } = scenario.rules
   with_example(() => {
-    rows = scenario.tides.map(tide => "{minute_text(tide.at)},{tide.height}\n")
-    write_file("tides", "time,height\n" + rows.join(""))
+    write_file("tides", table_text(scenario.tides))
     write_file("log", log_text(lines))
     expect run_command(
       "tides log --all --depth {scenario.charted} --under-keel {under_keel} --headway {headway} --convoy {convoy} --launch {launch} --notice {notice}"
@@ -139,6 +148,13 @@ const midday_log = """
   2027-01-07 12:30,arrive,Deep,sea,12.0,40,,
   """
 
+fn gap_refusal(line: Int, gap: Int, limit: Int = 540) -> CommandResult {
+  CommandResult {
+    exit_code: 1,
+    stderr: "turns: tides: line {line}: a tide may be missing: this one is {gap} minutes after the one above it, and --tide-gap is {limit}\n",
+  }
+}
+
 test "a table with a low water left out is refused, and no chart is written or replaced"
     with scenarios {
   with_example(() => {
@@ -149,12 +165,27 @@ test "a table with a low water left out is refused, and no chart is written or r
     write_file("tides", example_tides.replace("2027-01-07 12:46,0.6\n", ""))
     write_file("old.svg", "an earlier chart")
     option = each("--all", "--chart new.svg", "--chart old.svg")
-    expect run_command("tides log --depth 9.5 {option}") == CommandResult {
-      exit_code: 1,
-      stderr: "turns: tides: line 4: a tide may be missing: this one is 745 minutes after the one above it, and --tide-gap is 540\n",
-    }
-
+    expect run_command("tides log --depth 9.5 {option}") == gap_refusal(line: 4, gap: 745)
     expect read_file("new.svg") is none and read_file("old.svg") == "an earlier chart"
+  })
+}
+
+test "a table is refused at its first gap over --tide-gap, though no ship needs it" (seed: u64)
+    with scenarios {
+  var rng = random.new(seed)
+  tide_table = random_tides(edit rng)
+  gaps = gaps_in(tide_table)
+  limit = max(gaps[rng.below(gaps.size)] - rng.below(2), 1)
+  with_example(() => {
+    write_file("tides", table_text(tide_table))
+    write_file("log", header)
+    ended = run_command("tides log --depth 9.5 --chart out.svg --tide-gap {limit}")
+    if gaps.find_where(gap => gap > limit) is some(first) {
+      expect ended == gap_refusal(line: first + 3, gap: gaps[first], limit: limit)
+      expect read_file("out.svg") is none
+    } else {
+      expect ended.exit_code == 0 and read_file("out.svg") is not none
+    }
   })
 }
 

@@ -11,6 +11,10 @@ pub type TideTable = List<Tide>
 // A gap of more than a day means that rows are missing, and any depth in it would be made up.
 fn is_next(earlier: Tide, later: Tide) -> Bool { Span.of(later.at - earlier.at) is not none }
 
+pub spec fn has_gaps_within(tides: [Tide], max_gap: Int) -> Bool {
+  every i in 1..tides.size { tides[i].at - tides[i - 1].at <= max_gap }
+}
+
 data Row { time: Text, height: Height }
 Row is csv.Csv
 
