@@ -1,20 +1,22 @@
 # Notes
 
 ## Open questions
-- **Should a tide table with two high waters in a row be refused?** We accept it, since some ports have double tides. But if a low water was left out by mistake, the modeled depth stays high, and a deep ship is sent at low tide with no warning.
+None.
 
 ## Rules that must always hold
-These bind the new scheduler. The old queue's faults are listed, and not corrected.
+Rules 1 to 5 bind the new scheduler. The old queue's faults are listed, and not corrected.
 1. Opposing ships are never in the channel together.
 2. No ship enters without enough modeled depth for its whole passage, judged by what was known at entry. A ship that a later surge catches is listed.
 3. Every ship has a pilot who is on duty and at its end, and no pilot is in two places at once.
 4. A cleared ship keeps its turn unless its passage becomes unsafe. A turn is the minute of entry, so the ship isn't moved up when an earlier slot comes free. Its pilot may change.
 5. No ship is forgotten, sent twice, or sent before it's ready.
+6. No report or chart is made from a tide table with two neighboring rows more than `--tide-gap` apart.
+7. For a table that's accepted, `--tide-gap` changes no depth and no passage.
 
 ## Other rules
 Both schedulers:
 - Depth follows the rule of twelfths between two tides, rounded down to the centimeter. A ship needs its draft plus `--under-keel` at the shallowest point, from the minute it enters to the minute it leaves.
-- Tides are at most a day apart. No passage runs past the table's end, and a ship that's left then is "still waiting".
+- No passage runs past the table's end, and a ship that's left then is "still waiting".
 - All the events of one minute are heard together, before any ship enters in that minute.
 - Ships in a convoy are a headway apart at both ends. Traffic turns around a headway after the channel empties.
 - A file needs its header even if it has no rows. Other columns are ignored.

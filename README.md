@@ -23,7 +23,11 @@ That draws the chart, and prints [example/report.txt](example/report.txt), which
 ## Input
 Both files are CSV. Lengths are in meters, and times look like `2027-01-07 06:30`, all on one clock with no daylight saving.
 
-The tide table has `time,height` for each high and low water, and has to cover the log. The log has `time,event,name,end,draft,minutes,ready,surge`, in order of time:
+The tide table has `time,height` for each high and low water, and has to cover the log. It's refused if any row is more than `--tide-gap` minutes after the one above it, since a tide may be missing. That's 540 by default, so a port with one tide a day needs a larger `--tide-gap`, which can be up to 1440.
+
+That check goes by time alone, so two high or two low waters in a row are accepted. It can't see a mistyped height, or a missing row that leaves a gap within the limit. Either could still send a ship in without enough water.
+
+The log has `time,event,name,end,draft,minutes,ready,surge`, in order of time:
 
 | Event | Cells | Meaning |
 |-|-|-|

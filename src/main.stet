@@ -71,7 +71,7 @@ fn read_scenario(options: Options) -> Scenario {
   }
 
   Options { under_keel, headway, convoy, launch, notice, .. } = options
-  tide_table = read_input(options.tides, text => tides.parse(text))
+  tide_table = read_input(options.tides, text => tides.parse(text, options.tide_gap))
   last = tide_table[tide_table.size - 1]
   Scenario {
     tides: tide_table,

@@ -106,7 +106,7 @@ test "the command reports on the very port that its files and options describe" 
     write_file("tides", table_text(scenario.tides))
     write_file("log", log_text(lines))
     expect run_command(
-      "tides log --all --depth {scenario.charted} --under-keel {under_keel} --headway {headway} --convoy {convoy} --launch {launch} --notice {notice}"
+      "tides log --all --depth {scenario.charted} --under-keel {under_keel} --headway {headway} --convoy {convoy} --launch {launch} --notice {notice} --tide-gap 1440"
     ) == CommandResult { stdout: report.text(comparison.compare(scenario), true) }
   })
 }
@@ -189,11 +189,106 @@ test "a table is refused at its first gap over --tide-gap, though no ship needs 
   })
 }
 
+test "of two gaps after the last ship has gone, the first is given" with scenarios {
+  with_example(() => {
+    write_file("log", midday_log)
+    write_file(
+      "tides",
+      example_tides + "2027-01-09 01:58,0.7\n2027-01-09 08:09,4.4\n2027-01-09 20:33,4.3\n",
+    )
+    expect run_command("tides log --depth 9.5 --all") == gap_refusal(line: 8, gap: 1119)
+  })
+}
+
+const morning_log = """
+  time,event,name,end,draft,minutes,ready,surge
+  2027-01-07 05:00,pilot,Ada,sea,,,,
+  2027-01-07 06:00,arrive,Deep,sea,12.0,40,,
+  """
+
+fn morning_report(enters: Str, wait: Int) -> CommandResult {
+  waited = "{wait}".pad_start(3)
+  stdout = """
+                            Old  New
+    Ships through             1    1
+    Still waiting             0    0
+    Minutes waited          {waited}  {waited}
+    Tides missed              0    0
+    Pilot at the wrong end    0    0
+    Caught by a surge         0    0
+
+    Passages that differ: 0 of 1
+    Ship  Heading  Due               Old entry, pilot      New entry, pilot      Change
+    Deep  inbound  2027-01-07 06:00  2027-01-07 {enters} Ada  2027-01-07 {enters} Ada  same
+
+    """
+  CommandResult { stdout }
+}
+
+test "a gap of nine hours and a double high water are accepted, but not a minute more"
+    with scenarios {
+  with_example(() => {
+    tide_table = """
+      time,height
+      2027-01-07 00:00,0.5
+      2027-01-07 09:00,4.1
+      2027-01-07 11:00,4.0
+      2027-01-07 15:00,0.6
+      """
+    write_file("log", morning_log)
+    write_file("tides", tide_table)
+    expect run_command("tides log --depth 9.5 --all") == morning_report("06:45", wait: 45)
+    write_file("tides", tide_table.replace("09:00", "09:01"))
+    expect run_command("tides log --depth 9.5 --all") == gap_refusal(line: 3, gap: 541)
+  })
+}
+
+test "a port with one tide a day needs a larger --tide-gap" with scenarios {
+  with_example(() => {
+    write_file("log", morning_log)
+    write_file(
+      "tides",
+      "time,height\n2027-01-07 00:00,0.5\n2027-01-07 12:00,4.1\n2027-01-08 01:00,0.5\n",
+    )
+    expect run_command("tides log --depth 9.5 --all") == gap_refusal(line: 3, gap: 720)
+    expect run_command("tides log --depth 9.5 --all --tide-gap 780")
+      == morning_report("09:00", wait: 180)
+  })
+}
+
+test "--tide-gap can be lowered as far as the table's longest gap" with scenarios {
+  with_example(() => {
+    expect run_command("tides log --depth 9.5 --tide-gap 374")
+      == CommandResult { stdout: example_report }
+    write_file("log", midday_log)
+    expect run_command("tides log --depth 9.5 --all --tide-gap 373")
+      == gap_refusal(line: 4, gap: 374, limit: 373)
+  })
+}
+
+test "--tide-gap is a whole number from 1 to 1440, as --help says" with scenarios {
+  with_example(() => {
+    (value, problem) = each(
+      ("0", "must be 1 to 1440"),
+      ("-540", "must be 1 to 1440"),
+      ("1441", "must be 1 to 1440"),
+      ("540.5", "has to be an integer"),
+      ("9h", "has to be an integer"),
+    )
+    expect run_command("tides log --depth 9.5 --all --tide-gap {value}")
+      == CommandResult { exit_code: 2, stderr: "turns: --tide-gap {problem} (see --help)\n" }
+    help = run_command("--help").stdout
+    expect help.lines().any(
+      line => line.contains("--tide-gap MINUTES") and line.ends_with("(1 to 1440) (540 by default)")
+    )
+  })
+}
+
 test "a damaged file is either refused or replayed" (position: u16, digit: u8) {
   var files = [copy example_tides.bytes, copy example_log.bytes]
   edit damaged = files[each(0, 1)]
   damaged[Int(position) % damaged.size] = "0123456789,\n\"-"[Int(digit) % 14]
-  tide_table = tides.parse(files[0].utf8_lossy()) catch _ { return }
+  tide_table = tides.parse(files[0].utf8_lossy(), 1440) catch _ { return }
   last = tide_table[tide_table.size - 1]
   log = logbook.parse(files[1].utf8_lossy(), tide_table[0].at, last.at) catch _ { return }
   compared = comparison.compare(Scenario {

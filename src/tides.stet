@@ -18,14 +18,29 @@ pub spec fn has_gaps_within(tides: [Tide], max_gap: Int) -> Bool {
 data Row { time: Text, height: Height }
 Row is csv.Csv
 
-pub fn parse(text: Str) -> TideTable {
+fn check_gap(line: Int, gap: Int, max_gap: Span) {
+  claim succeeds == (0 < gap <= max_gap)
+
+  if gap <= 0 {
+    fail bad_line(line, "a tide has to come after the one above it, and within a day")
+  }
+
+  if gap > max_gap {
+    fail bad_line(
+      line,
+      "a tide may be missing: this one is {gap} minutes after the one above it, and --tide-gap is {max_gap}",
+    )
+  }
+}
+
+// Heights can't tell a missing tide from a double one, so only the time between rows is checked.
+pub fn parse(text: Str, max_gap: Span) -> TideTable {
+  claim if succeeds { has_gaps_within(result, max_gap) }
+
   var tides = List<Tide>()
   for (line, row) in rows.decode<Row>(text) {
     tide = Tide { at: rows.read_time(line, row.time), height: row.height }
-    if tides.last() is some(earlier) and not is_next(earlier, tide) {
-      fail bad_line(line, "a tide has to come after the one above it, and within a day")
-    }
-
+    if tides.last() is some(earlier) { check_gap(line, tide.at - earlier.at, max_gap) }
     tides.push(tide)
   }
 
