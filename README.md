@@ -47,9 +47,10 @@ Proved of the passages that the new scheduler returns, for any log that's accept
 
 Also proved:
 - When the next ship is chosen (`choose` in src/convoys.stet), no other that could be cleared has its tide close before that one is through, unless the chosen ship's own tide closes at least as soon. A ship can still miss its tide for want of a pilot, or behind turns that were already given.
-- The port's rules and charted depth are read from the options as given.
+- No report or chart is made from a tide table with two neighboring rows more than `--tide-gap` apart (src/main.stet).
+- The port's rules and charted depth are read from the options as given. A table that's accepted has one tide for each row, with that row's time and height, whatever `--tide-gap` is.
 
-The proofs stop there. They take the depths from the C code and the events from the log's parser as given, and they're about replays that finish. They don't rule out a crash or a hang, and don't say that a ship goes as early as it could.
+The proofs stop there. They take the depths from the C code, and the table's rows and the log's events from the parsers, as given, and they're about replays that finish. They don't rule out a crash or a hang, and don't say that a ship goes as early as it could.
 
 **Checked on every run:** a ship that has lost its pilot gets its turn back if the pilots can be shared out again, or a ship that's held back can still carry one across, and each such plan is checked for safety before it's used. So is that the old queue sends no ship twice.
 
@@ -60,6 +61,7 @@ The proofs stop there. They take the depths from the C code and the events from 
 - That a turn is saved whenever sharing out the pilots again would do it, alone or with a later turn for one ship that's held back, against trying every way.
 - That the schedulers' passages reach the report, with their waits, missed tides, surges and the old passages with a pilot at the wrong end, against a plain count on random ports.
 - That the options reach both schedulers, by running the command on examples and random ports.
+- That a table within `--tide-gap` is accepted and gives the same report at the tightest limit and the loosest, and that a refusal names the first gap, on random tables.
 - Reading the files, the report's text and the chart.
 
 A year of 50 ships a day takes about ten seconds. Time grows with the backlog times the length of the log: about a minute if 900 of those ships can never go, and about nine if there's only one pilot and half of them are left waiting.

@@ -59,6 +59,14 @@ fn read_input<T: Owned>(file: cli.File, parse: fn(Str) -> T fails BadInput) -> T
 
 fn read_scenario(options: Options) -> Scenario {
   claim if succeeds { result.log.is_consistent() }
+
+  // The tides are the file's, and the rest is as the options give it, whatever --tide-gap is.
+  claim if succeeds {
+    any io.read_text(path) returned text {
+      path == options.tides.path() and tides.is_as_written(result.tides, text)
+    }
+  }
+
   claim if succeeds {
     result.charted == options.depth
       and result.rules == Rules {

@@ -102,11 +102,12 @@ test "the command reports on the very port that its files and options describe" 
     with scenarios {
   (scenario, lines) = random_port_and_lines(seed)
   Rules { under_keel, headway, convoy, launch, notice } = scenario.rules
+  tide_gap = each(gaps_in(scenario.tides).max() else panic("a table has two tides"), 1440)
   with_example(() => {
     write_file("tides", table_text(scenario.tides))
     write_file("log", log_text(lines))
     expect run_command(
-      "tides log --all --depth {scenario.charted} --under-keel {under_keel} --headway {headway} --convoy {convoy} --launch {launch} --notice {notice} --tide-gap 1440"
+      "tides log --all --depth {scenario.charted} --under-keel {under_keel} --headway {headway} --convoy {convoy} --launch {launch} --notice {notice} --tide-gap {tide_gap}"
     ) == CommandResult { stdout: report.text(comparison.compare(scenario), true) }
   })
 }

@@ -18,6 +18,15 @@ pub spec fn has_gaps_within(tides: [Tide], max_gap: Int) -> Bool {
 data Row { time: Text, height: Height }
 Row is csv.Csv
 
+// There's a tide for each row of the text, in order, with that row's time and height.
+pub spec fn is_as_written(tides: [Tide], text: Str) -> Bool {
+  written = rows.decode<Row>(text) catch _ { return false }
+  tides.size == written.size and every i, tide in tides {
+    (_, row) = written[i]
+    tide.at == units.parse_minute(row.time) and tide.height == row.height
+  }
+}
+
 fn check_gap(line: Int, gap: Int, max_gap: Span) {
   claim succeeds == (0 < gap <= max_gap)
 
@@ -36,6 +45,7 @@ fn check_gap(line: Int, gap: Int, max_gap: Span) {
 // Heights can't tell a missing tide from a double one, so only the time between rows is checked.
 pub fn parse(text: Str, max_gap: Span) -> TideTable {
   claim if succeeds { has_gaps_within(result, max_gap) }
+  claim if succeeds { is_as_written(result, text) }
 
   var tides = List<Tide>()
   for (line, row) in rows.decode<Row>(text) {

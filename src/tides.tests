@@ -8,6 +8,17 @@ test "a table is read with its times and heights" {
   expect tides == [Tide { at: 10, height: -0.2 }, Tide { at: 382, height: 4.15 }]
 }
 
+test "two high waters in a row are kept, and so are two low waters" {
+  text = """
+    time,height
+    2027-01-07 00:00,4.1
+    2027-01-07 02:00,4
+    2027-01-07 07:00,0.6
+    2027-01-07 09:00,0.5
+    """
+  expect parse(text, each(300, 1440)).map(tide => tide.height) == [4.1, 4, 0.6, 0.5]
+}
+
 test "tides that are out of order or tied are refused" {
   second = each("2027-01-07 05:59", "2027-01-07 06:00")
   expect refusal("2027-01-07 06:00,1\n{second},2")
