@@ -8,10 +8,13 @@ Rules 1 to 5 bind the new scheduler. The old queue's faults are listed, and not 
 1. Opposing ships are never in the channel together.
 2. No ship enters without enough modeled depth for its whole passage, judged by what was known at entry. A ship that a later surge catches is listed.
 3. Every ship has a pilot who is on duty and at its end, and no pilot is in two places at once.
-4. A cleared ship keeps its turn unless its passage becomes unsafe. A turn is the minute of entry, so the ship isn't moved up when an earlier slot comes free. Its pilot may change.
+4. A cleared ship keeps its turn unless its passage becomes unsafe, as it does if a closure bars it. A turn is the minute of entry, so the ship isn't moved up when an earlier slot comes free. Its pilot may change.
 5. No ship is forgotten, sent twice, or sent before it's ready.
 6. No report or chart is made from a tide table with two neighboring rows more than `--tide-gap` apart.
 7. For a table that's accepted, `--tide-gap` changes no depth and no passage.
+8. Under neither scheduler does a ship enter on a passage that's barred by what the log had said by then.
+9. A closure costs a cleared ship its turn only if it bars that turn, or keeps its pilot from getting there.
+10. Closures leave no trace in the report or the chart of a log that has no `close`.
 
 ## Other rules
 Both schedulers:
@@ -22,20 +25,33 @@ Both schedulers:
 - A file needs its header even if it has no rows. Other columns are ignored.
 - Each passage needs its own name. A delay can't make a ship earlier, and does nothing to one that has entered.
 - A pilot who goes off duty finishes the trip, and comes back on at the end where it finished.
+- A ship that entered before a closure was announced finishes its passage. The launch runs during a closure.
+
+The old queue:
+- It passes over a barred ship as it does one without water.
+- A `close` that bars a ship still to enter in its convoy scraps all of that convoy that hasn't entered, even if it's called off in the same minute.
 
 The new scheduler:
 - It clears a ship once one could enter within `--notice`, or within `--launch` if that's longer.
 - The ship that can enter soonest goes next, and a tie goes to the one that was ready first. It gives way to a ship that could enter before it's through and whose tide closes within two hours after that, or within the launch's time if that's longer.
 - After `--convoy` ships one way, however long ago, a ship at the other end goes next if it could enter before the next one is through. A convoy can be longer for a closing tide, or if ships fit in ahead of others that are already cleared.
 - A ship that's moved up for either reason gives way to a closing tide in the same way. The tide that closes first wins.
+- For this, a ship's tide closes at its last chance on that tide that no known closure bars, leaving out closures with no `reopens`. The table's end also ends a tide, so even a shallow ship's tide closes before a closure that reopens after that.
 - The launch is always available, doesn't block the channel, leaves as late as it can, and doesn't turn back.
-- An unsafe turn is withdrawn at once, and stays listed even if later news gives the ship the same minute back.
-- A ship that loses its turn waits with the others, by the time that it's ready. But one that's held back by a delay or low water is cleared again first, if carrying a pilot across would save another ship's turn.
+- An unsafe turn is withdrawn at once, and stays listed even if later news gives the ship the same minute back. The reason given is the first that applies of a delay, low water, a closure and a missing pilot.
+- An early `open` lets waiting ships go, but moves no cleared ship up.
+- A ship that loses its turn waits with the others, by the time that it's ready. But one that's held back by a delay, low water or a closure is cleared again first, if carrying a pilot across would save another ship's turn.
 - A ship that was never cleared isn't moved up to carry a pilot for another's turn.
 - Pilots aren't kept or swapped for a closing tide.
 
 The report:
 - A passage differs if its entry time does. A different pilot alone doesn't count.
-- Waits and missed tides count from when a ship was first due, so they include its own delays. A ship that's still waiting counts until the table ends.
+- Waits and missed tides count from when a ship was first due, so they include its own delays, and waits include closures. A ship that's still waiting counts until the table ends.
 - A tide is missed if the water was deep enough for long enough after the ship was due, and fell again before it entered. That's as the water turned out, so a short surge can split one tide into two.
+- The report and the chart go by closures as they turned out. A tide whose every chance was barred isn't missed. Otherwise a missed tide's first and last chance are the first and last that weren't barred, and a closure never splits a tide in two.
+- A passage barred by a closure that was announced after it entered is "Caught by a closure". The totals end with that row if the log has a `close`, even one that was called off.
 - An old passage has its "pilot at the wrong end" only if a launch, sent as soon as the ship was announced and the pilot was free and on duty, couldn't have brought that pilot in time. Its times aren't corrected, which flatters the old queue.
+
+The chart:
+- A closure is shaded for both schedulers, with its name and any heading that it's limited to. One that was called off isn't drawn.
+- Each day of a closure gets a sheet, even if no ship fared differently. But one that outlasts the tide table only adds the day that it starts, and one that starts after the table adds none.
