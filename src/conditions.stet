@@ -1,7 +1,7 @@
-// What's known of the ships, the water and the pilots, and whether a passage is safe by it.
-import ./heard { latest_duty, latest_ready, latest_surge }
+// What's known of the ships, water, pilots and closures, and whether a passage is safe by it.
+import ./heard { latest_duty, latest_ready, latest_standing, latest_surge }
 import ./pilots { Pilot, Position }
-import ./traffic { News, Passage, PilotId, Rules, Ship, ShipId }
+import ./traffic { Closure, News, Passage, PilotId, Rules, Ship, ShipId }
 import ./units { Minute }
 import ./water { Water }
 
@@ -10,6 +10,7 @@ pub data Conditions {
   water: Water,
   pilots: List<Pilot>,
   ready: Map<ShipId, Minute> = Map(),
+  closures: List<Closure> = [],
 }
 
 pub table Obstacle | text: Str {
@@ -27,6 +28,9 @@ pub spec fn Conditions.is_updated(self, before: Conditions, news: [News]) -> Boo
     and @water.surge == (latest_surge(news) else before.water.surge)
     and (every id: ShipId {
       @ready.get(id) == (latest_ready(news, id) else before.ready.get(id))
+    })
+    and (every closure: Closure {
+      @closures.has(closure) == (latest_standing(news, closure) else before.closures.has(closure))
     })
     and @pilots.size == before.pilots.size
     and every id, pilot in @pilots {
@@ -49,6 +53,8 @@ pub fn Conditions.learn(edit self, news: News) {
     :delay(ship, ready) => @ready[ship] = ready
     :duty(pilot, is_on) => @pilots[pilot].is_on_duty = is_on
     :surge(height) => @water.surge = height
+    :close(closure) => @closures.push(closure)
+    :open(id) => @closures.retain(closure => closure.id != id)
   }
 }
 

@@ -132,7 +132,7 @@ fn Model.hear(edit self, bulletin: Bulletin) {
       }
       :delay(id, ready) => @ready[id] = ready
       :surge(height) => @surge = height
-      :duty(_, _) => {}
+      :duty(_, _) | :close(_) | :open(_) => {}
     }
   }
 

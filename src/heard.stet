@@ -1,5 +1,5 @@
 // What a list of news says, for claims to use. Each answer is none if the news doesn't say.
-import ./traffic { Bulletin, News, PilotId, Ship, ShipId }
+import ./traffic { Bulletin, Closure, News, PilotId, Ship, ShipId }
 import ./units { Height, Minute }
 
 pub spec fn latest_surge(heard: [News]) -> Height? {
@@ -19,6 +19,15 @@ pub spec fn latest_duty(heard: [News], id: PilotId) -> Bool? {
   match try heard.last() {
     :duty(pilot, is_on) if pilot == id => is_on
     else => latest_duty(heard[..heard.size - 1], id)
+  }
+}
+
+// Whether the last word on a closure was its `close`, and not an `open`.
+pub spec fn latest_standing(heard: [News], closure: Closure) -> Bool? {
+  match try heard.last() {
+    :close(announced) if announced == closure => true
+    :open(id) if id == closure.id => false
+    else => latest_standing(heard[..heard.size - 1], closure)
   }
 }
 

@@ -1,8 +1,8 @@
-// The log of arrivals, delays, pilots' shifts and surges that both schedulers replay.
+// The log of arrivals, delays, pilots' shifts, surges and closures that both schedulers replay.
 import csv
 import ./heard { arrivals, news_in }
 import ./rows { bad_line }
-import ./traffic { Bulletin, End, News, PilotId, Ship, ShipId }
+import ./traffic { Bulletin, Closure, ClosureId, End, News, PilotId, Ship, ShipId }
 import ./units { Depth, Height, Minute, Span }
 
 // A ship as it was announced, before any delay.
@@ -10,9 +10,14 @@ pub data Call { name: Text, ship: Ship, announced: Minute, ready: Minute }
 
 pub data Posting { name: Text, since: Minute, end: End }
 
+// A closure as it turned out, which is none if it was called off. The schedulers can't know that
+// ahead of time, so they go by the bulletins.
+pub data Stoppage { name: Text, closure: Closure? }
+
 pub data Logbook {
   calls: List<Call> = [],
-  pilots: List<Posting> = [],  // Where each pilot starts.
+  pilots: List<Posting> = [],      // Where each pilot starts.
+  stoppages: List<Stoppage> = [],  // By ClosureId.
   bulletins: List<Bulletin> = [],
 }
 
@@ -35,20 +40,24 @@ data Row {
   minutes: Span?,
   ready: Text?,
   surge: Height?,
+  closes: Text?,
+  reopens: Text?,
 }
 
 Row is csv.Csv
 
-type Event = arrive | delay | pilot | off | on | surge
+type Event = arrive | delay | pilot | off | on | surge | close | open
 
 // The cells that an event may fill, so that a value in the wrong one isn't silently ignored.
 table takes(event: Event, column: Str) -> Bool {
   :arrive     | "name" or "end" or "draft" or "minutes" or "ready" => true
-  :delay      | "name" or "ready" => true
-  :pilot      | "name" or "end"   => true
-  :off or :on | "name"            => true
-  :surge      | "surge"           => true
-  _           | _                 => false
+  :delay      | "name" or "ready"                        => true
+  :pilot      | "name" or "end"                          => true
+  :off or :on | "name"                                   => true
+  :surge      | "surge"                                  => true
+  :close      | "name" or "end" or "closes" or "reopens" => true
+  :open       | "name"                                   => true
+  _           | _                                        => false
 }
 
 fn Row.check_cells(self, line: Int) {
@@ -59,6 +68,8 @@ fn Row.check_cells(self, line: Int) {
     ("minutes", @minutes is not none),
     ("ready", @ready is not none),
     ("surge", @surge is not none),
+    ("closes", @closes is not none),
+    ("reopens", @reopens is not none),
   ]
   for (column, is_filled) in cells {
     if is_filled and not takes(@event, column) {
@@ -73,6 +84,7 @@ type Reader {
   logbook: Logbook = Logbook {},
   ships: Map<Text, (ShipId, Minute)> = Map(),  // With the time that each was last said to be ready.
   pilots: Map<Text, PilotId> = Map(),
+  closures: Map<Text, ClosureId> = Map(),  // The latest to have each name.
 }
 
 fn Reader.arrival(edit self, line: Int, row: Row, at: Minute) -> News {
@@ -124,12 +136,54 @@ fn Reader.known_pilot(self, line: Int, row: Row) -> PilotId {
   @pilots.get(name) else fail bad_line(line, "there's no pilot named {name}")
 }
 
+// The closure that holds this name, which it does until the minute that it ends or is called off.
+fn Reader.holder(self, name: Str, at: Minute) -> Closure? {
+  closure = try @logbook.stoppages[try @closures.get(name)].closure
+  if closure.is_over(at) { none } else { closure }
+}
+
+fn Reader.close(edit self, line: Int, row: Row, at: Minute) -> News {
+  name = row.name else fail missing(line, "name")
+  if @holder(name, at) is not none {
+    fail bad_line(line, "there's already a closure named {name}, which hasn't ended")
+  }
+
+  closes = if row.closes is some(cell) { rows.read_time(line, cell) } else { at }
+  if closes < at { fail bad_line(line, "a closure can't start in the past") }
+
+  closure = Closure {
+    id: @logbook.stoppages.size,
+    end: row.end,
+    closes,
+    reopens: if row.reopens is some(cell) { rows.read_time(line, cell) } else { none },
+  }
+
+  if closure.is_over(closes) { fail bad_line(line, "a closure has to end after it starts") }
+
+  @closures[name] = closure.id
+  @logbook.stoppages.push(Stoppage { name, closure })
+  :close(closure)
+}
+
+fn Reader.open(edit self, line: Int, row: Row, at: Minute) -> News {
+  name = row.name else fail missing(line, "name")
+  closure = @holder(name, at)
+    else fail bad_line(line, "there's no closure named {name}, or it has already ended")
+  @logbook.stoppages[closure.id].closure = if closure.closes < at {
+    Closure { ..closure, reopens: at }
+  } else {
+    none
+  }
+
+  :open(closure.id)
+}
+
 // Reads a log whose events all fall from `first` to `last`, the times that the tide table covers.
 pub fn parse(text: Str, first: Minute, last: Minute) -> Logbook {
   claim if succeeds { result.is_consistent() }
 
   var reader = Reader {}
-  for (line, row) in rows.decode<Row>(text) {
+  for (line, row) in rows.decode<Row>(text, optional_columns: ["closes", "reopens"]) {
     invariant reader.logbook.is_consistent()
 
     at = rows.read_time(line, row.time)
@@ -145,6 +199,8 @@ pub fn parse(text: Str, first: Minute, last: Minute) -> Logbook {
       :off => :duty(reader.known_pilot(line, row), false)
       :on => :duty(reader.known_pilot(line, row), true)
       :surge => :surge(row.surge else fail missing(line, "surge"))
+      :close => reader.close(line, row, at)
+      :open => reader.open(line, row, at)
     }
 
     edit bulletins = reader.logbook.bulletins

@@ -63,3 +63,90 @@ test "a file without the log's header is refused, even if it has no other lines"
     each("", "export failed\n", "time,height\n", "0000-01-01 00:10,arrive,Tern,harbor,6,30,,\n")
   expect parse(text, 0, 600) fails rows.BadInput { .. }
 }
+
+// These lines have the cells time, event, name, end, closes and reopens.
+fn read_closures(lines: Str) -> Logbook {
+  padded = lines.replace("@", "0000-01-01 ").lines().map(line => "{line},,,,\n")
+  parse("time,event,name,end,closes,reopens,draft,minutes,ready,surge\n" + padded.join(""), 0, 600)
+}
+
+test "closures may overlap, run past the table, and share a name with a pilot" {
+  logbook = read_closures("""
+    @00:10,pilot,Fog,sea,,
+    @00:10,close,Fog,,,
+    @00:10,close,Swell,sea,@00:10,@23:00
+    @00:20,close,Divers,harbor,@20:00,
+    @00:30,open,Fog,,,
+    """)
+  fog = Closure { id: 0, end: none, closes: 10, reopens: none }
+  swell = Closure { id: 1, end: :sea, closes: 10, reopens: 1380 }
+  divers = Closure { id: 2, end: :harbor, closes: 1200, reopens: none }
+  expect logbook.bulletins == [
+    Bulletin { at: 10, news: [:duty(0, true), :close(fog), :close(swell)] },
+    Bulletin { at: 20, news: [:close(divers)] },
+    Bulletin { at: 30, news: [:open(0)] },
+  ]
+  expect logbook.stoppages == [
+    Stoppage { name: "Fog", closure: Closure { ..fog, reopens: 30 } },
+    Stoppage { name: "Swell", closure: swell },
+    Stoppage { name: "Divers", closure: divers },
+  ]
+}
+
+test "an open calls off a closure that starts now or later, and ends one that has started" {
+  (time, closure): (Str, Closure?) = each(
+    ("00:00", none),
+    ("01:00", none),
+    ("01:01", Closure { id: 0, end: none, closes: 60, reopens: 61 }),
+    ("01:59", Closure { id: 0, end: none, closes: 60, reopens: 119 }),
+  )
+  expect read_closures("@00:00,close,Fog,,@01:00,@02:00\n@{time},open,Fog,,,").stoppages
+    == [Stoppage { name: "Fog", closure }]
+}
+
+test "a closure's name is free from the minute that it ends or is called off" {
+  logbook = read_closures("""
+    @00:00,close,Fog,,,@00:10
+    @00:10,close,Fog,,,
+    @00:20,open,Fog,,,
+    @00:20,close,Fog,,@05:00,
+    @00:30,open,Fog,,,
+    @00:30,close,Fog,,,@00:40
+    """)
+  expect logbook.stoppages.map(stoppage => stoppage.closure?.reopens) == [10, 20, none, 40]
+}
+
+test "a mistake about a closure is refused with its line" {
+  (line, message) = each(
+    ("@01:00,close,Swell,,@00:59,", "a closure can't start in the past"),
+    ("@01:00,close,Swell,,,@01:00", "a closure has to end after it starts"),
+    ("@01:00,close,Swell,,@03:00,@03:00", "a closure has to end after it starts"),
+    ("@01:00,close,Swell,,@03:00,@02:00", "a closure has to end after it starts"),
+    ("@01:00,close,Swell,,,noon", "\"noon\" isn't a time like 2027-01-07 06:30"),
+    ("@01:00,close,Fog,,@05:00,", "there's already a closure named Fog, which hasn't ended"),
+    ("@02:59,close,Fog,sea,,", "there's already a closure named Fog, which hasn't ended"),
+    ("@03:00,open,Fog,,,", "there's no closure named Fog, or it has already ended"),
+    ("@01:00,open,Swell,,,", "there's no closure named Swell, or it has already ended"),
+    ("@01:00,close,,,,", "name is missing"),
+    ("@01:00,open,,,,", "name is missing"),
+    ("@01:00,open,Fog,sea,,", "end has to be empty for \"open\""),
+    ("@01:00,open,Fog,,,@02:30", "reopens has to be empty for \"open\""),
+    ("@01:00,pilot,Ada,sea,@02:00,", "closes has to be empty for \"pilot\""),
+  )
+  expect read_closures("@01:00,close,Fog,,@02:00,@03:00\n{line}") fails rows.BadInput {
+    message: "line 3: {message}",
+  }
+}
+
+test "a log may have either of the closures' columns, or neither" {
+  expect read("@00:10,close,Fog,,,,,").stoppages[0].closure
+    == Closure { id: 0, end: none, closes: 10, reopens: none }
+
+  (column, closes, reopens): (Str, Minute, Minute?) =
+    each(("closes", 20, none), ("reopens", 10, 20))
+  text = """
+    time,event,name,end,draft,minutes,ready,surge,{column}
+    0000-01-01 00:10,close,Fog,,,,,,0000-01-01 00:20
+    """
+  expect parse(text, 0, 600).stoppages[0].closure == Closure { id: 0, end: none, closes, reopens }
+}

@@ -9,9 +9,9 @@ pub fn bad_line(line: Int, message: Str) -> BadInput {
 }
 
 // Returns each row after the header, with the number of its line.
-pub fn decode<T: csv.Csv + Owned>(text: Str) -> List<(Int, T)> {
+pub fn decode<T: csv.Csv + Owned>(text: Str, optional_columns: [Str] = []) -> List<(Int, T)> {
   var rows = List<(Int, T)>()
-  options = csv.RecordOptions { trim_cells: true }
+  options = csv.RecordOptions { trim_cells: true, allow_missing: optional_columns }
   {
     var reader = csv.named_reader(text, ',')
     while reader.next() { rows.push((reader.line, reader.decode<T>(options))) }

@@ -1,4 +1,4 @@
-// What both schedulers work with: ships, the port's rules, news and passages.
+// What both schedulers work with: ships, the port's rules, closures, news and passages.
 import ./units { Depth, Height, Minute, Span }
 
 pub table End | heading: Str {
@@ -27,11 +27,30 @@ pub data Rules {
 
 pub type ConvoySize = Int where it >= 1
 
+// Closures are numbered in the order that they're announced, since a name can be used again.
+pub type ClosureId = Size
+
+pub data Closure {
+  id: ClosureId,
+  end: End?,  // If it has one, it only applies to ships that enter there.
+  closes: Minute,
+  reopens: Minute?,  // With none, it lasts until further notice.
+}
+
+pub fn Closure.is_over(self, minute: Int) -> Bool { @reopens is some(ends) and ends <= minute }
+
+// A ship may leave in the minute that a closure starts, or enter in the minute that it ends.
+pub fn Closure.bars(self, ship: Ship, enters: Minute) -> Bool {
+  not @is_over(enters) and enters + ship.minutes > @closes and (@end is none or @end == ship.from)
+}
+
 pub type News =
   | arrival(ship: Ship, ready: Minute)
   | delay(ship: ShipId, ready: Minute)
   | duty(pilot: PilotId, is_on: Bool)
   | surge(Height)
+  | close(Closure)
+  | open(ClosureId)  // Whether it's ended or called off, it bars no ship that enters from now on.
 
 // All that's heard in one minute. It's taken together, before any ship enters in that minute.
 pub data Bulletin { at: Minute, news: List<News> }
