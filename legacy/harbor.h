@@ -2,6 +2,7 @@
 #ifndef HARBOR_H
 #define HARBOR_H
 
+#include <limits.h>
 #include <stddef.h>
 
 typedef long long hb_time;
@@ -43,6 +44,17 @@ struct hb_ship {
     hb_time ready;
 };
 
+#define HB_FURTHER_NOTICE LLONG_MAX
+
+/* Bars a passage that enters before it reopens, and leaves after it closes. */
+struct hb_closure {
+    size_t id;
+    int bars_inbound;
+    int bars_outbound;
+    hb_time closes;
+    hb_time reopens;
+};
+
 struct hb_queue;
 
 /* Called for each ship as it enters the channel. */
@@ -59,6 +71,10 @@ int hb_arrive(struct hb_queue *queue, struct hb_ship ship);
 void hb_delay(struct hb_queue *queue, size_t ship, hb_time ready);
 void hb_set_duty(struct hb_queue *queue, size_t pilot, int on_duty);
 void hb_set_surge(struct hb_queue *queue, int surge);
+/* Returns -1 if memory runs out, and otherwise 0. */
+int hb_add_closure(struct hb_queue *queue, struct hb_closure closure);
+/* Ends it now, or calls it off. */
+void hb_end_closure(struct hb_queue *queue, size_t closure);
 
 /* Runs every minute before `until`. */
 void hb_run(struct hb_queue *queue, hb_time until, hb_on_entry *on_entry, void *context);

@@ -21,6 +21,11 @@ struct entry {
     struct entry *next;
 };
 
+struct notice {
+    struct hb_closure closure;
+    struct notice *next;
+};
+
 struct hb_queue {
     const struct hb_table *table;
     struct hb_rules rules;
@@ -29,6 +34,7 @@ struct hb_queue {
     int surge;
     long long booked;
     struct entry *first;
+    struct notice *notices; /* The closures that haven't ended, in the order that they start. */
     size_t pilot_count;
     struct pilot pilots[];
 };
@@ -64,10 +70,20 @@ static void append(struct hb_queue *queue, struct entry *entry)
     *link = entry;
 }
 
+static void drop_notice(struct notice **link)
+{
+    struct notice *notice = *link;
+
+    *link = notice->next;
+    free(notice);
+}
+
 void hb_close(struct hb_queue *queue)
 {
     while (queue->first)
         free(detach(&queue->first));
+    while (queue->notices)
+        drop_notice(&queue->notices);
     free(queue);
 }
 
@@ -119,6 +135,62 @@ void hb_set_surge(struct hb_queue *queue, int surge)
     queue->surge = surge;
 }
 
+static int bars(const struct hb_closure *closure, const struct hb_ship *ship, hb_time enters)
+{
+    return (ship->inbound ? closure->bars_inbound : closure->bars_outbound) &&
+           enters < closure->reopens && enters + ship->minutes > closure->closes;
+}
+
+int hb_add_closure(struct hb_queue *queue, struct hb_closure closure)
+{
+    struct notice **link = &queue->notices, *notice = malloc(sizeof *notice);
+
+    if (!notice)
+        return -1;
+    while (*link && (*link)->closure.closes < closure.closes)
+        link = &(*link)->next;
+    *notice = (struct notice){closure, *link};
+    *link = notice;
+    for (struct entry *entry = queue->first; entry && queue->booked; entry = entry->next) {
+        if (entry->booked && bars(&closure, &entry->ship, entry->enters))
+            scrap_convoy(queue);
+    }
+    return 0;
+}
+
+void hb_end_closure(struct hb_queue *queue, size_t closure)
+{
+    struct notice **link = &queue->notices;
+
+    while (*link && (*link)->closure.id != closure)
+        link = &(*link)->next;
+    if (*link)
+        drop_notice(link);
+}
+
+static void drop_ended_closures(struct hb_queue *queue)
+{
+    struct notice **link = &queue->notices;
+
+    while (*link && (*link)->closure.closes < queue->now) {
+        if ((*link)->closure.reopens <= queue->now)
+            drop_notice(link);
+        else
+            link = &(*link)->next;
+    }
+}
+
+static int is_barred(const struct hb_queue *queue, const struct hb_ship *ship, hb_time enters)
+{
+    const struct notice *notice = queue->notices;
+
+    for (; notice && notice->closure.closes < enters + ship->minutes; notice = notice->next) {
+        if (bars(&notice->closure, ship, enters))
+            return 1;
+    }
+    return 0;
+}
+
 static int has_water(const struct hb_queue *queue, const struct hb_ship *ship, hb_time enters)
 {
     for (hb_time at = enters; at <= enters + ship->minutes; at++) {
@@ -160,7 +232,8 @@ static void form_convoy(struct hb_queue *queue)
 
         if (tail && tail->ship.inbound != entry->ship.inbound)
             continue;
-        if (entry->ship.ready > enters || !has_water(queue, &entry->ship, enters))
+        if (entry->ship.ready > enters || is_barred(queue, &entry->ship, enters) ||
+            !has_water(queue, &entry->ship, enters))
             continue;
         entry->booked = pilot->booked = 1;
         entry->enters = enters;
@@ -194,6 +267,7 @@ static void send_due_ship(struct hb_queue *queue, hb_on_entry *on_entry, void *c
 void hb_run(struct hb_queue *queue, hb_time until, hb_on_entry *on_entry, void *context)
 {
     for (; queue->now < until; queue->now++) {
+        drop_ended_closures(queue);
         if (!queue->booked && queue->now >= queue->empty_at)
             form_convoy(queue);
         if (queue->booked)

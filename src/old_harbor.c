@@ -23,6 +23,16 @@ static MetersList old_harbor_depths(TideList tides, Meters charted) {
   return depths;
 }
 
+static struct hb_closure closure_of(Closure closure) {
+  return (struct hb_closure){
+    .id = closure.id,
+    .bars_inbound = !closure.end.is_some || closure.end.value == End_sea,
+    .bars_outbound = !closure.end.is_some || closure.end.value == End_harbor,
+    .closes = closure.closes,
+    .reopens = closure.reopens.is_some ? closure.reopens.value : HB_FURTHER_NOTICE,
+  };
+}
+
 static void tell(struct hb_queue *queue, News news) {
   switch (news.kind) {
     case News_arrival: {
@@ -34,6 +44,10 @@ static void tell(struct hb_queue *queue, News news) {
     case News_delay: hb_delay(queue, news.delay.ship, news.delay.ready); break;
     case News_duty: hb_set_duty(queue, news.duty.pilot, news.duty.is_on); break;
     case News_surge: hb_set_surge(queue, news.surge.units); break;
+    case News_close:
+      if (hb_add_closure(queue, closure_of(news.close)) != 0) abort();
+      break;
+    case News_open: hb_end_closure(queue, news.open); break;
   }
 }
 

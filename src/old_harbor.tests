@@ -1,5 +1,5 @@
 // These tests call the real C code, and record how it behaves, faults included.
-import ./samples { arrive, delay, off, on, pilot, port_with, surge, turns }
+import ./samples { arrive, close, delay, off, on, open, pilot, port_with, surge, turns }
 
 fn run(lines: [Text]) -> Text {
   scenario = port_with(["Ada", "Ben", "Cy", "Di"].map(name => pilot(0, name, "sea")) + lines)
@@ -45,5 +45,30 @@ test "a harmless delay still scraps the convoy" {
 test "so does falling water, or a booked pilot going off duty" {
   news = each(surge(5, -0.1), off(5, "Ben"))
   expect run([arrive(0, "A", "sea"), arrive(0, "B", "sea"), news, on(6, "Ben")])
+    == "A 0 Ada, B 40 Ben"
+}
+
+test "a ship may leave in the minute that a closure starts, or enter in the minute that it ends" {
+  expect run([close(0, "Divers", 30, 100), arrive(0, "A", "sea")]) == "A 0 Ada"
+  expect run([close(0, "Divers", 29, 100), arrive(0, "A", "sea")]) == "A 100 Ada"
+}
+
+test "a barred ship is passed over until its closure is opened" {
+  lines = [close(0, "Swell", end: "sea"), arrive(0, "A", "sea"), arrive(0, "X", "harbor")]
+  expect run(lines) == "X 0 Ada"
+  expect run(lines + [open(70, "Swell")]) == "X 0 Ada, A 70 Ben"
+}
+
+test "a closure scraps the rest of the convoy only if it bars a ship that's still to enter" {
+  convoy = ["A", "B", "C"].map(name => arrive(0, name, "sea"))
+  expect run(convoy + [close(5, "Divers", 49, 100)]) == "A 0 Ada, B 100 Ben, C 110 Cy"
+
+  harmless =
+    each(close(5, "Divers", 50, 100), close(5, "Fog", 5, 10), close(5, "Swell", end: "harbor"))
+  expect run(convoy + [harmless]) == "A 0 Ada, B 10 Ben, C 20 Cy"
+}
+
+test "it does so even if it's called off in the same minute" {
+  expect run([arrive(0, "A", "sea"), arrive(0, "B", "sea"), close(5, "Fog"), open(5, "Fog")])
     == "A 0 Ada, B 40 Ben"
 }

@@ -2,7 +2,7 @@
 // themselves, and share no code with the schedulers.
 import ./dispatch { Replay }
 import ./old_harbor
-import ./samples { random_port }
+import ./samples { meets_closure, random_port }
 import ./scenario { Scenario }
 import ./traffic { Bulletin, News, Passage, Ship }
 import ./units { Meters }
@@ -46,6 +46,7 @@ fn expect_safe(scenario: Scenario, water: Water, passages: [Passage]) {
     heard = heard_by(scenario, enters)
     expect is_ready(heard, ship, enters) and floats(scenario, heard, water, ship, enters)
     expect is_on_duty(heard, pilot)
+    expect not meets_closure(scenario, enters, ship, enters)
     for other in passages[..i] {
       other_leaves = other.enters + other.ship.minutes
       expect other.ship.id != ship.id
@@ -63,7 +64,7 @@ test "every ship that sails is ready, has water, and meets no other" (seed: u64)
 }
 
 test "the old queue keeps those rules too, and leaves no ship that could have gone" (seed: u64) {
-  scenario = random_port(seed)
+  scenario = random_port(seed, has_closures: each(false, true))
   water = Water.from_table(scenario.tides, scenario.charted)
   passages = old_harbor.replay(scenario)
   expect_safe(scenario, water, passages)
@@ -105,7 +106,8 @@ fn expect_none_left(scenario: Scenario, water: Water, passages: [Passage], free_
     if passages.any(passage => passage.ship == call.ship) { continue }
     for minute in max(free_at, last_news)..water.end() {
       expect not (is_ready(heard, call.ship, minute)
-        and floats(scenario, heard, water, call.ship, minute))
+        and floats(scenario, heard, water, call.ship, minute)
+        and not meets_closure(scenario, minute, call.ship, minute))
     }
   }
 }

@@ -5,7 +5,7 @@ import ./conditions { Conditions }
 import ./logbook
 import ./scenario { Scenario }
 import ./tides { Tide }
-import ./traffic { Passage, Rules }
+import ./traffic { Passage, Rules, Ship }
 import ./units { Meters, Minute, minute_text }
 
 const last_minute = 5_259_491_999  // 9999-12-31 23:59
@@ -32,8 +32,20 @@ pub fn arrive(
   "{minute_text(at)},arrive,{name},{end},{draft},{minutes},{minute_text(ready else at)},"
 }
 
+pub fn close(at: Int, name: Str, closes: Int? = none, reopens: Int? = none, end: Str = "") -> Text {
+  "{minute_text(at)},close,{name},{end},,,,,{time_cell(closes)},{time_cell(reopens)}"
+}
+
+pub fn open(at: Int, name: Str) -> Text { "{minute_text(at)},open,{name},,,,," }
+
+fn time_cell(time: Int?) -> Text { minute_text(time else return "") }
+
+// Only a log with a `close` gets the two columns for it.
 pub fn log_text(lines: [Text]) -> Text {
-  "time,event,name,end,draft,minutes,ready,surge\n" + lines.join("\n")
+  header = "time,event,name,end,draft,minutes,ready,surge"
+  if not lines.any(line => line.contains(",close,")) { return "{header}\n" + lines.join("\n") }
+  padded = lines.map(line => if line.contains(",close,") { "{line}" } else { "{line},," })
+  "{header},closes,reopens\n" + padded.join("\n")
 }
 
 fn even_tides() -> List<Tide> {
@@ -115,8 +127,39 @@ fn random_log(edit rng: random.Rng, first: Minute, last: Minute, even_draft: Met
 
 fn on_calendar(minute: Int) -> Minute { min(minute, last_minute) }
 
+// The lines of closures that may overlap, be ended early, be called off or outlast the table. Their
+// names are used again.
+fn random_closures(edit rng: random.Rng, first: Minute, last: Minute) -> List<Text> {
+  var lines = List<Text>()
+  for name in ["Fog", "Dredging", "Swell"] {
+    var at = first + rng.below(500)
+    for _ in 0..1 + rng.below(4) {
+      if at > last or at == last_minute { break }
+      closes = min(at + rng.below(2) * rng.below(300), last_minute - 1)
+      length = 1 + rng.below([5, 60, 60, 200, 200, 400, 400, 4000][rng.below(8)])
+      reopens: Int? = if rng.below(3) == 0 { none } else { on_calendar(closes + length) }
+      end = ["", "", "sea", "harbor"][rng.below(4)]
+      lines.push(close(at, name, if closes == at { none } else { closes }, reopens, end))
+
+      opened = [at, closes, at + rng.below(200), closes + rng.below(length)][rng.below(4)]
+      if opened <= last
+          and opened < (reopens else last_minute)
+          and rng.below(4) < 2 + Int(reopens is none) {
+        lines.push(open(opened, name))
+        at = opened
+      } else {
+        at = reopens else break
+      }
+
+      at += rng.below(2) * rng.below(400)
+    }
+  }
+
+  lines
+}
+
 // A made-up port with its own tides and rules, and the lines that its log was read from.
-pub fn random_port_and_lines(seed: u64) -> (Scenario, List<Text>) {
+pub fn random_port_and_lines(seed: u64, has_closures: Bool = false) -> (Scenario, List<Text>) {
   var rng = random.new(seed)
   tides = random_tides(edit rng)
   charted = Meters.units(600 + rng.below(900))
@@ -129,11 +172,41 @@ pub fn random_port_and_lines(seed: u64) -> (Scenario, List<Text>) {
   }
 
   (first, last) = (tides[0].at, tides[tides.size - 1].at)
-  lines = random_log(edit rng, first, last, charted - rules.under_keel)
+  var lines = random_log(edit rng, first, last, charted - rules.under_keel)
+  if has_closures {
+    lines += random_closures(edit rng, first, last)
+    lines.sort_by(line => line.cut(',').0)
+  }
+
   (Scenario { tides, charted, rules, log: logbook.parse(log_text(lines), first, last) }, lines)
 }
 
-pub fn random_port(seed: u64) -> Scenario { random_port_and_lines(seed).0 }
+pub fn random_port(seed: u64, has_closures: Bool = false) -> Scenario {
+  random_port_and_lines(seed, has_closures).0
+}
+
+// Whether the ship would be under way in a closed minute, by all that the log had said by
+// `known_at`.
+pub fn meets_closure(scenario: Scenario, known_at: Int, ship: Ship, enters: Int) -> Bool {
+  var met = Map<Int, Int>()  // For each closure in the way, the first minute that it's met.
+  for bulletin in scenario.log.bulletins {
+    if bulletin.at > known_at { break }
+    for news in bulletin.news {
+      if news is :close(closure) and closure.end != ship.from.other() {
+        minute = max(enters, closure.closes)
+        if minute < enters + ship.minutes and minute < (closure.reopens else (minute + 1)) {
+          met[closure.id] = minute
+        }
+      }
+
+      if news is :open(id) {
+        met.retain((which, minute) => which != id or minute < bulletin.at)
+      }
+    }
+  }
+
+  not met.is_empty()
+}
 
 // Tries every way to give the passages from `place` on a pilot.
 pub fn can_be_staffed(conditions: Conditions, take plan: List<Passage>, place: Size = 0) -> Bool {
