@@ -17,7 +17,7 @@ pub type Channel {
   claim every gone in @sailed {
     every next in @cleared { follows(gone, next, @conditions.rules.headway) }
   }
-  // Every cleared ship will be ready, and will have its water and its pilot.
+  // Every cleared ship will be ready, isn't barred, and will have its water and its pilot.
   claim @conditions.allow(@cleared)
   claim every passage in @cleared { @now <= passage.enters }
   // No plan counts on a launch that should already have left.
@@ -109,6 +109,7 @@ pub proof fn has_few_turns(channel: Channel) {
 pub proof fn clears_when_quiet(channel: Channel, passage: Passage) {
   require channel.conditions.is_ready(passage.ship, passage.enters)
   require channel.conditions.has_water(passage.ship, passage.enters)
+  require not channel.conditions.is_barred(passage.ship, passage.enters)
   require channel.conditions.pilots.get(passage.pilot)?.is_on_duty == true
   require channel.now + 2 * channel.conditions.rules.launch <= passage.enters
   require every other in channel.sailed + channel.cleared {
@@ -124,6 +125,7 @@ pub fn Channel.is_open(self, ship: Ship, enters: Minute) -> Bool {
   @has_room(Passage { ship, enters, pilot: 0 })
     and @conditions.is_ready(ship, enters)
     and @conditions.has_water(ship, enters)
+    and not @conditions.is_barred(ship, enters)
 }
 
 // A passage for this ship at this minute, if there is one. A pilot who needs no launch is
@@ -256,6 +258,7 @@ pub spec fn is_explained(known: Conditions, withdrawn: [Withdrawal], lost: Withd
   match lost.reason {
     :not_ready => not known.is_ready(ship, enters)
     :too_shallow => not known.has_water(ship, enters)
+    :closed => known.is_barred(ship, enters)
     :no_pilot => known.pilots.get(pilot)?.is_on_duty != true
       or any held in withdrawn { strands(held, lost) }
   }

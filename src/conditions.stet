@@ -16,6 +16,7 @@ pub data Conditions {
 pub table Obstacle | text: Str {
   not_ready        | "the ship was delayed"
   too_shallow      | "the water was too low"
+  closed           | "the channel was closed"
   no_pilot         | "no pilot could be there"
 }
 
@@ -66,6 +67,10 @@ pub fn Conditions.has_water(self, ship: Ship, enters: Minute) -> Bool {
   @water.is_deep(ship.draft + @rules.under_keel, enters, enters + ship.minutes)
 }
 
+pub fn Conditions.is_barred(self, ship: Ship, enters: Minute) -> Bool {
+  @closures.any(closure => closure.bars(ship, enters))
+}
+
 // Where a pilot will be once the passages that are `ahead` have been made.
 pub fn Conditions.position(self, pilot: PilotId, ahead: [Passage]) -> Position {
   require pilot < @pilots.size
@@ -87,10 +92,12 @@ pub fn Conditions.obstacle(self, passage: Passage, ahead: [Passage]) -> Obstacle
   claim (result is none)
     == (@is_ready(passage.ship, passage.enters)
       and stays_afloat(self, passage)
+      and not @is_barred(passage.ship, passage.enters)
       and is_met(self, passage, ahead))
 
   if not @is_ready(passage.ship, passage.enters) { return :not_ready }
   if not @has_water(passage.ship, passage.enters) { return :too_shallow }
+  if @is_barred(passage.ship, passage.enters) { return :closed }
   if not @has_pilot(passage, ahead) { return :no_pilot }
   none
 }

@@ -7,7 +7,7 @@ import ./channel {
 import ./conditions { Conditions }
 import ./convoys
 import ./crew
-import ./heard { arrivals, latest_duty, latest_ready, latest_surge, news_in }
+import ./heard { arrivals, latest_duty, latest_ready, latest_standing, latest_surge, news_in }
 import ./logbook { Logbook }
 import ./pilots { Pilot, Trip }
 import ./safety {
@@ -15,7 +15,7 @@ import ./safety {
   is_on_duty, is_quiet, keep_their_shifts, was_fit, was_unsafe,
 }
 import ./scenario { Scenario }
-import ./traffic { Bulletin, News, Passage, Rules, Ship, has_turn, times_in }
+import ./traffic { Bulletin, Closure, News, Passage, Rules, Ship, has_turn, times_in }
 import ./units { Minute }
 import ./water { Water }
 

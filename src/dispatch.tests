@@ -1,6 +1,7 @@
 import random
 import ./samples {
-  arrive, can_be_staffed, delay, off, on, pilot, port_with, random_port, surge, turns, usual_rules,
+  arrive, can_be_staffed, close, delay, meets_closure, off, on, open, pilot, port_with, random_port,
+  surge, turns, usual_rules,
 }
 import ./traffic { Rules }
 import ./units { Meters }
@@ -181,8 +182,58 @@ test "a ship that was never cleared isn't moved up to bring that pilot" {
     == "Slow 10 Ada, X 90 Ada, B 130 Ada, A 600 Ada"
 }
 
-test "a turn is only lost to a delay, to low water, or if no pilots could cover it" (seed: u64) {
-  scenario = random_port(seed)
+fn reasons(lines: [Text]) -> Text {
+  "{replayed(port_with(lines)).lost_turns.map(lost => lost.reason)}"
+}
+
+test "a closure withdraws only the turns that it bars" {
+  ships = ["A", "B"].map(name => arrive(0, name, "sea", 20))
+  expect staffed(ships + [close(5, "Divers", 60, 200)]) == "A 20 Ada, B 30 Ben"
+  expect staffed(ships + [close(5, "Divers", 59, 200)]) == "A 20 Ada, B 200 Ben"
+  expect staffed(ships + [close(5, "Fog", reopens: 20)]) == "A 20 Ada, B 30 Ben"
+  expect staffed(ships + [close(20, "Fog", reopens: 21)]) == "B 30 Ben, A 40 Ada"
+  expect staffed(ships + [close(5, "Swell", end: "harbor")]) == "A 20 Ada, B 30 Ben"
+}
+
+test "a closure that's called off in the same minute costs no turn" {
+  lines = [pilot(0, "Ada", "sea"), arrive(0, "A", "sea", 20), close(5, "Fog")]
+  expect reasons(lines + [open(5, "Fog")]) == "[]"
+  expect reasons(lines + [open(6, "Fog")]) == "[closed]"
+}
+
+test "as a reason, a closure ranks after a delay and low water, and before a missing pilot" {
+  lines = [pilot(0, "Ada", "sea"), arrive(200, "Deep", "sea", draft: 11.7)]
+  news = [off(210, "Ada"), close(210, "Fog"), surge(210, -1), delay(210, "Deep", 300)]
+  (count, reason) = each((1, "no_pilot"), (2, "closed"), (3, "too_shallow"), (4, "not_ready"))
+  expect reasons(lines + news[..count]) == "[{reason}]"
+}
+
+test "an early open lets a waiting ship go, but moves no cleared ship up" {
+  lines = [close(0, "Dredging", reopens: 200), arrive(0, "A", "sea")]
+  expect staffed(lines + [open(140, "Dredging")]) == "A 140 Ada"
+  expect staffed(lines + [open(141, "Dredging")]) == "A 200 Ada"
+}
+
+test "the launch runs during a closure" {
+  expect run([pilot(0, "Eve", "harbor"), close(0, "Fog", reopens: 100), arrive(0, "A", "sea")])
+    == "A 100 Eve"
+}
+
+test "a barred ship is cleared again first, if it can still bring the pilot for another turn" {
+  expect run(
+    [
+      pilot(0, "Ada", "sea"),
+      arrive(0, "A", "sea", 20),
+      arrive(0, "X", "harbor", 70),
+      arrive(10, "B", "sea", minutes: 70),
+      close(10, "Fog", reopens: 25),
+    ],
+    Rules { ..usual_rules, launch: 120 },
+  ) == "A 25 Ada, X 70 Ada, B 110 Ada"
+}
+
+test "a turn is only lost if its ship is held back, or if no pilots could cover it" (seed: u64) {
+  scenario = random_port(seed, has_closures: each(false, true))
   var dispatcher = Dispatcher(scenario, Water.from_table(scenario.tides, scenario.charted))
   for bulletin in scenario.log.bulletins {
     promised = dispatcher.channel.cleared
@@ -201,11 +252,16 @@ test "a turn is only lost to a delay, to low water, or if no pilots could cover 
       )
     }
   }
+
+  for lost in dispatcher.lost_turns {
+    is_in_the_way = meets_closure(scenario, lost.at, lost.turn.ship, lost.turn.enters)
+    if lost.reason is :closed | :no_pilot { expect is_in_the_way == (lost.reason == :closed) }
+  }
 }
 
 // A run of turns for few pilots, who can seldom wait for the launch, and then bad news at
 // minute 10.
-fn upset_port(seed: u64) -> Scenario {
+fn upset_port(seed: u64, has_closure: Bool) -> Scenario {
   var rng = random.new(seed)
   ends = ["sea", "harbor"]
   pilots = 1 + rng.below(3)
@@ -226,6 +282,12 @@ fn upset_port(seed: u64) -> Scenario {
 
   if rng.below(4) == 0 { lines.push(surge(10, -0.3)) }
   lines.push(arrive(10, "newcomer", ends[rng.below(2)], minutes: 5 + rng.below(90)))
+  if has_closure {
+    closes = 10 + rng.below(100)
+    end = ["", "sea", "harbor"][rng.below(3)]
+    lines.push(close(10, "Fog", closes, closes + 1 + rng.below(30), end))
+  }
+
   port_with(lines, Rules { ..usual_rules, launch: 40 + rng.below(160), notice: 200 })
 }
 
@@ -247,7 +309,7 @@ fn is_possible(known: Conditions, passages: [Passage]) -> Bool {
 }
 
 test "no turn is lost that other lost turns, or a ship that's held back, could save" (seed: u64) {
-  scenario = upset_port(seed)
+  scenario = upset_port(seed, has_closure: each(false, true))
   var dispatcher = Dispatcher(scenario, Water.from_table(scenario.tides, scenario.charted))
   dispatcher.hear(scenario.log.bulletins[0].news)
   dispatcher.run(10)

@@ -1,10 +1,10 @@
 // The rules in NOTES.md, in terms of the log alone. The claims on dispatch.replay use these, which
 // call none of the scheduler's code, and don't go by what it has recorded.
 import ./channel { Withdrawal, strands }
-import ./heard { latest_duty, latest_ready, latest_surge, news_in }
+import ./heard { latest_duty, latest_ready, latest_standing, latest_surge, news_in }
 import ./logbook { Logbook }
 import ./pilots { Pilot }
-import ./traffic { Bulletin, News, Passage, PilotId, Rules, Ship }
+import ./traffic { Bulletin, Closure, News, Passage, PilotId, Rules, Ship }
 import ./water { Water }
 
 pub spec fn heard_by(bulletins: [Bulletin], minute: Int) -> [News] {
@@ -24,15 +24,27 @@ pub spec fn floats(heard: [News], water: Water, rules: Rules, ship: Ship, enters
   }
 }
 
+// The ship would enter before a closure at its end is over, and leave after it starts.
+pub spec fn is_barred(heard: [News], ship: Ship, enters: Int) -> Bool {
+  any closure: Closure {
+    latest_standing(heard, closure) == true
+      and (if closure.end is some(end) { end == ship.from })
+      and (if closure.reopens is some(reopens) { enters < reopens })
+      and closure.closes < enters + ship.minutes
+  }
+}
+
 pub spec fn is_on_duty(heard: [News], pilot: PilotId) -> Bool { latest_duty(heard, pilot) == true }
 
 pub spec fn could_go(heard: [News], water: Water, rules: Rules, turn: Passage) -> Bool {
   is_ready(heard, turn.ship, turn.enters)
     and floats(heard, water, rules, turn.ship, turn.enters)
+    and not is_barred(heard, turn.ship, turn.enters)
     and is_on_duty(heard, turn.pilot)
 }
 
-// By all that had been heard when it entered, the ship was ready, and had its water and its pilot.
+// By all that had been heard when it entered, the ship was ready, wasn't barred, and had its water
+// and its pilot.
 pub spec fn was_fit(bulletins: [Bulletin], water: Water, rules: Rules, made: Passage) -> Bool {
   could_go(heard_by(bulletins, made.enters), water, rules, made)
 }
@@ -106,6 +118,7 @@ pub spec fn was_unsafe(
   match lost.reason {
     :not_ready => not is_ready(heard, ship, enters)
     :too_shallow => not floats(heard, water, rules, ship, enters)
+    :closed => is_barred(heard, ship, enters)
     :no_pilot => not is_on_duty(heard, pilot) or any other in lost_turns { strands(other, lost) }
   }
 }

@@ -49,6 +49,11 @@ proof fn latest_of_both(earlier: [News], later: [News]) {
       and latest_duty(earlier + later, id) == (latest_duty(later, id) else latest_duty(earlier, id))
   }
 
+  claim every closure: Closure {
+    latest_standing(earlier + later, closure)
+      == (latest_standing(later, closure) else latest_standing(earlier, closure))
+  }
+
   if not later.is_empty() { latest_of_both(earlier, later[..later.size - 1]) }
 }
 
