@@ -52,10 +52,23 @@ pub fn first_opening(channel: Channel, ships: [Ship], limit: Int) -> Passage? {
   none
 }
 
-// Whether the ship could put off this passage until then, and still go on the same tide.
-spec fn can_wait(known: Conditions, passage: Passage, until: Int) -> Bool {
+// A closure until further notice may be lifted at any time, so it takes no chance from a tide.
+fn is_ruled_out(known: Conditions, ship: Ship, enters: Minute) -> Bool {
+  known.closures.any(closure => closure.reopens is not none and closure.bars(ship, enters))
+}
+
+spec fn tide_lasts(known: Conditions, passage: Passage, until: Int) -> Bool {
   every minute: Minute {
     if passage.enters <= minute <= until { known.has_water(passage.ship, minute) }
+  }
+}
+
+// Whether the ship could put off this passage until then or later, and still go on the same tide.
+spec fn can_wait(known: Conditions, passage: Passage, until: Int) -> Bool {
+  until < passage.enters or any later: Minute {
+    until <= later
+      and tide_lasts(known, passage, later)
+      and not is_ruled_out(known, passage.ship, later)
   }
 }
 
@@ -143,11 +156,22 @@ fn tide_closes(channel: Channel, passage: Passage, limit: Int) -> Int {
     }
   }
 
-  for minute in passage.enters..limit {
-    if not channel.conditions.has_water(passage.ship, minute) { return minute }
+  // If a closure spans the limit, this looks past it for a chance on the same tide.
+  var closes: Int = passage.enters
+  while channel.conditions.has_water(passage.ship, closes) {
+    if closes >= limit and not is_ruled_out(channel.conditions, passage.ship, closes) {
+      return limit
+    }
+
+    closes += 1
   }
 
-  limit
+  closes = min(closes, limit)
+  while closes > passage.enters and is_ruled_out(channel.conditions, passage.ship, closes - 1) {
+    closes -= 1
+  }
+
+  closes
 }
 
 // Whether a whole convoy goes the same way just ahead of this passage.

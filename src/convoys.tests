@@ -1,9 +1,9 @@
 // Checks the choice of convoys against NOTES.md, in ports where no ship has to wait for a pilot.
 import ./dispatch
 import ./logbook { Posting }
-import ./samples { arrive, pilot, port_with, random_port, turns, usual_rules }
+import ./samples { arrive, close, open, pilot, port_with, random_port, turns, usual_rules }
 import ./scenario { Scenario }
-import ./traffic { Bulletin, News, Rules }
+import ./traffic { Bulletin, Closure, News, Rules }
 import ./units { Meters }
 import ./water { Water }
 
@@ -46,6 +46,36 @@ test "a ship that's moved up gives way to a closing tide too" {
   expect turns(scenario, passages(scenario)) == "First 200 Ada, A 300 Cy, Deep 340 Ben, X 380 Ada"
 }
 
+// Deep has water to enter until 450, so only a closure can make it urgent at 240.
+test "a tide closes at its last chance that no closure with a set end bars" {
+  (closures, expected): (List<Text>, Str) = each(
+    ([close(0, "Dredging", 300, 451)], "Deep 240 Ada, X 451 Ada"),
+    ([close(0, "Dredging", 300, 450)], "X 240 Eve, Deep 450 Ada"),
+    ([close(0, "Dredging", 300, 400), close(0, "Divers", 429, 451)], "Deep 240 Ada, X 451 Ada"),
+    ([close(0, "Dredging", 300, 400), close(0, "Divers", 430, 451)], "X 240 Eve, Deep 400 Ada"),
+    ([close(0, "Dredging", 300, 451, "sea")], "Deep 240 Ada, X 280 Eve"),
+    ([close(0, "Dredging", 300, 451, "harbor")], "X 240 Eve, Deep 280 Ada"),
+    ([close(0, "Dredging", 300, 451), open(1, "Dredging")], "X 240 Eve, Deep 280 Ada"),
+    ([close(0, "Swell", 300, end: "sea")], "X 240 Eve"),
+  )
+  pilots = [pilot(0, "Ada", "sea"), pilot(0, "Eve", "harbor")]
+  ships = [arrive(240, "X", "harbor"), arrive(240, "Deep", "sea", draft: 11.7)]
+  scenario = port_with(pilots + closures + ships)
+  expect turns(scenario, passages(scenario)) == expected
+}
+
+test "a shallow ship's tide only closes if a closure leaves it no chance before the table ends" {
+  (reopens, expected) = each((2850, "X 0 Eve, A 2850 Ada"), (5000, "A 0 Ada, X 40 Eve"))
+  scenario = port_with([
+    pilot(0, "Ada", "sea"),
+    pilot(0, "Eve", "harbor"),
+    close(0, "Dredging", 60, reopens, "sea"),
+    arrive(0, "X", "harbor"),
+    arrive(0, "A", "sea"),
+  ])
+  expect turns(scenario, passages(scenario)) == expected
+}
+
 data Turn { ship: Ship, enters: Int }
 
 fn Turn.leaves(self) -> Int { @enters + @ship.minutes }
@@ -55,6 +85,7 @@ type Model {
   rules: Rules,
   water: Water,
   surge: Meters = 0,
+  closures: List<Closure> = [],
   waiting: List<Ship> = [],
   ready: List<Int> = [],
   turns: List<Turn> = [],
@@ -66,6 +97,14 @@ fn Model.floats(self, ship: Ship, enters: Int) -> Bool {
       and depth + @surge >= ship.draft + @rules.under_keel
   }
 }
+
+// Whether the passage would share any time with the closure.
+fn Turn.runs_into(self, closure: Closure) -> Bool {
+  closure.end != @ship.from.other()
+    and max(@enters, closure.closes) < min(@leaves(), closure.reopens else @leaves())
+}
+
+fn Model.is_barred(self, turn: Turn) -> Bool { @closures.any(closure => turn.runs_into(closure)) }
 
 fn Model.can_follow(self, ahead: Turn, behind: Turn) -> Bool {
   gaps = [behind.enters - ahead.enters, behind.leaves() - ahead.leaves()]
@@ -79,7 +118,7 @@ fn Model.chances(self, now: Int, limit: Int) -> List<Turn> {
   for ship in @waiting {
     for enters in max(now, @ready[ship.id])..limit {
       turn = Turn { ship, enters }
-      if not @floats(ship, enters) { continue }
+      if @is_barred(turn) or not @floats(ship, enters) { continue }
       if @turns.all(other => @can_follow(other, turn) or @can_follow(turn, other)) {
         found.push(turn)
         break
@@ -93,6 +132,12 @@ fn Model.chances(self, now: Int, limit: Int) -> List<Turn> {
 fn Model.closes(self, turn: Turn) -> Int {
   var minute = turn.enters
   while @floats(turn.ship, minute) { minute += 1 }
+
+  planned = @closures.filter(closure => closure.reopens is not none)
+  while planned.any(closure => Turn { ..turn, enters: minute - 1 }.runs_into(closure)) {
+    minute -= 1
+  }
+
   minute
 }
 
@@ -132,13 +177,17 @@ fn Model.hear(edit self, bulletin: Bulletin) {
       }
       :delay(id, ready) => @ready[id] = ready
       :surge(height) => @surge = height
-      :duty(_, _) | :close(_) | :open(_) => {}
+      :close(closure) => @closures.push(closure)
+      :open(id) => @closures.retain(closure => closure.id != id)
+      :duty(_, _) => {}
     }
   }
 
   unsafe = @turns.filter(
     turn => turn.enters >= bulletin.at
-      and (turn.enters < @ready[turn.ship.id] or not @floats(turn.ship, turn.enters))
+      and (turn.enters < @ready[turn.ship.id]
+        or not @floats(turn.ship, turn.enters)
+        or @is_barred(turn))
   )
   @turns.retain(turn => not unsafe.has(turn))
   @waiting.extend(unsafe.map(turn => turn.ship))
@@ -183,7 +232,7 @@ fn with_ample_pilots(take scenario: Scenario) -> Scenario {
 }
 
 test "with pilots to spare, every ship enters when a plain model says" (seed: u64) {
-  scenario = with_ample_pilots(random_port(seed))
+  scenario = with_ample_pilots(random_port(seed, has_closures: each(false, true)))
   expect passages(scenario).map(made => Turn { ship: made.ship, enters: made.enters })
     == modeled_turns(scenario)
 }
