@@ -1,20 +1,36 @@
 // Replays a scenario through both schedulers, and works out how each ship fared.
 import ./channel { Withdrawal }
 import ./dispatch
-import ./logbook { Call, Logbook }
+import ./logbook { Call, Logbook, Stoppage }
 import ./old_harbor
 import ./pilots { Position, Trip }
 import ./scenario { Scenario }
-import ./traffic { Passage, ShipId }
+import ./traffic { Closure, Passage, Ship, ShipId }
 import ./units { Height, Meters, Minute }
 import ./water { Water }
 
 // The first and last minutes at which a ship could have entered on one tide.
 pub data Window { opens: Minute, closes: Minute }
 
-pub table Hazard  | text: Str {
-  pilot_elsewhere | "Pilot at the wrong end"
-  caught_by_surge | "Caught by a surge"
+// From the first to the last of these minutes that no closure bars, or none if all are barred.
+fn Window.unbarred(self, ship: Ship, closures: [Closure]) -> Window? {
+  var opens: Int = @opens, closes: Int = @closes
+  while closures.first_where(closure => closure.bars(ship, opens)) is some(closure) {
+    opens = try closure.reopens
+    if opens > closes { return none }
+  }
+
+  while closures.first_where(closure => closure.bars(ship, closes)) is some(closure) {
+    closes = closure.closes - ship.minutes
+  }
+
+  Window { opens, closes }
+}
+
+pub table Hazard    | text: Str {
+  pilot_elsewhere   | "Pilot at the wrong end"
+  caught_by_surge   | "Caught by a surge"
+  caught_by_closure | "Caught by a closure"
 }
 
 pub data Outcome {
@@ -44,6 +60,7 @@ pub data Comparison {
   water: Water,           // As it turned out, with each surge.
   voyages: List<Voyage>,  // By ShipId.
   pilot_names: List<Text>,
+  stoppages: List<Stoppage>,
   launches: List<Trip>,  // Only the replacement has these, and lost turns.
   lost_turns: List<Withdrawal>,
 }
@@ -67,6 +84,7 @@ pub fn compare(scenario: Scenario) -> Comparison {
       replacement: replacement[call.ship.id],
     }),
     pilot_names: scenario.log.pilots.map(pilot => pilot.name),
+    stoppages: scenario.log.stoppages,
     launches: replay.pilots.flat_map(pilot => pilot.trips.filter(trip => trip.ship is none)),
     lost_turns: replay.lost_turns,
   }
@@ -92,24 +110,40 @@ fn with_surges(take water: Water, log: Logbook) -> Water {
 fn outcomes(scenario: Scenario, water: Water, passages: [Passage]) -> List<Outcome> {
   by_ship = Map.of(passages, passage => (passage.ship.id, passage))
   if by_ship.size != passages.size { panic("a scheduler sent a ship twice") }
+  closures = scenario.log.stoppages.filter_map(stoppage => stoppage.closure)
   scenario.log.calls.map(
     call => outcome(
       call,
       by_ship.get(call.ship.id),
       water,
       call.ship.draft + scenario.rules.under_keel,
+      closures,
     )
   )
 }
 
-fn outcome(call: Call, passage: Passage?, water: Water, needed: Meters) -> Outcome {
+fn outcome(
+  call: Call,
+  passage: Passage?,
+  water: Water,
+  needed: Meters,
+  closures: [Closure],
+) -> Outcome {
   waited_until = passage?.enters else (water.end() - 1)
-  is_caught = passage is some(made) and not water.is_deep(needed, made.enters, made.leaves())
+  var hazards = List<Hazard>()
+  if passage is some(made) {
+    if not water.is_deep(needed, made.enters, made.leaves()) { hazards.push(:caught_by_surge) }
+    if closures.any(closure => closure.bars(made.ship, made.enters)) {
+      hazards.push(:caught_by_closure)
+    }
+  }
+
   Outcome {
     passage,
     wait: max(waited_until - call.ready, 0),  // It may not be due until after the table ends.
-    missed: missed_tides(call, water, needed, waited_until),
-    hazards: if is_caught { [:caught_by_surge] } else { [] },
+    missed: missed_tides(call, water, needed, waited_until)
+      .filter_map(window => window.unbarred(call.ship, closures)),
+    hazards,
   }
 }
 

@@ -1,4 +1,6 @@
-import ./samples { arrive, delay, off, on, pilot, port_with, random_port, surge }
+import ./samples {
+  arrive, close, delay, meets_closure, off, on, open, pilot, port_with, random_port, surge,
+}
 
 fn last_voyage(lines: [Text]) -> Voyage {
   voyages = compare(port_with([pilot(0, "Eve", "harbor"), pilot(0, "Ada", "sea")] + lines)).voyages
@@ -32,6 +34,38 @@ test "a surge that catches a ship under way is reported, and isn't a missed tide
   deep = last_voyage([arrive(0, "Deep", "harbor", draft: 11.7), surge(250, -0.5)])
   fared = deep.under(each(Scheduler.all))
   expect fared.hazards == [:caught_by_surge] and fared.missed == []
+}
+
+test "a closure only catches a ship that was under way at its end, as it turned out" {
+  (news, is_caught): (List<Text>, Bool) = each(
+    ([close(29, "Fog")], true),
+    ([close(30, "Fog")], false),
+    ([close(5, "Swell", end: "harbor")], true),
+    ([close(5, "Swell", end: "sea")], false),
+    ([close(5, "Divers", 20), open(20, "Divers")], false),
+    ([close(5, "Divers", 20), open(21, "Divers")], true),
+    ([close(5, "Fog"), close(6, "Swell")], true),
+  )
+  fared = last_voyage([arrive(0, "X", "harbor")] + news).under(each(Scheduler.all))
+  expect fared.passage?.enters == 0
+  expect fared.hazards.count(hazard => hazard is :caught_by_closure) == Int(is_caught)
+}
+
+// Deep has water to enter from 240 to 450.
+test "a missed tide runs from its first chance that wasn't barred to its last" {
+  (news, missed): (List<Text>, List<(Minute, Minute)>) = each(
+    ([close(2, "Fog", 269, 451)], []),
+    ([close(2, "Fog", 269, 400), close(2, "Divers", 429, 451)], []),
+    ([close(2, "Fog", 270, 451)], [(240, 240)]),
+    ([close(2, "Fog", 269, 450)], [(450, 450)]),
+    ([close(2, "Fog", 300, 400)], [(240, 450)]),
+    ([close(2, "Fog", 200, 500), open(300, "Fog")], [(300, 450)]),
+    ([close(2, "Fog", 260, 500), open(250, "Fog")], [(240, 450)]),
+    ([close(470, "Fog", reopens: 500)], [(240, 440)]),
+  )
+  deep = last_voyage([arrive(0, "Deep", "sea", draft: 11.7), delay(1, "Deep", 500)] + news)
+  fared = deep.under(each(Scheduler.all))
+  expect fared.missed.map(window => (window.opens, window.closes)) == missed and fared.wait == 960
 }
 
 test "the old rota's pilot is reported if the launch couldn't have brought them" {
@@ -115,8 +149,16 @@ fn chances(scenario: Scenario, depths: [Meters], call: Call) -> List<Window> {
   windows
 }
 
-test "each ship's passage, wait, missed tides and surge agree with a plain count" (seed: u64) {
-  scenario = random_port(seed)
+// Tries every minute of the window against the whole log.
+fn open_part(scenario: Scenario, ship: Ship, window: Window) -> Window? {
+  minutes = List
+    .filled_by(window.closes + 1 - window.opens, i => window.opens + i)
+    .filter(enters => not meets_closure(scenario, Int.max_value(), ship, enters))
+  Window { opens: try minutes.first(), closes: try minutes.last() }
+}
+
+test "each ship's passage, wait, missed tides and hazards agree with a plain count" (seed: u64) {
+  scenario = random_port(seed, has_closures: each(false, true))
   compared = compare(scenario)
   depths = actual_depths(scenario)
   expect compared.voyages.map(voyage => voyage.call) == scenario.log.calls
@@ -132,7 +174,12 @@ test "each ship's passage, wait, missed tides and surge agree with a plain count
 
       until = fared.passage?.enters else scenario.tides[scenario.tides.size - 1].at
       expect fared.wait == max(until - voyage.call.ready, 0)
-      expect fared.missed == windows.filter(window => window.closes + ship.minutes < until)
+      expect fared.missed
+        == windows
+          .filter(window => window.closes + ship.minutes < until)
+          .filter_map(window => open_part(scenario, ship, window))
+      expect fared.hazards.has(:caught_by_closure)
+        == (fared.passage is not none and meets_closure(scenario, Int.max_value(), ship, until))
       expect fared.hazards.has(:caught_by_surge)
         == (fared.passage is not none
           and not windows.any(window => window.opens <= until <= window.closes))
@@ -152,7 +199,7 @@ fn is_on_duty(log: Logbook, id: Int, minute: Int) -> Bool {
 }
 
 test "an old passage is reported just if its pilot had no way to be there" (seed: u64) {
-  scenario = random_port(seed)
+  scenario = random_port(seed, has_closures: each(false, true))
   voyages = compare(scenario).voyages
   passages = old_harbor.replay(scenario)
   for i, made in passages {

@@ -23,6 +23,7 @@ fn totals(compared: Comparison) -> Text {
     total_row(compared, "Tides missed", fared => fared.missed.size),
   ]
   for hazard in Hazard.all {
+    if hazard is :caught_by_closure and compared.stoppages.is_empty() { continue }
     rows.push(total_row(compared, hazard.text, fared => Int(fared.hazards.has(hazard))))
   }
 

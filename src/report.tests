@@ -1,4 +1,4 @@
-import ./samples { arrive, pilot, port_with, surge }
+import ./samples { arrive, close, open, pilot, port_with, surge }
 
 // A surge catches Deep under way. X keeps its turn in the new queue, which costs Late its tide, and
 // in the old one Last is held up by Y until the table runs out. Huge can never go.
@@ -41,4 +41,10 @@ test "each scheduler's hazards, missed tides and ships left waiting are its own"
     Deep  New  0000-01-01 04:00 Ada  Caught by a surge
 
     """
+}
+
+test "the totals end with a row for closures only if the log has one, even if it's called off" {
+  expect totals(comparison.compare(port_with([]))).ends_with("Caught by a surge         0    0\n")
+  expect totals(comparison.compare(port_with([close(0, "Fog"), open(0, "Fog")])))
+    .ends_with("Caught by a closure       0    0\n")
 }
