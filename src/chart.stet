@@ -4,7 +4,7 @@ import markup
 import ./comparison { Comparison, Scheduler, Voyage }
 import ./pilots { Trip }
 import ./report
-import ./traffic { End }
+import ./traffic { Closure, End }
 import ./units { clock_text, minute_text }
 
 // Sizes, in pixels.
@@ -16,6 +16,7 @@ const axis_height = 44
 const panel_height = 80
 const panel_gap = 26
 const row_height = 28
+const label_height = 13
 const rows_top = 3 * (panel_height + panel_gap)
 
 const sheet_minutes = 24 * 60
@@ -23,6 +24,7 @@ const name_length = 20
 
 const same_color = "#9aa3ab"
 const missed_color = "#d1242f"
+const closed_color = "#6639ba"
 
 table color(scheduler: Scheduler) -> Str {
   :legacy      => "#d98a00"
@@ -45,13 +47,32 @@ fn Sheet.has_row_for(self, voyage: Voyage) -> Bool {
   })
 }
 
-// The sheets that have a row, or just the first if none has.
+// The first and last minutes that have to be on a sheet, for each closure that starts within the
+// table. One that outlasts the table only needs its start, or it could add months of empty sheets.
+fn closed_spells(compared: Comparison) -> List<(Int, Int)> {
+  last_minute = compared.water.end() - 1
+  var spells = List<(Int, Int)>()
+  for stoppage in compared.stoppages {
+    closure = stoppage.closure else continue
+    if closure.reopens is some(reopens) and reopens <= last_minute {
+      spells.push((closure.closes, reopens - 1))
+    } else if closure.closes <= last_minute {
+      spells.push((closure.closes, closure.closes))
+    }
+  }
+
+  spells
+}
+
+// The sheets that have a row or a closure, or just the first if none has.
 fn sheets(compared: Comparison) -> List<Sheet> {
   last_minute = compared.water.end() - 1
   first_due = compared.voyages.map(voyage => min(voyage.call.ready, last_minute)).min()
     else compared.water.start
-  start = first_due - first_due % 60
-  var done = start
+  spells = closed_spells(compared)
+  earliest = min(first_due, spells.map(((first, _)) => first).min() else first_due)
+  start = earliest - earliest % 60
+  var done = spells.map(((_, last)) => last).max() else start
   for voyage in compared.voyages {
     for scheduler in Scheduler.all {
       done = max(done, voyage.under(scheduler).passage?.leaves() else last_minute)
@@ -64,7 +85,10 @@ fn sheets(compared: Comparison) -> List<Sheet> {
     end: start + (i + 1) * length,
   })
 
-  eventful = all.filter(sheet => compared.voyages.any(voyage => sheet.has_row_for(voyage)))
+  eventful = all.filter(
+    sheet => spells.any(((first, last)) => sheet.covers(first, last))
+      or compared.voyages.any(voyage => sheet.has_row_for(voyage))
+  )
   if eventful.is_empty() { [all[0]] } else { eventful }
 }
 
@@ -95,7 +119,7 @@ fn heading(compared: Comparison) -> Html {
   differing = compared.voyages.count(voyage => voyage.differs())
   old_missed = compared.voyages.sum(voyage => voyage.legacy.missed.size)
   new_missed = compared.voyages.sum(voyage => voyage.replacement.missed.size)
-  keys: List<(Html, Str)> = [
+  var keys: List<(Html, Str)> = [
     (bar(0, 24, 0, color(:legacy)), "old passage"),
     (bar(0, 24, 0, color(:replacement)), "new passage"),
     (bar(0, 24, 0, same_color), "same in both"),
@@ -104,6 +128,8 @@ fn heading(compared: Comparison) -> Html {
     (line(0, 0, 24, 0, same_color, dashes: "3"), "pilot's launch"),
     (hazard_ring(18, 0), "hazard"),
   ]
+  if not closed_spells(compared).is_empty() { keys.push((shade(0, 24, -6, 12), "closed")) }
+
   var legend = List<Html>()
   for i, (sample, meaning) in keys {
     legend.push(
@@ -160,7 +186,7 @@ fn Sheet.depth(self, compared: Comparison) -> Html {
 
 // Each passage is a line from one end to the other, so opposing ships that met would cross.
 fn Sheet.traffic(self, compared: Comparison, scheduler: Scheduler) -> Html {
-  var marks = List<Html>()
+  var marks = @closures(compared)
   if scheduler is :replacement {
     for trip in compared.launches {
       if @covers(trip.starts, trip.ends) { marks.push(@crossing(trip, same_color)) }
@@ -178,6 +204,38 @@ fn Sheet.traffic(self, compared: Comparison, scheduler: Scheduler) -> Html {
   }
 
   panel("{scheduler.label} queue", "harbor", "sea", Html.join(marks))
+}
+
+// Closures may overlap, so their labels take turns down the panel.
+fn Sheet.closures(self, compared: Comparison) -> List<Html> {
+  var shown = List<(Text, Closure)>()
+  for stoppage in compared.stoppages {
+    closure = stoppage.closure else continue
+    if closure.closes < @end and not closure.is_over(@start) {
+      shown.push((stoppage.name, closure))
+    }
+  }
+
+  var marks = List<Html>()
+  for i, (name, closure) in shown.sorted_by(((_, closure)) => closure.closes) {
+    marks.push(@closure(name, closure, (1 + i % (panel_height / label_height)) * label_height))
+  }
+
+  marks
+}
+
+fn Sheet.closure(self, name: Str, closure: Closure, label_y: Int) -> Html {
+  left = @x(max(closure.closes, @start))
+  right = @x(min(closure.reopens else @end, @end))
+  label = if closure.end is some(end) { "{name}, {end.heading}" } else { "{name}" }
+  until = closure.reopens.map(reopens => minute_text(reopens)) else "further notice"
+
+  // Near the right edge, a label runs to the left so that it isn't cut off.
+  (x, anchor) = if left < plot_width * 3 / 4 { (left + 3, "start") } else { (right - 3, "end") }
+  titled("{label}: closed from {minute_text(closure.closes)} until {until}", Html.join([
+    shade(left, right, 0, panel_height),
+    "<text x='{x}' y='{label_y}' text-anchor='{anchor}' font-size='11' fill='{closed_color}'>{label}</text>",
+  ]))
 }
 
 table level(end: End) -> Int {
@@ -281,6 +339,10 @@ fn line(
 // A tide with only a minute's chance still has to be visible.
 fn bar(left: Int, right: Int, y: Int, fill: Str) -> Html {
   "<rect x='{left}' y='{y - 4}' width='{max(right - left, 3)}' height='8' fill='{fill}'/>"
+}
+
+fn shade(left: Int, right: Int, top: Int, height: Int) -> Html {
+  "<rect x='{left}' y='{top}' width='{max(right - left, 3)}' height='{height}' fill='{closed_color}' fill-opacity='0.15'/>"
 }
 
 fn hazard_ring(x: Int, y: Int) -> Html {
