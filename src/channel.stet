@@ -195,7 +195,7 @@ pub spec fn have_worked(before: [Pilot], after: [Pilot], first: Int, until: Int)
 fn Channel.send_first(edit self) {
   require not @cleared.is_empty()
   claim @sailed == old @sailed + [(old @cleared)[0]] and @cleared == (old @cleared)[1..]
-  claim @now == old @now and @conditions.is_updated(old @conditions, [])
+  claim @now == old @now and @conditions.is_updated(old @conditions, [], @now)
   claim have_worked(old @conditions.pilots, @conditions.pilots, @now, (old @cleared)[0].enters + 1)
 
   passage = @cleared.remove(0)
@@ -215,11 +215,11 @@ pub fn Channel.advance(edit self, until: Minute) {
   }
 
   claim @now == until
-  claim @conditions.is_updated(old @conditions, [])
+  claim @conditions.is_updated(old @conditions, [], @now)
   claim have_worked(old @conditions.pilots, @conditions.pilots, old @now, until)
 
   while @cleared.first() is some(first) and first.enters < until {
-    invariant @conditions.is_updated(old @conditions, [])
+    invariant @conditions.is_updated(old @conditions, [], @now)
     invariant have_worked(old @conditions.pilots, @conditions.pilots, @now, until)
     invariant @sailed + @cleared == old @sailed + old @cleared
     invariant (old @sailed).is_prefix_of(@sailed)
@@ -229,7 +229,7 @@ pub fn Channel.advance(edit self, until: Minute) {
   }
 
   for id in 0..@conditions.pilots.size {
-    invariant @conditions.is_updated(old @conditions, [])
+    invariant @conditions.is_updated(old @conditions, [], @now)
     invariant have_worked(old @conditions.pilots, @conditions.pilots, @now, until)
     invariant every pilot in @conditions.pilots {
       is_free_by(pilot, @sailed, until + @conditions.rules.launch)
@@ -239,6 +239,8 @@ pub fn Channel.advance(edit self, until: Minute) {
     @conditions.pilots[id].wait(until, next, @conditions.rules.launch)
   }
 
+  // Every offer looks through the closures, so a long log's old ones mustn't pile up.
+  @conditions.closures.retain(closure => not closure.is_over(until))
   @now = until
 }
 
@@ -281,7 +283,7 @@ pub fn Channel.hear(edit self, news: [News]) -> List<Withdrawal> {
   // News that endangers nobody changes nothing.
   claim if @conditions.allow(old @cleared) { @cleared == old @cleared and result.is_empty() }
   claim @sailed == old @sailed
-  claim @conditions.is_updated(old @conditions, news)
+  claim @conditions.is_updated(old @conditions, news, @now)
   claim @conditions.have_same_trips(old @conditions)
   claim every ship: Ship {
     times_in(@cleared, ship) + result.count(lost => lost.turn.ship == ship)
@@ -289,7 +291,7 @@ pub fn Channel.hear(edit self, news: [News]) -> List<Withdrawal> {
   }
 
   for at, item in news {
-    invariant @conditions.is_updated(old @conditions, news[..at])
+    invariant @conditions.is_updated(old @conditions, news[..at], @now)
     invariant @conditions.have_same_trips(old @conditions)
 
     @conditions.learn(item)

@@ -21,8 +21,8 @@ pub table Obstacle | text: Str {
 }
 
 // Whether this has the latest word of the news on everything, and is otherwise what was known
-// `before`. It leaves out where the pilots have got to.
-pub spec fn Conditions.is_updated(self, before: Conditions, news: [News]) -> Bool {
+// `before`. It leaves out where the pilots have got to, and the closures that are over by `now`.
+pub spec fn Conditions.is_updated(self, before: Conditions, news: [News], now: Int) -> Bool {
   @rules == before.rules
     and @water.start == before.water.start
     and @water.depths == before.water.depths
@@ -31,7 +31,9 @@ pub spec fn Conditions.is_updated(self, before: Conditions, news: [News]) -> Boo
       @ready.get(id) == (latest_ready(news, id) else before.ready.get(id))
     })
     and (every closure: Closure {
-      @closures.has(closure) == (latest_standing(news, closure) else before.closures.has(closure))
+      closure.is_over(now)
+        or @closures.has(closure)
+          == (latest_standing(news, closure) else before.closures.has(closure))
     })
     and @pilots.size == before.pilots.size
     and every id, pilot in @pilots {
@@ -47,7 +49,7 @@ pub spec fn Conditions.have_same_trips(self, before: Conditions) -> Bool {
 }
 
 pub fn Conditions.learn(edit self, news: News) {
-  claim @is_updated(old self, [news]) and @have_same_trips(old self)
+  claim @is_updated(old self, [news], now: 0) and @have_same_trips(old self)
 
   match news {
     :arrival(ship, ready) => @ready[ship.id] = ready

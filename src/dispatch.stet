@@ -35,8 +35,9 @@ type Dispatcher {
   first_known: ProofOnly<Conditions>,  // As they were before any news.
 }
   claim @first_known.ready.is_empty() and @first_known.pilots.all(pilot => not pilot.is_on_duty)
+  claim @first_known.closures.is_empty()
   // The channel's record is just what the news so far has said.
-  claim @channel.conditions.is_updated(@first_known, news_in(@heard))
+  claim @channel.conditions.is_updated(@first_known, news_in(@heard), @channel.now)
   claim every bulletin in @heard { bulletin.at <= @channel.now }
   claim convoys.are_in_ready_order(@channel.conditions, @waiting)
   // What has happened was right by what had been heard at the time, and no later news changes that.

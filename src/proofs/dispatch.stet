@@ -105,7 +105,8 @@ proof fn log_explains(
   withdrawn: [Withdrawal],
   lost: Withdrawal,
 ) {
-  require first.ready.is_empty() and known.is_updated(first, heard_by(heard, lost.at))
+  require first.ready.is_empty() and known.is_updated(first, heard_by(heard, lost.at), lost.at)
+  require first.closures.is_empty() and lost.at <= lost.turn.enters
   require is_explained(known, withdrawn, lost) and first.pilots.all(pilot => not pilot.is_on_duty)
   require lost.turn.pilot < known.pilots.size
   claim was_unsafe(heard, first.water, first.rules, withdrawn, lost)
