@@ -128,6 +128,14 @@ fn most_urgent(channel: Channel, waiting: [Ship], passage: Passage) -> Passage? 
   claim if result is some(urgent) { waiting.has(urgent.ship) and channel.can_clear(urgent) }
   claim if (result else passage) == passage { spares_tides(channel, waiting, passage) }
 
+  // This step makes the proof much quicker.
+  prove every other: Passage {
+    if channel.can_clear(other) { can_wait(channel.conditions, other, other.enters) }
+  } by {
+    prove tide_lasts(channel.conditions, other, other.enters)
+      and not is_ruled_out(channel.conditions, other.ship, other.enters)
+  }
+
   rules = channel.conditions.rules
   at_risk_until = passage.leaves() + rules.headway + max(tide_margin_minutes, rules.launch)
   urgent = try rivals(channel, waiting, passage)
