@@ -1,5 +1,8 @@
 #!/usr/bin/env python3
-"""Replays a year of a busy port, with all 18,250 ships announced on the first day."""
+"""Replays a year of a busy port, with all 18,250 ships announced on the first day.
+
+It's then replayed with a closure for dredging every week, and one for fog every day.
+"""
 import datetime
 import os
 import random
@@ -31,15 +34,31 @@ with open("log.csv", "w") as log:
         minutes, ready = random.randrange(30, 55), time(random.randrange(MINUTES))
         print(f"{time(0)},arrive,Ship {ship},{end},{draft:.2f},{minutes},{ready},", file=log)
 
-command = [os.environ["PROGRAM"], "tides.csv", "log.csv", "--depth", "9.5", "--chart", "year.svg"]
-report = subprocess.run(command, check=True, stdout=subprocess.PIPE, text=True, timeout=60).stdout
+
+def replay(log):
+    command = [os.environ["PROGRAM"], "tides.csv", log, "--depth", "9.5", "--chart", "year.svg"]
+    return subprocess.run(command, check=True, stdout=subprocess.PIPE, text=True, timeout=60).stdout
 
 
-def totals(title):
+def totals(report, title):
     return [int(cell.replace(",", "")) for cell in re.search(rf"{title} +(\S+) +(\S+)", report).groups()]
 
 
-assert totals("Ships through") == [SHIPS, SHIPS], report[:400]
-old_missed, new_missed = totals("Tides missed")
-assert new_missed < old_missed / 2, report[:400]
-assert ElementTree.parse("year.svg").getroot().tag.endswith("svg")
+with open("log.csv") as log, open("closures.csv", "w") as closures:
+    header, *lines = log.read().splitlines()
+    print(f"{header},closes,reopens", *(f"{line},," for line in lines), sep="\n", file=closures)
+    for week, at in enumerate(range(120, MINUTES, 7 * 1440)):
+        print(f"{time(0)},close,Dredging {week},,,,,,{time(at)},{time(at + 180)}", file=closures)
+    for at in range(360, MINUTES, 1440):
+        print(f"{time(at)},close,Fog,,,,,,,", file=closures)
+        print(f"{time(at + 45)},open,Fog,,,,,,,", file=closures)
+
+for log in ["log.csv", "closures.csv"]:
+    report = replay(log)
+    assert totals(report, "Ships through") == [SHIPS, SHIPS], report[:400]
+    old_missed, new_missed = totals(report, "Tides missed")
+    assert new_missed < old_missed / 2, report[:400]
+    chart = ElementTree.parse("year.svg").getroot()
+    assert chart.tag.endswith("svg")
+
+assert [label.text for label in chart.findall(".//{*}text")].count("Fog") == 2 * 365
