@@ -27,7 +27,7 @@ The tide table has `time,height` for each high and low water, and has to cover t
 
 That check goes by time alone, so two high or two low waters in a row are accepted. It can't see a mistyped height, or a missing row that leaves a gap within the limit. Either could still send a ship in without enough water.
 
-The log has `time,event,name,end,draft,minutes,ready,surge`, in order of time:
+The log has `time,event,name,end,draft,minutes,ready,surge`, and may also have `closes` and `reopens`. It's in order of time:
 
 | Event | Cells | Meaning |
 |-|-|-|
@@ -36,17 +36,30 @@ The log has `time,event,name,end,draft,minutes,ready,surge`, in order of time:
 | `pilot` | name, end | A new pilot comes on duty there. |
 | `off`, `on` | name | A pilot goes off duty, or comes back. |
 | `surge` | surge | From now on, the water is this far above the table, or below it if negative. |
+| `close` | name, end, closes, reopens | A closure is announced. It runs from `closes`, or now if that's empty, until `reopens`, or further notice. With an `end`, it only applies to ships entering there. |
+| `open` | name | That closure ends now, or is called off if it starts now or later. |
+
+In these lines from [example/closures.csv](example/closures.csv), dredging is planned to stop outbound ships from 09:00 to 12:00, and fog stops all ships from 06:20 until it lifts at 08:00:
+
+    time,event,name,end,draft,minutes,ready,surge,closes,reopens
+    2027-01-07 05:00,close,Dredging,harbor,,,,,2027-01-07 09:00,2027-01-07 12:00
+    2027-01-07 06:20,close,Fog,,,,,,,
+    2027-01-07 08:00,open,Fog,,,,,,,
+
+A closure bars a passage that enters before it ends and leaves after it starts. So a ship may leave in the minute that it starts, or enter in the minute that it ends. A barred ship that entered before the announcement finishes its passage, and is listed as "Caught by a closure". The chart shades closures as they turned out.
+
+Closures may overlap, and may run past the tide table. Each holds its name from its `close` until the minute that it ends or is called off. It's a mistake to `close` a name that's held or `open` one that isn't, or for `closes` to be in the past or `reopens` no later than the start.
 
 ## What's proved and what's tested
 Proved of the passages that the new scheduler returns, for any log that's accepted (`replay` in src/dispatch.stet, in the terms of src/safety.stet):
 - Opposing ships are never in the channel together, and ships keep a headway apart.
-- By all that the log had said when it entered, each ship was ready, and had its draft and the under-keel clearance for every minute of its passage. A later surge can still catch it.
+- By all that the log had said when it entered, each ship was ready, wasn't barred by a closure, and had its draft and the under-keel clearance for every minute of its passage. A later surge or closure can still catch it.
 - Each ship has a pilot aboard who was on duty when it entered. A pilot starts at the end that the log gives, is never in two places at once, and only changes ends aboard a ship or by a launch that takes its full time.
-- Each ship in the log sails once or is still waiting. None is left waiting that would have been ready, with water and a pilot on duty, once all was quiet. That's after the last event and the last passage, by two launch crossings or a headway, whichever is longer.
-- A cleared ship sails at its turn, or is listed as having lost it. It's only listed if the log shows that it won't be ready, that it won't have the depth, or that its pilot is off duty or was to come on a ship that's been held back. In that last case, the turn stays if the pilot can get there without that ship.
+- Each ship in the log sails once or is still waiting. None is left waiting that would have been ready and not barred, with water and a pilot on duty, once all was quiet. That's after the last event and the last passage, by two launch crossings or a headway, whichever is longer.
+- A cleared ship sails at its turn, or is listed as having lost it. It's only listed if the log shows that it won't be ready, that it won't have the depth, that a closure bars that turn, or that its pilot is off duty or was to come on a ship that's been held back. In that last case, the turn stays if the pilot can get there without that ship.
 
 Also proved:
-- When the next ship is chosen (`choose` in src/convoys.stet), no other that could be cleared has its tide close before that one is through, unless the chosen ship's own tide closes at least as soon. A ship can still miss its tide for want of a pilot, or behind turns that were already given.
+- When the next ship is chosen (`choose` in src/convoys.stet), no other that could be cleared has its tide close before that one is through, unless the chosen ship's own tide closes at least as soon. Which closures count toward a tide's close is only tested. A ship can still miss its tide for want of a pilot, or behind turns that were already given.
 - No report or chart is made from a tide table with two neighboring rows more than `--tide-gap` apart (src/main.stet).
 - The port's rules and charted depth are read from the options as given. A table that's accepted has one tide for each row, with that row's time and height, whatever `--tide-gap` is.
 
@@ -54,14 +67,14 @@ The proofs stop there. They take the depths from the C code, and the table's row
 
 **Checked on every run:** a ship that has lost its pilot gets its turn back if the pilots can be shared out again, or a ship that's held back can still carry one across, and each such plan is checked for safety before it's used. So is that the old queue sends no ship twice.
 
-**Only tested,** with examples and, where it says so, on random ports with their own tides, dates and rules:
+**Only tested,** with examples and, where it says so, on random ports with their own tides, dates and rules, both with and without closures:
 - The depths, against a plain rule of twelfths on random tables.
-- The old queue. On random ports it keeps ships apart, ready and afloat, and leaves none behind.
+- The old queue. On random ports it keeps ships apart, ready and afloat, sends none that a known closure bars, and leaves none behind.
 - The choice of convoys, against a plain model on random ports with pilots to spare. With few pilots there are only examples.
 - That a turn is saved whenever sharing out the pilots again would do it, alone or with a later turn for one ship that's held back, against trying every way.
-- That the schedulers' passages reach the report, with their waits, missed tides, surges and the old passages with a pilot at the wrong end, against a plain count on random ports.
+- That the schedulers' passages reach the report, with their waits, missed tides, ships caught by a surge or a closure, and the old passages with a pilot at the wrong end, against a plain count on random ports.
 - That the options reach both schedulers, by running the command on examples and random ports.
 - That a table within `--tide-gap` is accepted and gives the same report at the tightest limit and the loosest, and that a refusal names the first gap, on random tables.
 - Reading the files, the report's text and the chart.
 
-A year of 50 ships a day takes about ten seconds. Time grows with the backlog times the length of the log: about a minute if 900 of those ships can never go, and about nine if there's only one pilot and half of them are left waiting.
+A year of 50 ships a day takes about ten seconds, or fifteen with three hours' dredging every day. Time grows with the backlog times the length of the log: about a minute if 900 of those ships can never go, about five if the channel is closed all year, and about nine if there's only one pilot and half of them are left waiting.

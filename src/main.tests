@@ -7,6 +7,7 @@ import ./units { minute_text }
 
 const example_tides: Str = embed "../example/tides.csv"
 const example_log: Str = embed "../example/log.csv"
+const example_closures: Str = embed "../example/closures.csv"
 const example_report: Str = embed "../example/report.txt"
 const header = "time,event,name,end,draft,minutes,ready,surge\n"
 
@@ -286,7 +287,7 @@ test "--tide-gap is a whole number from 1 to 1440, as --help says" with scenario
 }
 
 test "a damaged file is either refused or replayed" (position: u16, digit: u8) {
-  var files = [copy example_tides.bytes, copy example_log.bytes]
+  var files = [copy example_tides.bytes, copy each(example_log, example_closures).bytes]
   edit damaged = files[each(0, 1)]
   damaged[Int(position) % damaged.size] = "0123456789,\n\"-"[Int(digit) % 14]
   tide_table = tides.parse(files[0].utf8_lossy(), 1440) catch _ { return }
@@ -576,5 +577,15 @@ test "a closure that has run out can't be opened" with scenarios {
       """
     stderr = "turns: log: line 5: there's no closure named Dredging, or it has already ended\n"
     expect run_with_closures(lines) == CommandResult { exit_code: 1, stderr }
+  })
+}
+
+test "in the example of closures, one ship waits for the fog and one for the dredging"
+    with scenarios {
+  with_example(() => {
+    write_file("log", example_closures)
+    printed = run_command("tides log --depth 9.5 --all").stdout
+    expect printed.contains("06:30  2027-01-07 08:00 Ada  2027-01-07 08:00 Ada")
+    expect printed.contains("09:30  2027-01-07 12:00 Ada  2027-01-07 12:00 Ada")
   })
 }
