@@ -15,6 +15,8 @@ Rules 1 to 5 bind the new scheduler. The old queue's faults are listed, and not 
 8. Under neither scheduler does a ship enter on a passage that's barred by what the log had said by then.
 9. A closure costs a cleared ship its turn only if it bars that turn, or keeps its pilot from getting there.
 10. Closures leave no trace in the report or the chart of a log that has no `close`.
+11. The old queue's passages are the same with or without `priority` events.
+12. Priority leaves no trace in the report or the chart of a log that has no `priority`.
 
 ## Other rules
 Both schedulers:
@@ -34,15 +36,19 @@ The old queue:
 The new scheduler:
 - It clears a ship once one could enter within `--notice`, or within `--launch` if that's longer.
 - The ship that can enter soonest goes next, and a tie goes to the one that was ready first. It gives way to a ship that could enter before it's through and whose tide closes within two hours after that, or within the launch's time if that's longer.
-- After `--convoy` ships one way, however long ago, a ship at the other end goes next if it could enter before the next one is through. A convoy can be longer for a closing tide, or if ships fit in ahead of others that are already cleared.
-- A ship that's moved up for either reason gives way to a closing tide in the same way. The tide that closes first wins.
+- After `--convoy` ships one way, however long ago, a ship at the other end goes next if it could enter before the next one is through. A priority ship counts toward a convoy, but never gives way to that rule. A convoy can be longer for a closing tide or a priority ship, or if ships fit in ahead of others that are already cleared.
+- A ship without priority gives way to a priority ship at either end that could enter before it's through, even if it was itself moved up after a full convoy. Of the priority ships, the one that can enter soonest goes, and a tie goes to the one that was ready first.
+- The priority ship is then cleared first, even if that's before its notice, and has first pick of the pilots. The ship that gave way still goes ahead of it if there's room and a pilot left.
+- A ship that's moved up for any reason gives way to a closing tide in the same way. The tide that closes first wins, and priority doesn't break a tie.
 - For this, a ship's tide closes at its last chance on that tide that no known closure bars, leaving out closures with no `reopens`. The table's end also ends a tide, so even a shallow ship's tide closes before a closure that reopens after that.
+- Tides are looked at before priority. A ship that's moved up for its tide doesn't give way to priority, and nor does one that's next anyway and whose own tide closes within that margin after it's through.
+- Priority takes no turn from a cleared ship, and doesn't move up a priority ship that's already cleared (rule 4). That ship still has its priority if it loses the turn.
 - The launch is always available, doesn't block the channel, leaves as late as it can, and doesn't turn back.
 - An unsafe turn is withdrawn at once, and stays listed even if later news gives the ship the same minute back. The reason given is the first that applies of a delay, low water, a closure and a missing pilot.
 - An early `open` lets waiting ships go, but moves no cleared ship up.
-- A ship that loses its turn waits with the others, by the time that it's ready. But one that's held back by a delay, low water or a closure is cleared again first, if carrying a pilot across would save another ship's turn.
+- A ship that loses its turn waits with the others, by the time that it's ready. But one that's held back by a delay, low water or a closure is cleared again first, even before a priority ship, if carrying a pilot across would save another ship's turn.
 - A ship that was never cleared isn't moved up to carry a pilot for another's turn.
-- Pilots aren't kept or swapped for a closing tide.
+- Pilots aren't kept or swapped for a closing tide or a priority ship.
 
 The report:
 - A passage differs if its entry time does. A different pilot alone doesn't count.
