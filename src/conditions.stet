@@ -10,6 +10,7 @@ pub data Conditions {
   water: Water,
   pilots: List<Pilot>,
   ready: Map<ShipId, Minute> = Map(),
+  priority: Set<ShipId> = Set(),
   closures: List<Closure> = [],
 }
 
@@ -54,6 +55,7 @@ pub fn Conditions.learn(edit self, news: News) {
   match news {
     :arrival(ship, ready) => @ready[ship.id] = ready
     :delay(ship, ready) => @ready[ship] = ready
+    :priority(ship) => @priority.add(ship)
     :duty(pilot, is_on) => @pilots[pilot].is_on_duty = is_on
     :surge(height) => @water.surge = height
     :close(closure) => @closures.push(closure)

@@ -179,7 +179,7 @@ fn Model.hear(edit self, bulletin: Bulletin) {
       :surge(height) => @surge = height
       :close(closure) => @closures.push(closure)
       :open(id) => @closures.retain(closure => closure.id != id)
-      :duty(_, _) => {}
+      :priority(_) | :duty(_, _) => {}
     }
   }
 

@@ -1,4 +1,4 @@
-// The log of arrivals, delays, pilots' shifts, surges and closures that both schedulers replay.
+// The log that both schedulers replay: arrivals, delays, priorities, shifts, surges and closures.
 import csv
 import ./heard { arrivals, news_in }
 import ./rows { bad_line }
@@ -46,12 +46,13 @@ data Row {
 
 Row is csv.Csv
 
-type Event = arrive | delay | pilot | off | on | surge | close | open
+type Event = arrive | delay | priority | pilot | off | on | surge | close | open
 
 // The cells that an event may fill, so that a value in the wrong one isn't silently ignored.
 table takes(event: Event, column: Str) -> Bool {
   :arrive     | "name" or "end" or "draft" or "minutes" or "ready" => true
   :delay      | "name" or "ready"                        => true
+  :priority   | "name"                                   => true
   :pilot      | "name" or "end"                          => true
   :off or :on | "name"                                   => true
   :surge      | "surge"                                  => true
@@ -108,6 +109,12 @@ fn Reader.arrival(edit self, line: Int, row: Row, at: Minute) -> News {
   @ships[name] = (ship.id, ready)
   @logbook.calls.push(Call { name, ship, announced: at, ready })
   :arrival(ship, ready)
+}
+
+fn Reader.known_ship(self, line: Int, row: Row) -> ShipId {
+  name = row.name else fail missing(line, "name")
+  (ship, _) = @ships.get(name) else fail bad_line(line, "no ship named {name} has arrived")
+  ship
 }
 
 fn Reader.delay(edit self, line: Int, row: Row, at: Minute) -> News {
@@ -195,6 +202,7 @@ pub fn parse(text: Str, first: Minute, last: Minute) -> Logbook {
     news: News = match row.event {
       :arrive => reader.arrival(line, row, at)
       :delay => reader.delay(line, row, at)
+      :priority => :priority(reader.known_ship(line, row))
       :pilot => reader.new_pilot(line, row, at)
       :off => :duty(reader.known_pilot(line, row), false)
       :on => :duty(reader.known_pilot(line, row), true)

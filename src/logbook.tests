@@ -13,6 +13,7 @@ test "each kind of event is read, and those of one minute are grouped" {
     @00:00,arrive,Sea Lark,sea,9.5,40,@01:00,
     @00:10,arrive,Tern,harbor,6,30,,
     @00:20,delay,Sea Lark,,,,@02:00,
+    @00:20,priority,Tern,,,,,
     @00:20,off,Ada,,,,,
     @00:30,on,Ada,,,,,
     @00:30,surge,,,,,,-0.4
@@ -27,7 +28,7 @@ test "each kind of event is read, and those of one minute are grouped" {
   expect logbook.bulletins == [
     Bulletin { at: 0, news: [:duty(0, true), :arrival(lark, 60)] },
     Bulletin { at: 10, news: [:arrival(tern, 10)] },
-    Bulletin { at: 20, news: [:delay(0, 120), :duty(0, false)] },
+    Bulletin { at: 20, news: [:delay(0, 120), :priority(1), :duty(0, false)] },
     Bulletin { at: 30, news: [:duty(0, true), :surge(-0.4)] },
   ]
 }
@@ -51,6 +52,10 @@ test "a mistake is refused with its line" {
     ("@01:00,delay,Gull,,,,@03:00,", "no ship named Gull has arrived"),
     ("@01:00,delay,Tern,,,,@01:59,", "a delay can't end in the past, or make a ship earlier"),
     ("@03:00,delay,Tern,,,,@02:30,", "a delay can't end in the past, or make a ship earlier"),
+    ("@01:00,priority,Gull,,,,,", "no ship named Gull has arrived"),
+    ("@01:00,priority,Ada,,,,,", "no ship named Ada has arrived"),
+    ("@01:00,priority,,,,,,", "name is missing"),
+    ("@01:00,priority,Tern,,,,@03:00,", "ready has to be empty for \"priority\""),
     ("@01:00,surge,,,,,,", "surge is missing"),
   )
   expect read(

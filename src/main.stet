@@ -15,7 +15,7 @@ import ./units { Depth, Span }
 // Replays a harbor's log through its old queue and the new one, and shows where they differ.
 data Options {
   tides: cli.File,         // a CSV file of high and low waters
-  log: cli.File,           // a CSV file of arrivals, delays, pilots' shifts, surges and closures
+  log: cli.File,           // a CSV of arrivals, delays, priorities, shifts, surges and closures
   depth: Depth,            // the charted depth at the channel's shallowest point
   under_keel: Depth = 1,   // the water that a ship needs beyond its draft
   headway: Span = 10,      // the gap between ships

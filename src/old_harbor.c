@@ -42,6 +42,7 @@ static void tell(struct hb_queue *queue, News news) {
       break;
     }
     case News_delay: hb_delay(queue, news.delay.ship, news.delay.ready); break;
+    case News_priority: break;  // The old queue has no such thing.
     case News_duty: hb_set_duty(queue, news.duty.pilot, news.duty.is_on); break;
     case News_surge: hb_set_surge(queue, news.surge.units); break;
     case News_close:

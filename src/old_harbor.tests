@@ -1,5 +1,7 @@
 // These tests call the real C code, and record how it behaves, faults included.
-import ./samples { arrive, close, delay, off, on, open, pilot, port_with, surge, turns }
+import ./samples {
+  arrive, close, delay, off, on, open, pilot, port_with, random_port, surge, turns,
+}
 
 fn run(lines: [Text]) -> Text {
   scenario = port_with(["Ada", "Ben", "Cy", "Di"].map(name => pilot(0, name, "sea")) + lines)
@@ -71,4 +73,10 @@ test "a closure scraps the rest of the convoy only if it bars a ship that's stil
 test "it does so even if it's called off in the same minute" {
   expect run([arrive(0, "A", "sea"), arrive(0, "B", "sea"), close(5, "Fog"), open(5, "Fog")])
     == "A 0 Ada, B 40 Ben"
+}
+
+test "its passages are the same with or without priority" (seed: u64) {
+  has_closures = each(false, true)
+  expect replay(random_port(seed, has_closures, has_priority: true))
+    == replay(random_port(seed, has_closures))
 }

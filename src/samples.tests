@@ -6,7 +6,7 @@ import ./logbook
 import ./scenario { Scenario }
 import ./tides { Tide }
 import ./traffic { Passage, Rules, Ship }
-import ./units { Meters, Minute, minute_text }
+import ./units { Meters, Minute, minute_text, parse_minute }
 
 const last_minute = 5_259_491_999  // 9999-12-31 23:59
 
@@ -15,6 +15,7 @@ pub const usual_rules = Rules { under_keel: 1, headway: 10, convoy: 3, launch: 5
 pub fn pilot(at: Int, name: Str, end: Str) -> Text { "{minute_text(at)},pilot,{name},{end},,,," }
 pub fn off(at: Int, name: Str) -> Text { "{minute_text(at)},off,{name},,,,," }
 pub fn on(at: Int, name: Str) -> Text { "{minute_text(at)},on,{name},,,,," }
+pub fn priority(at: Int, name: Str) -> Text { "{minute_text(at)},priority,{name},,,,," }
 pub fn surge(at: Int, height: Meters) -> Text { "{minute_text(at)},surge,,,,,,{height}" }
 
 pub fn delay(at: Int, name: Str, ready: Int) -> Text {
@@ -158,8 +159,29 @@ fn random_closures(edit rng: random.Rng, first: Minute, last: Minute) -> List<Te
   lines
 }
 
+// Gives a few of the ships priority, or most of them: on arrival or later, and sometimes twice.
+fn random_priorities(edit rng: random.Rng, traffic: [Text], last: Minute) -> List<Text> {
+  var lines = List<Text>()
+  rarity = 2 + rng.below(10)
+  for line in traffic {
+    [time, "arrive", name, ..] = line.split(',').list() else continue
+    announced = parse_minute(time) else panic("every line starts with its time")
+    for _ in 0..2 {
+      if rng.below(rarity) == 0 {
+        lines.push(priority(min(announced + rng.below(2) * rng.below(200), last), name))
+      }
+    }
+  }
+
+  lines
+}
+
 // A made-up port with its own tides and rules, and the lines that its log was read from.
-pub fn random_port_and_lines(seed: u64, has_closures: Bool = false) -> (Scenario, List<Text>) {
+pub fn random_port_and_lines(
+  seed: u64,
+  has_closures: Bool = false,
+  has_priority: Bool = false,
+) -> (Scenario, List<Text>) {
   var rng = random.new(seed)
   tides = random_tides(edit rng)
   charted = Meters.units(600 + rng.below(900))
@@ -173,16 +195,15 @@ pub fn random_port_and_lines(seed: u64, has_closures: Bool = false) -> (Scenario
 
   (first, last) = (tides[0].at, tides[tides.size - 1].at)
   var lines = random_log(edit rng, first, last, charted - rules.under_keel)
-  if has_closures {
-    lines += random_closures(edit rng, first, last)
-    lines.sort_by(line => line.cut(',').0)
-  }
+  if has_closures { lines += random_closures(edit rng, first, last) }
+  if has_priority { lines += random_priorities(edit rng, lines, last) }
+  lines.sort_by(line => line.cut(',').0)
 
   (Scenario { tides, charted, rules, log: logbook.parse(log_text(lines), first, last) }, lines)
 }
 
-pub fn random_port(seed: u64, has_closures: Bool = false) -> Scenario {
-  random_port_and_lines(seed, has_closures).0
+pub fn random_port(seed: u64, has_closures: Bool = false, has_priority: Bool = false) -> Scenario {
+  random_port_and_lines(seed, has_closures, has_priority).0
 }
 
 // Whether the ship would be under way in a closed minute, by all that the log had said by

@@ -47,6 +47,7 @@ pub fn Closure.bars(self, ship: Ship, enters: Minute) -> Bool {
 pub type News =
   | arrival(ship: Ship, ready: Minute)
   | delay(ship: ShipId, ready: Minute)
+  | priority(ShipId)  // It lasts until the ship enters, even if it's delayed.
   | duty(pilot: PilotId, is_on: Bool)
   | surge(Height)
   | close(Closure)
