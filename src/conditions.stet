@@ -67,6 +67,8 @@ pub fn Conditions.is_ready(self, ship: Ship, enters: Minute) -> Bool {
   @ready.get(ship.id) is some(ready) and ready <= enters
 }
 
+pub fn Conditions.has_priority(self, ship: Ship) -> Bool { @priority.has(ship.id) }
+
 pub fn Conditions.has_water(self, ship: Ship, enters: Minute) -> Bool {
   @water.is_deep(ship.draft + @rules.under_keel, enters, enters + ship.minutes)
 }

@@ -2,7 +2,8 @@
 // choice here can cost time but can't be unsafe.
 //
 // The ship that can enter soonest usually goes next. That forms convoys, since a ship can follow
-// another after a headway, while an opposing one has to wait for the channel to empty.
+// another after a headway, while an opposing one has to wait for the channel to empty. It gives
+// way to a closing tide, or else to a priority ship, or else to the other end after a full convoy.
 import ./channel { Channel }
 import ./conditions { Conditions }
 import ./traffic { Passage, Ship }
@@ -93,7 +94,11 @@ pub fn choose(channel: Channel, waiting: [Ship], soonest: Passage) -> Passage {
   claim spares_tides(channel, waiting, result)
 
   var chosen = soonest
-  var next = most_urgent(channel, waiting, soonest) else other_ends_turn(channel, waiting, soonest)
+  var next = tide_or_priority(channel, waiting, soonest)
+  if next is none and other_ends_turn(channel, waiting, soonest) is some(opposing) {
+    chosen = opposing
+    next = tide_or_priority(channel, waiting, opposing)
+  }
 
   // A ship that's moved up may be in the channel for longer, and put other tides at risk. This
   // ends, since each ship is among its own rivals, and so only gives way to a more urgent one.
@@ -103,6 +108,17 @@ pub fn choose(channel: Channel, waiting: [Ship], soonest: Passage) -> Passage {
   }
 
   chosen
+}
+
+// The rival with the best reason to go next, if any has one. That may be the passage's own ship.
+fn tide_or_priority(channel: Channel, waiting: [Ship], passage: Passage) -> Passage? {
+  proved require are_in_ready_order(channel.conditions, waiting)
+
+  most_urgent(channel, waiting, passage) else first_with_priority(channel, waiting, passage)
+}
+
+fn ready_before(known: Conditions, waiting: [Ship], limit: Int) -> [Ship] {
+  waiting[..waiting.partition_point(ship => known.ready[ship.id] < limit)]
 }
 
 // The first opening of each ship that could enter before this passage is out of the way.
@@ -118,8 +134,8 @@ fn rivals(channel: Channel, waiting: [Ship], passage: Passage) -> List<Passage> 
   }
 
   free_again = passage.leaves() + channel.conditions.rules.headway
-  due = waiting.partition_point(ship => channel.conditions.ready[ship.id] < free_again)
-  waiting[..due].filter_map(ship => first_opening(channel, [ship], free_again))
+  ready_before(channel.conditions, waiting, free_again)
+    .filter_map(ship => first_opening(channel, [ship], free_again))
 }
 
 // Of the rivals whose tides this passage puts at risk, the one whose tide closes first.
@@ -141,6 +157,16 @@ fn most_urgent(channel: Channel, waiting: [Ship], passage: Passage) -> Passage? 
   urgent = try rivals(channel, waiting, passage)
     .min_by(rival => tide_closes(channel, rival, at_risk_until))
   if tide_closes(channel, urgent, at_risk_until) < at_risk_until { urgent } else { none }
+}
+
+// Of the rivals with priority, the one that can enter soonest.
+fn first_with_priority(channel: Channel, waiting: [Ship], passage: Passage) -> Passage? {
+  proved require are_in_ready_order(channel.conditions, waiting)
+
+  known = channel.conditions
+  free_again = passage.leaves() + known.rules.headway
+  ships = ready_before(known, waiting, free_again).filter(ship => known.has_priority(ship))
+  first_opening(channel, ships, free_again)
 }
 
 // The opposing ship that goes instead, if this passage would follow a full convoy.

@@ -1,7 +1,9 @@
 // Checks the choice of convoys against NOTES.md, in ports where no ship has to wait for a pilot.
 import ./dispatch
 import ./logbook { Posting }
-import ./samples { arrive, close, open, pilot, port_with, random_port, turns, usual_rules }
+import ./samples {
+  arrive, close, delay, open, pilot, port_with, priority, random_port, turns, usual_rules,
+}
 import ./scenario { Scenario }
 import ./traffic { Bulletin, Closure, News, Rules }
 import ./units { Meters }
@@ -76,6 +78,95 @@ test "a shallow ship's tide only closes if a closure leaves it no chance before 
   expect turns(scenario, passages(scenario)) == expected
 }
 
+// Lists the entries as in "Tern 40, Gull 50".
+fn entries(lines: [Text], rules: Rules = usual_rules) -> Text {
+  scenario = with_ample_pilots(port_with(lines, rules))
+  passages(scenario).map(made => "{scenario.log.calls[made.ship.id].name} {made.enters}").join(", ")
+}
+
+test "a ship gives way to a priority ship that could enter before it's through, unless it fits in" {
+  (end, ready, minutes, expected) = each(
+    ("harbor", 39, 30, "Ferry 39, A 79"),
+    ("harbor", 40, 30, "A 0, Ferry 40"),
+    ("sea", 9, 30, "Ferry 9, A 19"),
+    ("sea", 10, 30, "A 0, Ferry 10"),
+    ("sea", 10, 29, "Ferry 10, A 20"),  // The ferry would catch A up.
+  )
+  expect entries([
+    arrive(0, "A", "sea"),
+    arrive(0, "Ferry", end, ready, minutes: minutes),
+    priority(0, "Ferry"),
+  ]) == expected
+}
+
+test "the priority ship that can enter soonest goes first, or in a tie, the first to be ready" {
+  (end, expected) = each(("", "Early 100, Late 140"), ("sea", "Late 20, Early 100"))
+  expect entries([
+    close(0, "Fog", reopens: 100, end: end),
+    arrive(0, "Late", "harbor", 20),
+    arrive(0, "Early", "sea", 10),
+    priority(0, "Late"),
+    priority(0, "Early"),
+  ]) == expected
+}
+
+test "a priority ship counts toward a convoy, but doesn't give way when one is full" {
+  lines = ["A", "B", "C"].map(name => arrive(0, name, "sea"))
+    + [arrive(0, "X", "harbor"), priority(0, "A"), priority(0, "B")]
+  expect entries(lines, Rules { ..usual_rules, convoy: each(1, 2) }) == "A 0, B 10, X 50, C 90"
+}
+
+// B would be through at 50, and X at 80.
+test "a ship that's moved up after a full convoy gives way to priority too" {
+  (ready, expected) = each((79, "A 0, B 10, Ferry 79, X 119"), (80, "A 0, X 40, Ferry 80, B 90"))
+  lines = [
+    arrive(0, "A", "sea"),
+    arrive(0, "B", "sea"),
+    arrive(0, "X", "harbor"),
+    arrive(0, "Ferry", "sea", ready),
+    priority(0, "Ferry"),
+  ]
+  expect entries(lines, Rules { ..usual_rules, convoy: 1 }) == expected
+}
+
+// Deep's last chance is 450.
+test "a closing tide goes before priority, whichever ship could enter first" {
+  (ferry, deep, expected) = each(
+    (291, 300, "Ferry 291, Deep 331"),
+    (292, 300, "Deep 300, Ferry 340"),
+    (291, 290, "Ferry 291, Deep 331"),
+    (292, 290, "Deep 290, Ferry 330"),
+    (430, 420, "Deep 420, Ferry 460"),
+  )
+  expect entries([
+    arrive(0, "Ferry", "harbor", ferry),
+    arrive(0, "Deep", "sea", deep, draft: 11.7),
+    priority(0, "Ferry"),
+  ]) == expected
+}
+
+// The ferry is short enough to put no tide at risk, but Deep's own passage, or Slow's, would.
+test "a ship that goes first for its tide doesn't give way to priority" {
+  ferry = [arrive(0, "Ferry", "harbor", 300, minutes: 10), priority(0, "Ferry")]
+  expect entries(ferry + [arrive(0, "Deep", "sea", 292, draft: 11.7)]) == "Deep 292, Ferry 332"
+
+  slow = arrive(0, "Slow", "harbor", 280, minutes: 60)
+  expect entries(ferry + [slow, arrive(0, "Deep", "sea", 290, draft: 11.7)])
+    == "Deep 290, Ferry 330, Slow 340"
+}
+
+test "priority lasts through a delay, even one that costs the ship its turn" {
+  lines = [arrive(0, "Ferry", "harbor", 50), arrive(0, "A", "sea", 200), priority(10, "Ferry")]
+  expect entries(lines + [delay(20, "Ferry", 210)]) == "Ferry 210, A 250"
+}
+
+test "priority takes no cleared ship's turn, and moves no cleared ship up" {
+  ships = [arrive(0, "A", "sea", 100), arrive(0, "Ferry", "harbor", 110)]
+  expect entries(ships + [priority(40, "Ferry")]) == "Ferry 110, A 150"
+  expect entries(ships + [priority(41, "Ferry")]) == "A 100, Ferry 140"
+  expect entries(ships + [delay(90, "A", 300), priority(90, "Ferry")]) == "Ferry 140, A 300"
+}
+
 data Turn { ship: Ship, enters: Int }
 
 fn Turn.leaves(self) -> Int { @enters + @ship.minutes }
@@ -86,6 +177,7 @@ type Model {
   water: Water,
   surge: Meters = 0,
   closures: List<Closure> = [],
+  priority: List<Int> = [],
   waiting: List<Ship> = [],
   ready: List<Int> = [],
   turns: List<Turn> = [],
@@ -147,6 +239,12 @@ fn Model.urgent(self, now: Int, instead_of: Turn) -> Turn? {
   at_risk.min_by(turn => @closes(turn))
 }
 
+fn Model.privileged(self, now: Int, instead_of: Turn) -> Turn? {
+  @chances(now, instead_of.leaves() + @rules.headway)
+    .filter(turn => @priority.has(turn.ship.id))
+    .min_by(turn => (turn.enters, @ready[turn.ship.id]))
+}
+
 fn Model.next_turn(self, now: Int) -> Turn? {
   var turn = try @first_choice(now)
   for _ in @waiting { turn = @urgent(now, turn) else break }
@@ -157,6 +255,8 @@ fn Model.first_choice(self, now: Int) -> Turn? {
   soonest =
     try @chances(now, now + max(@rules.notice, @rules.launch) + 1).min_by(turn => turn.enters)
   if @urgent(now, soonest) is some(urgent) { return urgent }
+  if @priority.has(soonest.ship.id) { return soonest }
+  if @privileged(now, soonest) is some(privileged) { return privileged }
 
   var convoy = 0
   for turn in @turns.filter(turn => turn.enters < soonest.enters).sorted_by(turn => turn.enters) {
@@ -165,7 +265,9 @@ fn Model.first_choice(self, now: Int) -> Turn? {
 
   rivals = @chances(now, soonest.leaves() + @rules.headway)
   opposing = rivals.filter(turn => turn.ship.from != soonest.ship.from).min_by(turn => turn.enters)
-  if convoy >= @rules.convoy and opposing is some(turn) { turn } else { soonest }
+  if convoy < @rules.convoy { return soonest }
+  turn = opposing else return soonest
+  @urgent(now, turn) else @privileged(now, turn) else turn
 }
 
 fn Model.hear(edit self, bulletin: Bulletin) {
@@ -179,7 +281,8 @@ fn Model.hear(edit self, bulletin: Bulletin) {
       :surge(height) => @surge = height
       :close(closure) => @closures.push(closure)
       :open(id) => @closures.retain(closure => closure.id != id)
-      :priority(_) | :duty(_, _) => {}
+      :priority(id) => @priority.push(id)
+      :duty(_, _) => {}
     }
   }
 
@@ -232,7 +335,9 @@ fn with_ample_pilots(take scenario: Scenario) -> Scenario {
 }
 
 test "with pilots to spare, every ship enters when a plain model says" (seed: u64) {
-  scenario = with_ample_pilots(random_port(seed, has_closures: each(false, true)))
+  scenario = with_ample_pilots(
+    random_port(seed, has_closures: each(false, true), has_priority: each(false, true))
+  )
   expect passages(scenario).map(made => Turn { ship: made.ship, enters: made.enters })
     == modeled_turns(scenario)
 }

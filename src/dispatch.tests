@@ -1,7 +1,7 @@
 import random
 import ./samples {
-  arrive, can_be_staffed, close, delay, meets_closure, off, on, open, pilot, port_with, random_port,
-  surge, turns, usual_rules,
+  arrive, can_be_staffed, close, delay, meets_closure, off, on, open, pilot, port_with, priority,
+  random_port, surge, turns, usual_rules,
 }
 import ./traffic { Rules }
 import ./units { Meters }
@@ -64,6 +64,41 @@ test "a pilot isn't kept or swapped for a closing tide" {
     arrive(430, "A", "sea", 490),
     arrive(440, "Deep", "sea", draft: 11.7),
   ]) == "A 490 Ada, Deep 960 Ada"
+}
+
+test "nor is one kept or swapped for a priority ship" {
+  ada = pilot(0, "Ada", "sea")
+  expect run([ada, arrive(0, "A", "sea"), arrive(0, "Ferry", "sea", 40), priority(0, "Ferry")])
+    == "A 0 Ada, Ferry 80 Ada"
+
+  // Eve could cross in time for A, and leave Ada free.
+  expect run([
+    ada,
+    pilot(0, "Eve", "harbor"),
+    arrive(0, "A", "sea", 60),
+    arrive(10, "Ferry", "sea"),
+    priority(10, "Ferry"),
+  ]) == "A 60 Ada, Ferry 70 Eve"
+}
+
+test "a ship only fits in ahead of a priority ship if that leaves it a pilot" {
+  lines = [
+    pilot(0, "Ada", "sea"),
+    arrive(0, "A", "sea"),
+    arrive(0, "Ferry", "sea", 39),
+    priority(0, "Ferry"),
+  ]
+  expect run(lines) == "Ferry 39 Ada, A 119 Ada"
+  expect run(lines + [pilot(0, "Ben", "sea")]) == "A 0 Ben, Ferry 39 Ada"
+}
+
+test "a priority ship that has no pilot holds up no other" {
+  expect run([
+    pilot(0, "Ada", "sea"),
+    arrive(0, "Ferry", "harbor"),
+    arrive(0, "A", "sea"),
+    priority(0, "Ferry"),
+  ]) == "A 0 Ada, Ferry 40 Ada"
 }
 
 test "a ship waits for its pilot to come back by launch, however short the notice" {
@@ -166,6 +201,18 @@ test "the delayed ship brings that pilot, even if a third ship wants the channel
   third = each(arrive(10, "B", "sea", minutes: 70), arrive(0, "B", "sea", 110))
   expect run(lines + [third, delay(10, "A", 25)], Rules { ..usual_rules, launch: 120 })
     == "A 25 Ada, X 70 Ada, B 110 Ada"
+}
+
+test "it does so even if the third ship has priority, since a turn is only lost if it's unsafe" {
+  lines = [
+    pilot(0, "Ada", "sea"),
+    arrive(0, "A", "sea", 20),
+    arrive(0, "X", "harbor", 70),
+    arrive(10, "Ferry", "sea", minutes: 70),
+    priority(10, "Ferry"),
+    delay(10, "A", 25),
+  ]
+  expect run(lines, Rules { ..usual_rules, launch: 120 }) == "A 25 Ada, X 70 Ada, Ferry 110 Ada"
 }
 
 test "a ship that was never cleared isn't moved up to bring that pilot" {
