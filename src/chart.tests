@@ -81,7 +81,9 @@ test "each day of a closure has a sheet, unless it outlasts the table" {
 }
 
 test "every passage that differs, missed tide and closure is on some sheet" (seed: u64) {
-  compared = comparison.compare(random_port(seed, has_closures: each(false, true)))
+  compared = comparison.compare(
+    random_port(seed, has_closures: each(false, true), has_priority: each(false, true))
+  )
   picture = svg(compared)
   for stoppage in compared.stoppages {
     if stoppage.closure is some(closure) and closure.closes < compared.water.end() {

@@ -158,7 +158,7 @@ fn open_part(scenario: Scenario, ship: Ship, window: Window) -> Window? {
 }
 
 test "each ship's passage, wait, missed tides and hazards agree with a plain count" (seed: u64) {
-  scenario = random_port(seed, has_closures: each(false, true))
+  scenario = random_port(seed, has_closures: each(false, true), has_priority: each(false, true))
   compared = compare(scenario)
   depths = actual_depths(scenario)
   expect compared.voyages.map(voyage => voyage.call) == scenario.log.calls
@@ -199,7 +199,7 @@ fn is_on_duty(log: Logbook, id: Int, minute: Int) -> Bool {
 }
 
 test "an old passage is reported just if its pilot had no way to be there" (seed: u64) {
-  scenario = random_port(seed, has_closures: each(false, true))
+  scenario = random_port(seed, has_closures: each(false, true), has_priority: each(false, true))
   voyages = compare(scenario).voyages
   passages = old_harbor.replay(scenario)
   for i, made in passages {

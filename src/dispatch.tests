@@ -280,7 +280,7 @@ test "a barred ship is cleared again first, if it can still bring the pilot for 
 }
 
 test "a turn is only lost if its ship is held back, or if no pilots could cover it" (seed: u64) {
-  scenario = random_port(seed, has_closures: each(false, true))
+  scenario = random_port(seed, has_closures: each(false, true), has_priority: each(false, true))
   var dispatcher = Dispatcher(scenario, Water.from_table(scenario.tides, scenario.charted))
   for bulletin in scenario.log.bulletins {
     promised = dispatcher.channel.cleared

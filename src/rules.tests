@@ -58,13 +58,13 @@ fn expect_safe(scenario: Scenario, water: Water, passages: [Passage]) {
 }
 
 test "every ship that sails is ready, has water, isn't barred, and meets no other" (seed: u64) {
-  scenario = random_port(seed, has_closures: each(false, true))
+  scenario = random_port(seed, has_closures: each(false, true), has_priority: each(false, true))
   (water, replay) = replayed(scenario)
   expect_safe(scenario, water, replay.passages)
 }
 
 test "the old queue keeps those rules too, and leaves no ship that could have gone" (seed: u64) {
-  scenario = random_port(seed, has_closures: each(false, true))
+  scenario = random_port(seed, has_closures: each(false, true), has_priority: each(false, true))
   water = Water.from_table(scenario.tides, scenario.charted)
   passages = old_harbor.replay(scenario)
   expect_safe(scenario, water, passages)
@@ -73,7 +73,7 @@ test "the old queue keeps those rules too, and leaves no ship that could have go
 }
 
 test "every ship has a pilot who was on duty, and had got to its end" (seed: u64) {
-  scenario = random_port(seed, has_closures: each(false, true))
+  scenario = random_port(seed, has_closures: each(false, true), has_priority: each(false, true))
   (_, replay) = replayed(scenario)
   for id, posting in scenario.log.pilots {
     var end = posting.end
@@ -113,7 +113,7 @@ fn expect_none_left(scenario: Scenario, water: Water, passages: [Passage], free_
 }
 
 test "no ship is left behind that could have gone once all was quiet" (seed: u64) {
-  scenario = random_port(seed, has_closures: each(false, true))
+  scenario = random_port(seed, has_closures: each(false, true), has_priority: each(false, true))
   (water, replay) = replayed(scenario)
   last_busy = (
     scenario.log.bulletins.map(bulletin => Int(bulletin.at))
@@ -125,7 +125,7 @@ test "no ship is left behind that could have gone once all was quiet" (seed: u64
 
 // If it looked ahead to the next event, empty bulletins would change its decisions.
 test "a replay is the same when it's run minute by minute" (seed: u64) {
-  scenario = random_port(seed, has_closures: each(false, true))
+  scenario = random_port(seed, has_closures: each(false, true), has_priority: each(false, true))
   var ticking = copy scenario
   (first, last) = (scenario.tides[0].at, scenario.tides[scenario.tides.size - 1].at)
   ticking.log.bulletins =
@@ -134,4 +134,19 @@ test "a replay is the same when it's run minute by minute" (seed: u64) {
   (ticked, whole) = (replayed(ticking).1, replayed(scenario).1)
   expect ticked.passages == whole.passages and ticked.waiting == whole.waiting
   expect ticked.pilots == whole.pilots and ticked.lost_turns == whole.lost_turns
+}
+
+test "priority changes nothing if it's given again, or after the ship has entered" (seed: u64) {
+  scenario = random_port(seed, has_closures: each(false, true), has_priority: true)
+  (_, whole) = replayed(scenario)
+  var repeated = copy scenario
+  for edit bulletin in repeated.log.bulletins {
+    bulletin.news += heard_by(scenario, bulletin.at).filter(news => news is :priority(_))
+    for made in whole.passages {
+      if made.enters < bulletin.at { bulletin.news.push(:priority(made.ship.id)) }
+    }
+  }
+
+  (_, again) = replayed(repeated)
+  expect again.passages == whole.passages and again.lost_turns == whole.lost_turns
 }
