@@ -1,7 +1,8 @@
 #!/usr/bin/env python3
 """Replays a year of a busy port, with all 18,250 ships announced on the first day.
 
-It's then replayed with a closure for dredging every week, and one for fog every day.
+It's then replayed with priority for one ship in ten, and then instead with a closure for dredging
+every week, and one for fog every day.
 """
 import datetime
 import os
@@ -12,6 +13,7 @@ from xml.etree import ElementTree
 
 MINUTES = 365 * 1440
 SHIPS = 365 * 50
+FERRIES = range(1, SHIPS, 10)
 
 
 def time(minute):
@@ -36,12 +38,22 @@ with open("log.csv", "w") as log:
 
 
 def replay(log):
-    command = [os.environ["PROGRAM"], "tides.csv", log, "--depth", "9.5", "--chart", "year.svg"]
+    command = [os.environ["PROGRAM"], "tides.csv", log, "--depth", "9.5", "--all", "--chart", "year.svg"]
     return subprocess.run(command, check=True, stdout=subprocess.PIPE, text=True, timeout=60).stdout
 
 
 def totals(report, title):
     return [int(cell.replace(",", "")) for cell in re.search(rf"{title} +(\S+) +(\S+)", report).groups()]
+
+
+def waits(report):
+    """Each ship's wait under the old queue and the new, by its number."""
+    cell = r" +(\S+ \d\d:\d\d)"
+    found = {}
+    for ship, *times in re.findall(rf"Ship (\d+) +\w+bound{cell}{cell} Pilot \d{cell}", report):
+        due, old, new = map(datetime.datetime.fromisoformat, times)
+        found[int(ship)] = ((old - due).total_seconds(), (new - due).total_seconds())
+    return found
 
 
 with open("log.csv") as log, open("closures.csv", "w") as closures:
@@ -53,8 +65,14 @@ with open("log.csv") as log, open("closures.csv", "w") as closures:
         print(f"{time(at)},close,Fog,,,,,,,", file=closures)
         print(f"{time(at + 45)},open,Fog,,,,,,,", file=closures)
 
-for log in ["log.csv", "closures.csv"]:
-    report = replay(log)
+with open("log.csv") as log, open("priority.csv", "w") as priority:
+    print(log.read(), end="", file=priority)
+    for ship in FERRIES:
+        print(f"{time(0)},priority,Ship {ship},,,,,", file=priority)
+
+reports = {}
+for log in ["log.csv", "priority.csv", "closures.csv"]:
+    report = reports[log] = replay(log)
     assert totals(report, "Ships through") == [SHIPS, SHIPS], report[:400]
     old_missed, new_missed = totals(report, "Tides missed")
     assert new_missed < old_missed / 2, report[:400]
@@ -62,3 +80,8 @@ for log in ["log.csv", "closures.csv"]:
     assert chart.tag.endswith("svg")
 
 assert [label.text for label in chart.findall(".//{*}text")].count("Fog") == 2 * 365
+
+plain, favored = waits(reports["log.csv"]), waits(reports["priority.csv"])
+assert all(plain[ship][0] == favored[ship][0] for ship in range(SHIPS))
+before, after = (sum(run[ship][1] for ship in FERRIES) for run in [plain, favored])
+assert after < before / 2, (before, after)
