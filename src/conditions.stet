@@ -31,6 +31,9 @@ pub spec fn Conditions.is_updated(self, before: Conditions, news: [News], now: I
     and (every id: ShipId {
       @ready.get(id) == (latest_ready(news, id) else before.ready.get(id))
     })
+    and (every id: ShipId {
+      @priority.has(id) == (news.has(:priority(id)) or before.priority.has(id))
+    })
     and (every closure: Closure {
       closure.is_over(now)
         or @closures.has(closure)

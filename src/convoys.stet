@@ -27,6 +27,7 @@ pub spec fn are_in_ready_order(known: Conditions, ships: [Ship]) -> Bool {
 pub fn first_opening(channel: Channel, ships: [Ship], limit: Int) -> Passage? {
   proved require are_in_ready_order(channel.conditions, ships)
   claim if result is some(passage) { ships.has(passage.ship) and channel.can_clear(passage) }
+  claim if result is some(passage) { passage.enters < limit }
 
   claim every other: Passage {
     if ships.has(other.ship) and other.enters < (result?.enters else limit) {
@@ -86,12 +87,60 @@ spec fn spares_tides(channel: Channel, waiting: [Ship], chosen: Passage) -> Bool
   }
 }
 
+// No waiting ship that has priority could enter before this minute.
+spec fn no_priority_before(channel: Channel, waiting: [Ship], minute: Int) -> Bool {
+  every other: Passage {
+    if waiting.has(other.ship)
+        and channel.conditions.priority.has(other.ship.id)
+        and other.enters < minute {
+      not channel.can_clear(other)
+    }
+  }
+}
+
+// No priority ship could enter before the chosen one if that has priority too, or else before it's
+// through.
+spec fn respects_priority(channel: Channel, waiting: [Ship], chosen: Passage) -> Bool {
+  known = channel.conditions
+  through = chosen.leaves() + known.rules.headway
+  no_priority_before(
+    channel,
+    waiting,
+    if known.priority.has(chosen.ship.id) { chosen.enters } else { through },
+  )
+}
+
+// The chosen ship's tide closes within the margin after the other would be through.
+spec fn is_at_risk(known: Conditions, chosen: Passage, other: Passage) -> Bool {
+  not can_wait(known, chosen, other.leaves() + known.rules.headway + max(120, known.rules.launch))
+}
+
+// The chosen ship's tide is put at risk by a passage that might have gone next: one that could
+// enter before `soonest` is through, or no later than any priority ship could.
+spec fn goes_for_tide(
+  channel: Channel,
+  waiting: [Ship],
+  soonest: Passage,
+  chosen: Passage,
+) -> Bool {
+  known = channel.conditions
+  any other: Passage {
+    waiting.has(other.ship)
+      and channel.can_clear(other)
+      and (other.enters < soonest.leaves() + known.rules.headway
+        or no_priority_before(channel, waiting, other.enters))
+      and is_at_risk(known, chosen, other)
+  }
+}
+
 // Decides whether `soonest` gives way. `waiting` begins with the ship that has waited longest.
 pub fn choose(channel: Channel, waiting: [Ship], soonest: Passage) -> Passage {
   proved require are_in_ready_order(channel.conditions, waiting)
   proved require waiting.has(soonest.ship) and channel.can_clear(soonest)
   claim waiting.has(result.ship) and channel.can_clear(result)
   claim spares_tides(channel, waiting, result)
+  claim respects_priority(channel, waiting, result)
+    or goes_for_tide(channel, waiting, soonest, result)
 
   var chosen = soonest
   var next = tide_or_priority(channel, waiting, soonest)
@@ -103,6 +152,11 @@ pub fn choose(channel: Channel, waiting: [Ship], soonest: Passage) -> Passage {
   // A ship that's moved up may be in the channel for longer, and put other tides at risk. This
   // ends, since each ship is among its own rivals, and so only gives way to a more urgent one.
   while next is some(moved_up) and moved_up != chosen {
+    invariant waiting.has((next else chosen).ship) and channel.can_clear(next else chosen)
+    invariant if (next else chosen) == chosen { spares_tides(channel, waiting, chosen) }
+    invariant respects_priority(channel, waiting, next else chosen)
+      or goes_for_tide(channel, waiting, soonest, next else chosen)
+
     chosen = moved_up
     next = most_urgent(channel, waiting, chosen)
   }
@@ -113,6 +167,10 @@ pub fn choose(channel: Channel, waiting: [Ship], soonest: Passage) -> Passage {
 // The rival with the best reason to go next, if any has one. That may be the passage's own ship.
 fn tide_or_priority(channel: Channel, waiting: [Ship], passage: Passage) -> Passage? {
   proved require are_in_ready_order(channel.conditions, waiting)
+  claim if result is some(rival) { waiting.has(rival.ship) and channel.can_clear(rival) }
+  claim if (result else passage) == passage { spares_tides(channel, waiting, passage) }
+  claim respects_priority(channel, waiting, result else passage)
+    or (result is some(urgent) and is_at_risk(channel.conditions, urgent, passage))
 
   most_urgent(channel, waiting, passage) else first_with_priority(channel, waiting, passage)
 }
@@ -125,6 +183,10 @@ fn ready_before(known: Conditions, waiting: [Ship], limit: Int) -> [Ship] {
 fn rivals(channel: Channel, waiting: [Ship], passage: Passage) -> List<Passage> {
   proved require are_in_ready_order(channel.conditions, waiting)
   claim every rival in result { waiting.has(rival.ship) and channel.can_clear(rival) }
+  claim every rival in result {
+    rival.enters < passage.leaves() + channel.conditions.rules.headway
+  }
+
   claim every other: Passage {
     if waiting.has(other.ship)
         and channel.can_clear(other)
@@ -142,6 +204,15 @@ fn rivals(channel: Channel, waiting: [Ship], passage: Passage) -> List<Passage> 
 fn most_urgent(channel: Channel, waiting: [Ship], passage: Passage) -> Passage? {
   proved require are_in_ready_order(channel.conditions, waiting)
   claim if result is some(urgent) { waiting.has(urgent.ship) and channel.can_clear(urgent) }
+  claim if result is some(urgent) { is_at_risk(channel.conditions, urgent, passage) }
+  claim if result is some(urgent) and waiting.has(passage.ship) and channel.can_clear(passage) {
+    every minute: Int {
+      if can_wait(channel.conditions, urgent, minute) {
+        can_wait(channel.conditions, passage, minute)
+      }
+    }
+  }
+
   claim if (result else passage) == passage { spares_tides(channel, waiting, passage) }
 
   // This step makes the proof much quicker.
@@ -156,12 +227,19 @@ fn most_urgent(channel: Channel, waiting: [Ship], passage: Passage) -> Passage? 
   at_risk_until = passage.leaves() + rules.headway + max(tide_margin_minutes, rules.launch)
   urgent = try rivals(channel, waiting, passage)
     .min_by(rival => tide_closes(channel, rival, at_risk_until))
-  if tide_closes(channel, urgent, at_risk_until) < at_risk_until { urgent } else { none }
+  closes = tide_closes(channel, urgent, at_risk_until)
+  if closes >= at_risk_until { return none }
+
+  // So does this one.
+  prove not can_wait(channel.conditions, urgent, closes)
+  urgent
 }
 
 // Of the rivals with priority, the one that can enter soonest.
 fn first_with_priority(channel: Channel, waiting: [Ship], passage: Passage) -> Passage? {
   proved require are_in_ready_order(channel.conditions, waiting)
+  claim if result is some(first) { waiting.has(first.ship) and channel.can_clear(first) }
+  claim respects_priority(channel, waiting, result else passage)
 
   known = channel.conditions
   free_again = passage.leaves() + known.rules.headway
@@ -173,6 +251,9 @@ fn first_with_priority(channel: Channel, waiting: [Ship], passage: Passage) -> P
 fn other_ends_turn(channel: Channel, waiting: [Ship], passage: Passage) -> Passage? {
   proved require are_in_ready_order(channel.conditions, waiting)
   claim if result is some(opposing) { waiting.has(opposing.ship) and channel.can_clear(opposing) }
+  claim if result is some(opposing) {
+    opposing.enters < passage.leaves() + channel.conditions.rules.headway
+  }
 
   if not is_convoy_full(channel, passage) { return none }
   rivals(channel, waiting, passage)

@@ -35,7 +35,7 @@ type Dispatcher {
   first_known: ProofOnly<Conditions>,  // As they were before any news.
 }
   claim @first_known.ready.is_empty() and @first_known.pilots.all(pilot => not pilot.is_on_duty)
-  claim @first_known.closures.is_empty()
+  claim @first_known.closures.is_empty() and @first_known.priority.is_empty()
   // The channel's record is just what the news so far has said.
   claim @channel.conditions.is_updated(@first_known, news_in(@heard), @channel.now)
   claim every bulletin in @heard { bulletin.at <= @channel.now }
