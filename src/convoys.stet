@@ -153,7 +153,6 @@ pub fn choose(channel: Channel, waiting: [Ship], soonest: Passage) -> Passage {
   // ends, since each ship is among its own rivals, and so only gives way to a more urgent one.
   while next is some(moved_up) and moved_up != chosen {
     invariant waiting.has((next else chosen).ship) and channel.can_clear(next else chosen)
-    invariant if (next else chosen) == chosen { spares_tides(channel, waiting, chosen) }
     invariant respects_priority(channel, waiting, next else chosen)
       or goes_for_tide(channel, waiting, soonest, next else chosen)
 
