@@ -3,7 +3,7 @@
 Replays a port's log through two schedulers for its one-way channel, and shows which passages differ and which tides are missed.
 
 - **The old one** is the C module in legacy/. It's first come, first served, and doesn't know which end a pilot is at. It also calculates the depth, which both use.
-- **The new one** clears ships ahead of time, lets a ship whose tide is closing go first, and tracks each pilot, who changes ends aboard a ship or by launch.
+- **The new one** clears ships ahead of time, lets a ship go first if its tide is closing or it has priority, and tracks each pilot, who changes ends aboard a ship or by launch.
 
 It needs a C compiler to build, and the folder main.foreign beside it to run.
 
@@ -33,11 +33,19 @@ The log has `time,event,name,end,draft,minutes,ready,surge`, and may also have `
 |-|-|-|
 | `arrive` | name, end, draft, minutes, ready | A ship is announced at the `sea` or `harbor` end, and takes `minutes` to get through. With no `ready` time, it's ready now. |
 | `delay` | name, ready | It won't be ready until then. |
+| `priority` | name | That ship has priority from now until it enters, even if it's delayed. |
 | `pilot` | name, end | A new pilot comes on duty there. |
 | `off`, `on` | name | A pilot goes off duty, or comes back. |
 | `surge` | surge | From now on, the water is this far above the table, or below it if negative. |
 | `close` | name, end, closes, reopens | A closure is announced. It runs from `closes`, or now if that's empty, until `reopens`, or further notice. With an `end`, it only applies to ships entering there. |
 | `open` | name | That closure ends now, or is called off if it starts now or later. |
+
+`priority` is for a ferry or an emergency, and has to come below the ship's `arrive`. Giving it again, or to a ship that has entered, does nothing. The old queue ignores it. In the new scheduler:
+- A ship without priority gives way to a priority ship at either end that could enter before it's through, which is a headway after it leaves. It still goes ahead if it then fits in, with a pilot.
+- Among priority ships, the one that can enter soonest goes first, and a tie goes to the one that was ready first.
+- A priority ship counts toward a convoy, but never gives way because one is full.
+- A closing tide still comes first, and pilots aren't kept or swapped for a priority ship.
+- Turns that were already given stay, including the ship's own. Ships are cleared about `--notice` ahead, so give priority before that if you can.
 
 In these lines from [example/closures.csv](example/closures.csv), dredging is planned to stop outbound ships from 09:00 to 12:00, and fog stops all ships from 06:20 until it lifts at 08:00:
 
@@ -60,6 +68,7 @@ Proved of the passages that the new scheduler returns, for any log that's accept
 
 Also proved:
 - When the next ship is chosen (`choose` in src/convoys.stet), no other that could be cleared has its tide close before that one is through, unless the chosen ship's own tide closes at least as soon. Which closures count toward a tide's close is only tested. A ship can still miss its tide for want of a pilot, or behind turns that were already given.
+- When the next ship is chosen, no priority ship that could be cleared can enter before that one is through, or if the chosen ship has priority too, before it enters. The exception is a chosen ship whose tide closes within two hours, or the launch's time if that's longer, after some waiting ship would be through. That ship has to be able to enter before the soonest is through, or no later than any priority ship. A turn that's being saved isn't part of this choice.
 - No report or chart is made from a tide table with two neighboring rows more than `--tide-gap` apart (src/main.stet).
 - The port's rules and charted depth are read from the options as given. A table that's accepted has one tide for each row, with that row's time and height, whatever `--tide-gap` is.
 
@@ -67,14 +76,14 @@ The proofs stop there. They take the depths from the C code, and the table's row
 
 **Checked on every run:** a ship that has lost its pilot gets its turn back if the pilots can be shared out again, or a ship that's held back can still carry one across, and each such plan is checked for safety before it's used. So is that the old queue sends no ship twice.
 
-**Only tested,** with examples and, where it says so, on random ports with their own tides, dates and rules, both with and without closures:
+**Only tested,** with examples and, where it says so, on random ports with their own tides, dates and rules, with and without closures and priority:
 - The depths, against a plain rule of twelfths on random tables.
-- The old queue. On random ports it keeps ships apart, ready and afloat, sends none that a known closure bars, and leaves none behind.
-- The choice of convoys, against a plain model on random ports with pilots to spare. With few pilots there are only examples.
+- The old queue. On random ports it keeps ships apart, ready and afloat, sends none that a known closure bars, and leaves none behind. Its passages are the same with or without priority.
+- The rest of the choice of ships, such as convoys, ties and fitting in ahead of a priority ship, against a plain model on random ports with pilots to spare. With few pilots there are only examples.
 - That a turn is saved whenever sharing out the pilots again would do it, alone or with a later turn for one ship that's held back, against trying every way.
 - That the schedulers' passages reach the report, with their waits, missed tides, ships caught by a surge or a closure, and the old passages with a pilot at the wrong end, against a plain count on random ports.
 - That the options reach both schedulers, by running the command on examples and random ports.
 - That a table within `--tide-gap` is accepted and gives the same report at the tightest limit and the loosest, and that a refusal names the first gap, on random tables.
 - Reading the files, the report's text and the chart.
 
-A year of 50 ships a day takes about ten seconds, or fifteen with three hours' dredging every day. Time grows with the backlog times the length of the log: about a minute if 900 of those ships can never go, about five if the channel is closed all year, and about nine if there's only one pilot and half of them are left waiting.
+A year of 50 ships a day takes about ten seconds, with or without priority, or fifteen with three hours' dredging every day. Time grows with the backlog times the length of the log: about a minute if 900 of those ships can never go, about five if the channel is closed all year, and about nine if there's only one pilot and half of them are left waiting.
