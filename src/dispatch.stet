@@ -240,6 +240,9 @@ fn Dispatcher.hear(edit self, news: [News]) {
   proof counts_of_withdrawn(withdrawn)
   @heard = proof_only(@heard + [Bulletin { at: @channel.now, news }])
   proof all_is_heard(@heard)
+
+  // This step makes the proof much quicker.
+  prove @channel.conditions.is_updated(@first_known, news_in(@heard), @channel.now)
   prove every lost in withdrawn {
     was_unsafe(@heard, @first_known.water, @first_known.rules, withdrawn, lost)
   } by {
