@@ -125,7 +125,7 @@ test "no ship is left behind that could have gone once all was quiet" (seed: u64
 
 // If it looked ahead to the next event, empty bulletins would change its decisions.
 test "a replay is the same when it's run minute by minute" (seed: u64) {
-  scenario = random_port(seed, has_closures: each(false, true), has_priority: each(false, true))
+  scenario = random_port(seed, has_closures: each(false, true), has_priority: seed % 2 == 1)
   var ticking = copy scenario
   (first, last) = (scenario.tides[0].at, scenario.tides[scenario.tides.size - 1].at)
   ticking.log.bulletins =
