@@ -63,24 +63,30 @@ Proved of the passages that the new scheduler returns, for any log that's accept
 - Opposing ships are never in the channel together, and ships keep a headway apart.
 - By all that the log had said when it entered, each ship was ready, wasn't barred by a closure, and had its draft and the under-keel clearance for every minute of its passage. A later surge or closure can still catch it.
 - Each ship has a pilot aboard who was on duty when it entered. A pilot starts at the end that the log gives, is never in two places at once, and only changes ends aboard a ship or by a launch that takes its full time.
-- Each ship in the log sails once or is still waiting. None is left waiting that would have been ready and not barred, with water and a pilot on duty, once all was quiet. That's after the last event and the last passage, by two launch crossings or a headway, whichever is longer.
-- A cleared ship sails at its turn, or is listed as having lost it. It's only listed if the log shows that it won't be ready, that it won't have the depth, that a closure bars that turn, or that its pilot is off duty or was to come on a ship that's been held back. In that last case, the turn stays if the pilot can get there without that ship.
+- Each ship in the log sails once or is still waiting. None is left waiting that could have gone once all was quiet. All is quiet two launch crossings after the last event and the last passage, or a headway after them if that's longer.
+- A cleared ship sails at its turn, or is listed as having lost it. It only loses it to a delay, low water or a closure that rules the turn out, or because its own pilot is off duty or can't get there without a ship that's been held back. Finding it another pilot is only tested.
 
-Also proved:
-- When the next ship is chosen (`choose` in src/convoys.stet), no other that could be cleared has its tide close before that one is through, unless the chosen ship's own tide closes at least as soon. Which closures count toward a tide's close is only tested. A ship can still miss its tide for want of a pilot, or behind turns that were already given.
-- When the next ship is chosen, no priority ship that could be cleared can enter before that one is through, or if the chosen ship has priority too, before it enters. The exception is a chosen ship whose tide closes within two hours, or the launch's time if that's longer, after some waiting ship would be through. That ship has to be able to enter before the soonest is through, or no later than any priority ship. A turn that's being saved isn't part of this choice.
+Proved of each choice of the next ship to clear (`choose` in src/convoys.stet):
+- No waiting ship's tide closes before the chosen ship is through, unless the chosen ship's own tide closes at least as soon.
+- A ship without priority isn't chosen if a priority ship could enter before it's through, and a priority ship isn't chosen if another could enter sooner. The exception is a ship whose tide is closing.
+
+A tide is closing if it closes within two hours after a ship that might have gone next would be through, or within the launch's time if that's longer. That may be a third, slower ship, so a priority ship can give way to a tide that it wouldn't have put at risk. The table's end closes every ship's tide, even a shallow one's. A closure can close a tide too, and which closures count is only tested.
+
+Those two rules only weigh waiting ships that have a pilot and room in the channel. A ship can still miss its tide, and a priority ship can still wait, for want of a pilot, behind turns that were already given, or behind a ship that's cleared to save a turn. That the scheduler then clears the chosen ship is only tested.
+
+Proved of the input:
 - No report or chart is made from a tide table with two neighboring rows more than `--tide-gap` apart (src/main.stet).
 - The port's rules and charted depth are read from the options as given. A table that's accepted has one tide for each row, with that row's time and height, whatever `--tide-gap` is.
 
 The proofs stop there. They take the depths from the C code, and the table's rows and the log's events from the parsers, as given, and they're about replays that finish. They don't rule out a crash or a hang, and don't say that a ship goes as early as it could.
 
-**Checked on every run:** a ship that has lost its pilot gets its turn back if the pilots can be shared out again, or a ship that's held back can still carry one across, and each such plan is checked for safety before it's used. So is that the old queue sends no ship twice.
+**Checked on every run:** a plan that saves a turn by changing pilots is safe, and the old queue sends no ship twice. The program stops if either check fails.
 
 **Only tested,** with examples and, where it says so, on random ports with their own tides, dates and rules, with and without closures and priority:
 - The depths, against a plain rule of twelfths on random tables.
 - The old queue. On random ports it keeps ships apart, ready and afloat, sends none that a known closure bars, and leaves none behind. Its passages are the same with or without priority.
 - The rest of the choice of ships, such as convoys, ties and fitting in ahead of a priority ship, against a plain model on random ports with pilots to spare. With few pilots there are only examples.
-- That a turn is saved whenever sharing out the pilots again would do it, alone or with a later turn for one ship that's held back, against trying every way.
+- That a turn is saved whenever sharing out the pilots again would do it, alone or with a later turn for one ship that's held back, against trying every way. A turn that needs two held-back ships can still be lost ([REVIEWS.md](REVIEWS.md)).
 - That the schedulers' passages reach the report, with their waits, missed tides, ships caught by a surge or a closure, and the old passages with a pilot at the wrong end, against a plain count on random ports.
 - That the options reach both schedulers, by running the command on examples and random ports.
 - That a table within `--tide-gap` is accepted and gives the same report at the tightest limit and the loosest, and that a refusal names the first gap, on random tables.
