@@ -87,6 +87,18 @@ spec fn spares_tides(channel: Channel, waiting: [Ship], chosen: Passage) -> Bool
   }
 }
 
+// Another waiting ship could make the `other` passage, but its tide closes before this is through.
+spec fn shuts_out(channel: Channel, waiting: [Ship], passage: Passage, other: Passage) -> Bool {
+  other.ship != passage.ship
+    and waiting.has(other.ship)
+    and channel.can_clear(other)
+    and not can_wait(channel.conditions, other, passage.leaves() + channel.conditions.rules.headway)
+}
+
+spec fn costs_no_tide(channel: Channel, waiting: [Ship], passage: Passage) -> Bool {
+  every other: Passage { not shuts_out(channel, waiting, passage, other) }
+}
+
 // No waiting ship that has priority could enter before this minute.
 spec fn no_priority_before(channel: Channel, waiting: [Ship], minute: Int) -> Bool {
   every other: Passage {
@@ -141,6 +153,11 @@ pub fn choose(channel: Channel, waiting: [Ship], soonest: Passage) -> Passage {
   claim spares_tides(channel, waiting, result)
   claim respects_priority(channel, waiting, result)
     or goes_for_tide(channel, waiting, soonest, result)
+
+  // No ship loses its tide that could have been through by every other's last chance.
+  claim every other: Passage {
+    if shuts_out(channel, waiting, result, other) { not costs_no_tide(channel, waiting, other) }
+  }
 
   var chosen = soonest
   var next = tide_or_priority(channel, waiting, soonest)

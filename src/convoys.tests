@@ -248,7 +248,20 @@ fn Model.privileged(self, now: Int, instead_of: Turn) -> Turn? {
 fn Model.next_turn(self, now: Int) -> Turn? {
   var turn = try @first_choice(now)
   for _ in @waiting { turn = @urgent(now, turn) else break }
-  turn
+
+  through = turn.leaves() + @rules.headway
+  @chances(now, through)
+      .filter(other => other.ship != turn.ship and @last_chance(other) < through)
+      .filter(other => @is_through_in_time(now, other))
+      .min_by(other => (@closes(other), @ready[other.ship.id]))
+    else turn
+}
+
+fn Model.last_chance(self, turn: Turn) -> Int { @closes(turn) - 1 }
+
+fn Model.is_through_in_time(self, now: Int, turn: Turn) -> Bool {
+  through = turn.leaves() + @rules.headway
+  @chances(now, through).all(other => other.ship == turn.ship or through <= @last_chance(other))
 }
 
 fn Model.first_choice(self, now: Int) -> Turn? {
