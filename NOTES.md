@@ -17,6 +17,7 @@ Rules 1 to 5 bind the new scheduler. The old queue's faults are listed, and not 
 10. Closures leave no trace in the report or the chart of a log that has no `close`.
 11. The old queue's passages are the same with or without `priority` events.
 12. Priority leaves no trace in the report or the chart of a log that has no `priority`.
+13. No ship is picked to go next if another's tide would close before it's through, and that other could have been through by every other waiting ship's last chance.
 
 ## Other rules
 Both schedulers:
@@ -42,6 +43,7 @@ The new scheduler:
 - A ship that's moved up for any reason gives way to a closing tide in the same way. The tide that closes first wins, and priority doesn't break a tie.
 - For this, a ship's tide closes at its last chance on that tide that no known closure bars, leaving out closures with no `reopens`. The table's end also ends a tide, so even a shallow ship's tide closes before a closure that reopens after that.
 - Tides are looked at before priority. A ship that's moved up for its tide doesn't give way to priority, and nor does one that's next anyway and whose own tide closes within that margin after it's through.
+- Once those rules have picked a ship, another goes instead if it could enter before the picked ship is through but its last chance comes before then, and it would itself be through by the last chance of every other waiting ship that could enter before it's through. That very minute will do. Of several, the one whose tide closes first goes, and then the one that was ready first. It doesn't give way to priority.
 - Priority takes no turn from a cleared ship, and doesn't move up a priority ship that's already cleared (rule 4). That ship still has its priority if it loses the turn.
 - The launch is always available, doesn't block the channel, leaves as late as it can, and doesn't turn back.
 - An unsafe turn is withdrawn at once, and stays listed even if later news gives the ship the same minute back. The reason given is the first that applies of a delay, low water, a closure and a missing pilot.

@@ -68,9 +68,10 @@ Proved of the passages that the new scheduler returns, for any log that's accept
 
 Proved of each choice of the next ship to clear (`choose` in src/convoys.stet):
 - No waiting ship's tide closes before the chosen ship is through, unless the chosen ship's own tide closes at least as soon.
+- Even then, no other ship's tide closes before the chosen ship is through, if that other could itself have been through by the last chance of every other waiting ship that could enter before then.
 - A ship without priority isn't chosen if a priority ship could enter before it's through, and a priority ship isn't chosen if another could enter sooner. The exception is a ship whose tide is closing.
 
-A tide is closing if it closes within two hours after a ship that might have gone next would be through, or within the launch's time if that's longer. That may be a third, slower ship, so a priority ship can give way to a tide that it wouldn't have put at risk. The table's end closes every ship's tide, even a shallow one's. A closure can close a tide too, and which closures count is only tested.
+A tide is closing if it closes within two hours after a ship that might have gone next would be through, or within the launch's time if that's longer. That may be a third, slower ship, so a priority ship can give way to a tide that it wouldn't have put at risk. It also gives way to a ship that would cost no other its tide, but would lose its own behind one whose tide is closing. The table's end closes every ship's tide, even a shallow one's. A closure can close a tide too, and which closures count is only tested.
 
 Those two rules only weigh waiting ships that have a pilot and room in the channel. A ship can still miss its tide, and a priority ship can still wait, for want of a pilot, behind turns that were already given, or behind a ship that's cleared to save a turn. That the scheduler then clears the chosen ship is only tested.
 

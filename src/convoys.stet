@@ -4,6 +4,8 @@
 // The ship that can enter soonest usually goes next. That forms convoys, since a ship can follow
 // another after a headway, while an opposing one has to wait for the channel to empty. It gives
 // way to a closing tide, or else to a priority ship, or else to the other end after a full convoy.
+// If the ship that this picks would cost another its tide, and that one would cost none, it goes
+// instead.
 import ./channel { Channel }
 import ./conditions { Conditions }
 import ./traffic { Passage, Ship }
@@ -151,13 +153,89 @@ pub fn choose(channel: Channel, waiting: [Ship], soonest: Passage) -> Passage {
   proved require waiting.has(soonest.ship) and channel.can_clear(soonest)
   claim waiting.has(result.ship) and channel.can_clear(result)
   claim spares_tides(channel, waiting, result)
+
+  // Only a closing tide goes before priority. That includes one that would close before a ship
+  // that goes for its own tide is through.
   claim respects_priority(channel, waiting, result)
     or goes_for_tide(channel, waiting, soonest, result)
+    or (costs_no_tide(channel, waiting, result) and any picked: Passage {
+      waiting.has(picked.ship)
+        and channel.can_clear(picked)
+        and goes_for_tide(channel, waiting, soonest, picked)
+        and shuts_out(channel, waiting, picked, result)
+    })
 
   // No ship loses its tide that could have been through by every other's last chance.
   claim every other: Passage {
     if shuts_out(channel, waiting, result, other) { not costs_no_tide(channel, waiting, other) }
   }
+
+  picked = pick(channel, waiting, soonest)
+  through = picked.leaves() + channel.conditions.rules.headway
+
+  // No rival's tide closes before the picked ship's, so there's seldom any need to look.
+  if has_time(channel, picked, through) { return picked }
+  goes_instead(channel, waiting, picked) else picked
+}
+
+// Of the ships that would lose their tides to this passage, and cost no other its own, the one
+// whose tide closes first.
+fn goes_instead(channel: Channel, waiting: [Ship], picked: Passage) -> Passage? {
+  proved require are_in_ready_order(channel.conditions, waiting)
+  claim if result is some(rival) {
+    shuts_out(channel, waiting, picked, rival) and costs_no_tide(channel, waiting, rival)
+  }
+
+  claim if result is some(rival) { is_first_opening(channel, rival) }
+  claim every other: Passage {
+    if result is none and shuts_out(channel, waiting, picked, other) {
+      not costs_no_tide(channel, waiting, other)
+    }
+  }
+
+  shut_out = shut_out_by(channel, waiting, picked)
+  var harmless = List<Passage>()
+  for at, rival in shut_out {
+    // A ship that would cost another its tide would still do so if it went later.
+    invariant every done in shut_out[..at] {
+      every later: Passage {
+        if harmless.is_empty() and later.ship == done.ship and done.enters <= later.enters {
+          not costs_no_tide(channel, waiting, later)
+        }
+      }
+    }
+
+    if shut_out_by(channel, waiting, rival).is_empty() { harmless.push(rival) }
+  }
+
+  through = picked.leaves() + channel.conditions.rules.headway
+  harmless.min_by(rival => tide_closes(channel, rival, through))
+}
+
+// The other ships' first openings on tides that would close before this passage is through.
+fn shut_out_by(channel: Channel, waiting: [Ship], passage: Passage) -> List<Passage> {
+  proved require are_in_ready_order(channel.conditions, waiting)
+  claim every rival in result { shuts_out(channel, waiting, passage, rival) }
+  claim every rival in result { is_first_opening(channel, rival) }
+  claim every other: Passage {
+    if shuts_out(channel, waiting, passage, other) {
+      any rival in result { rival.ship == other.ship and rival.enters <= other.enters }
+    }
+  }
+
+  through = passage.leaves() + channel.conditions.rules.headway
+  rivals(channel, waiting, passage)
+    .filter(rival => rival.ship != passage.ship and not has_time(channel, rival, through))
+}
+
+// The ship that tides, priority and convoys put next.
+fn pick(channel: Channel, waiting: [Ship], soonest: Passage) -> Passage {
+  proved require are_in_ready_order(channel.conditions, waiting)
+  proved require waiting.has(soonest.ship) and channel.can_clear(soonest)
+  claim waiting.has(result.ship) and channel.can_clear(result)
+  claim spares_tides(channel, waiting, result)
+  claim respects_priority(channel, waiting, result)
+    or goes_for_tide(channel, waiting, soonest, result)
 
   var chosen = soonest
   var next = tide_or_priority(channel, waiting, soonest)
@@ -195,10 +273,17 @@ fn ready_before(known: Conditions, waiting: [Ship], limit: Int) -> [Ship] {
   waiting[..waiting.partition_point(ship => known.ready[ship.id] < limit)]
 }
 
+spec fn is_first_opening(channel: Channel, passage: Passage) -> Bool {
+  every other: Passage {
+    if other.ship == passage.ship and channel.can_clear(other) { passage.enters <= other.enters }
+  }
+}
+
 // The first opening of each ship that could enter before this passage is out of the way.
 fn rivals(channel: Channel, waiting: [Ship], passage: Passage) -> List<Passage> {
   proved require are_in_ready_order(channel.conditions, waiting)
   claim every rival in result { waiting.has(rival.ship) and channel.can_clear(rival) }
+  claim every rival in result { is_first_opening(channel, rival) }
   claim every rival in result {
     rival.enters < passage.leaves() + channel.conditions.rules.headway
   }
@@ -303,6 +388,13 @@ fn tide_closes(channel: Channel, passage: Passage, limit: Int) -> Int {
   }
 
   closes
+}
+
+// Whether the ship's last chance on this tide is at that minute or later.
+fn has_time(channel: Channel, passage: Passage, until: Int) -> Bool {
+  claim result == can_wait(channel.conditions, passage, until)
+
+  tide_closes(channel, passage, until + 1) > until
 }
 
 // Whether a whole convoy goes the same way just ahead of this passage.

@@ -155,6 +155,30 @@ test "a ship that goes first for its tide doesn't give way to priority" {
     == "Deep 290, Ferry 330, Slow 340"
 }
 
+// Deep's last chance is 420, and it would be through at 460. The last chance is 450 for a draft of
+// 11.7 m, 440 for 11.85 m, 459 for 11.56 m and 460 for 11.55 m.
+test "a ship only goes ahead of a more urgent one if it would otherwise lose its tide" {
+  (ready, draft, expected): (Int, Meters, Str) = each(
+    (380, 11.56, "X 380, Deep 420"),
+    (380, 11.55, "Deep 390, X 460"),
+    (381, 11.7, "Deep 390, X 960"),
+  )
+  expect entries([
+    arrive(0, "Deep", "sea", 390, draft: 11.7, minutes: 60),
+    arrive(0, "X", "harbor", ready, draft),
+  ]) == expected
+}
+
+test "of several such ships, the first tide to close goes, and then the first to be ready" {
+  (draft, expected): (Meters, Str) =
+    each((11.85, "X 380, Deep 420, Y 960"), (11.7, "Y 379, Deep 419, X 960"))
+  expect entries([
+    arrive(0, "Deep", "sea", 390, draft: 11.7, minutes: 60),
+    arrive(0, "X", "harbor", 380, draft),
+    arrive(0, "Y", "harbor", 379, draft: 11.7),
+  ]) == expected
+}
+
 test "priority lasts through a delay, even one that costs the ship its turn" {
   lines = [arrive(0, "Ferry", "harbor", 50), arrive(0, "A", "sea", 200), priority(10, "Ferry")]
   expect entries(lines + [delay(20, "Ferry", 210)]) == "Ferry 210, A 250"
