@@ -962,3 +962,17 @@ test "a minute later, the tide that closes first wins" with scenarios {
     expect run_log(log) == CommandResult { stdout }
   })
 }
+
+test "a log whose ditto marks would swallow a surge is refused" with scenarios {
+  with_example(() => {
+    log = """
+      time,event,name,end,draft,minutes,ready,surge,note
+      2027-01-07 03:00,pilot,Ada,sea,,,,,by radio
+      2027-01-07 03:00,arrive,Atlas,sea,12.2,50,2027-01-07 06:00,,"
+      2027-01-07 05:00,surge,,,,,,-1.0,"
+      """
+    stderr =
+      "turns: log: line 3: a cell has a line break in it, and a stray quote may be the cause\n"
+    expect run_log(log) == CommandResult { exit_code: 1, stderr }
+  })
+}
