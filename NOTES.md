@@ -18,6 +18,7 @@ Rules 1 to 5 bind the new scheduler. The old queue's faults are listed, and not 
 11. The old queue's passages are the same with or without `priority` events.
 12. Priority leaves no trace in the report or the chart of a log that has no `priority`.
 13. No ship is picked to go next if another's tide would close before it's through, and that other could have been through by every other waiting ship's last chance.
+14. In a file that's accepted, no line is swallowed by another's cell.
 
 ## Other rules
 Both schedulers:

@@ -23,6 +23,8 @@ That draws the chart, and prints [example/report.txt](example/report.txt), which
 ## Input
 Both files are CSV. Lengths are in meters, and times look like `2027-01-07 06:30`, all on one clock with no daylight saving.
 
+A line break inside any cell is a mistake, even in the header or in a column that's ignored, since two stray quotes, such as ditto marks, would swallow the rows between them. That also refuses a real note of two lines.
+
 The tide table has `time,height` for each high and low water, and has to cover the log. It's refused if any row is more than `--tide-gap` minutes after the one above it, since a tide may be missing. That's 540 by default, so a port with one tide a day needs a larger `--tide-gap`, which can be up to 1440.
 
 That check goes by time alone, so two high or two low waters in a row are accepted. It can't see a mistyped height, or a missing row that leaves a gap within the limit. Either could still send a ship in without enough water.
@@ -91,6 +93,7 @@ The proofs stop there. They take the depths from the C code, and the table's row
 - That the schedulers' passages reach the report, with their waits, missed tides, ships caught by a surge or a closure, and the old passages with a pilot at the wrong end, against a plain count on random ports.
 - That the options reach both schedulers, by running the command on examples and random ports.
 - That a table within `--tide-gap` is accepted and gives the same report at the tightest limit and the loosest, and that a refusal names the first gap, on random tables.
+- That every line of an accepted file is a row of its own, on random files with stray quotes.
 - Reading the files, the report's text and the chart.
 
 A year of 50 ships a day takes about ten seconds, with or without priority, or fifteen with three hours' dredging every day. Time grows with the backlog times the length of the log: about a minute if 900 of those ships can never go, about five if the channel is closed all year, and about nine if there's only one pilot and half of them are left waiting.

@@ -38,6 +38,18 @@ test "a gap's line is the later row's in the file, counting blank lines" {
     .starts_with("line 5: a tide may be missing")
 }
 
+test "ditto marks can't swallow a tide" {
+  text = """
+    time,height,note
+    2027-01-07 00:00,0.5,"
+    2027-01-07 06:00,4.1,"
+    2027-01-07 12:00,0.6,
+    """
+  expect parse(text, 1440) fails BadInput {
+    message: "line 2: a cell has a line break in it, and a stray quote may be the cause",
+  }
+}
+
 expect refusal("2027-01-07 06:00,1\n2027-01-07 06:01,2", 1) == "accepted"
 expect refusal("2027-01-07 06:00,1\n2027-01-08 06:00,2", 1440) == "accepted"
 expect refusal("2027-01-07 06:00,1") == "a tide table needs at least two rows"
