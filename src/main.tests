@@ -976,3 +976,43 @@ test "a log whose ditto marks would swallow a surge is refused" with scenarios {
     expect run_log(log) == CommandResult { exit_code: 1, stderr }
   })
 }
+
+test "a log whose misspelled header would make a closure endless is refused" with scenarios {
+  with_example(() => {
+    log = """
+      time,event,name,end,draft,minutes,ready,surge,closes,reopen
+      2027-01-07 05:00,pilot,Ada,sea,,,,,,
+      2027-01-07 05:00,close,Dredging,harbor,,,,,2027-01-07 09:00,2027-01-07 12:00
+      2027-01-07 09:30,arrive,Maren,harbor,6,40,,,,
+      """
+    stderr = "turns: log: line 3: the header lacks reopens, and this closure has a value in a column that would be ignored\n"
+    expect run_log(log) == CommandResult { exit_code: 1, stderr }
+  })
+}
+
+test "with both of its columns, a closure may have a note" with scenarios {
+  with_example(() => {
+    log = """
+      time,event,name,end,draft,minutes,ready,surge,closes,reopens,note
+      2027-01-07 05:00,pilot,Ada,sea,,,,,,,
+      2027-01-07 05:00,close,Dredging,harbor,,,,,2027-01-07 09:00,2027-01-07 12:00,"berth 4, by ""Mudlark"""
+      2027-01-07 09:30,arrive,Maren,harbor,6,40,,,,,
+      """
+    stdout = """
+                              Old  New
+      Ships through             1    1
+      Still waiting             0    0
+      Minutes waited          150  150
+      Tides missed              0    0
+      Pilot at the wrong end    0    0
+      Caught by a surge         0    0
+      Caught by a closure       0    0
+
+      Passages that differ: 0 of 1
+      Ship   Heading   Due               Old entry, pilot      New entry, pilot      Change
+      Maren  outbound  2027-01-07 09:30  2027-01-07 12:00 Ada  2027-01-07 12:00 Ada  same
+
+      """
+    expect run_log(log) == CommandResult { stdout }
+  })
+}
