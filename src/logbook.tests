@@ -155,3 +155,32 @@ test "a log may have either of the closures' columns, or neither" {
     """
   expect parse(text, 0, 600).stoppages[0].closure == Closure { id: 0, end: none, closes, reopens }
 }
+
+type Spelling = right | padded | capitals | cut_short | unnamed
+
+fn Spelling.of(self, column: Str) -> Text {
+  match self {
+    :right => column
+    :padded => " {column}\t"
+    :capitals => column.upper_ascii()
+    :cut_short => column.trim_suffix("s")
+    :unnamed => ""
+  }
+}
+
+test "however the header is spelled, a closure has the times in its row or is refused" {
+  spellings = [each(Spelling.all), each(Spelling.all)]
+  (start, closes): (Str, Minute) = each(("", 10), (" \t", 10), ("0000-01-01 00:20", 20))
+  (end, reopens): (Str, Minute?) = each(("", none), (`" "`, none), ("0000-01-01 00:30", 30))
+  text = """
+    {spellings[0].of("closes")},time, event,name,end,draft,minutes,ready,surge,{spellings[1].of("reopens")}
+    {start},0000-01-01 00:10,close,Fog,,,,,,{end}
+    """
+  logbook = parse(text, 0, 600) catch _ {
+    expect (closes == 20 and spellings[0] is not :right | :padded)
+      or (reopens == 30 and spellings[1] is not :right | :padded)
+    return
+  }
+
+  expect logbook.stoppages[0].closure == Closure { id: 0, end: none, closes, reopens }
+}
