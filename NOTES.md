@@ -26,7 +26,7 @@ Both schedulers:
 - No passage runs past the table's end, and a ship that's left then is "still waiting".
 - All the events of one minute are heard together, before any ship enters in that minute.
 - Ships in a convoy are a headway apart at both ends. Traffic turns around a headway after the channel empties.
-- A file needs its header even if it has no rows. Other columns are ignored.
+- A file needs its header even if it has no rows. Other columns are ignored, apart from the two mistakes that README.md gives.
 - Each passage needs its own name. A delay can't make a ship earlier, and does nothing to one that has entered.
 - A pilot who goes off duty finishes the trip, and comes back on at the end where it finished.
 - A ship that entered before a closure was announced finishes its passage. The launch runs during a closure.

@@ -60,6 +60,8 @@ A closure bars a passage that enters before it ends and leaves after it starts. 
 
 Closures may overlap, and may run past the tide table. Each holds its name from its `close` until the minute that it ends or is called off. It's a mistake to `close` a name that's held or `open` one that isn't, or for `closes` to be in the past or `reopens` no later than the start.
 
+Other columns are ignored. But if the header lacks `closes` or `reopens`, a `close` row with anything but blanks in an ignored column is a mistake, since that may be its time under a misspelled heading. So to keep notes on closures, give the header both columns.
+
 ## What's proved and what's tested
 Proved of the passages that the new scheduler returns, for any log that's accepted (`replay` in src/dispatch.stet, in the terms of src/safety.stet):
 - Opposing ships are never in the channel together, and ships keep a headway apart.

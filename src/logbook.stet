@@ -79,6 +79,15 @@ fn Row.check_cells(self, line: Int) {
   }
 }
 
+// A closure's time under a misspelled heading would be ignored, so it would start now or never end.
+fn check_columns(sheet: rows.Sheet<Row>, line: Int) {
+  if sheet.missing_columns.is_empty() or not sheet.partly_read.has(line) { return }
+  fail bad_line(
+    line,
+    "the header lacks {sheet.missing_columns.join(" and ")}, and this closure has a value in a column that would be ignored",
+  )
+}
+
 fn missing(line: Int, column: Str) -> rows.BadInput { bad_line(line, "{column} is missing") }
 
 type Reader {
@@ -189,8 +198,9 @@ fn Reader.open(edit self, line: Int, row: Row, at: Minute) -> News {
 pub fn parse(text: Str, first: Minute, last: Minute) -> Logbook {
   claim if succeeds { result.is_consistent() }
 
+  sheet = rows.decode<Row>(text, optional_columns: ["closes", "reopens"])
   var reader = Reader {}
-  for (line, row) in rows.decode<Row>(text, optional_columns: ["closes", "reopens"]) {
+  for (line, row) in sheet.rows {
     invariant reader.logbook.is_consistent()
 
     at = rows.read_time(line, row.time)
@@ -199,6 +209,7 @@ pub fn parse(text: Str, first: Minute, last: Minute) -> Logbook {
     }
 
     row.check_cells(line)
+    if row.event == :close { check_columns(sheet, line) }
     news: News = match row.event {
       :arrive => reader.arrival(line, row, at)
       :delay => reader.delay(line, row, at)

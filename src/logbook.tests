@@ -184,3 +184,17 @@ test "however the header is spelled, a closure has the times in its row or is re
 
   expect logbook.stoppages[0].closure == Closure { id: 0, end: none, closes, reopens }
 }
+
+test "the refusal names whichever columns are missing, and other events may still have notes" {
+  (columns, lacked) =
+    each(("closes,", "reopens"), (",reopens", "closes"), ("Closes,Reopens", "closes and reopens"))
+  text = """
+    time,event,name,end,draft,minutes,ready,surge,{columns},note
+    0000-01-01 00:10,close,Fog,,,,,,,,
+    0000-01-01 00:20,open,Fog,,,,,,,,by radio
+    """
+  expect parse(text, 0, 600) succeeds
+  expect parse("{text}\n0000-01-01 00:30,close,Fog,,,,,,,,by radio", 0, 600) fails rows.BadInput {
+    message: "line 4: the header lacks {lacked}, and this closure has a value in a column that would be ignored",
+  }
+}
