@@ -1016,3 +1016,49 @@ test "with both of its columns, a closure may have a note" with scenarios {
     expect run_log(log) == CommandResult { stdout }
   })
 }
+
+test "a ship that was held back earlier brings the pilot for a turn" with scenarios {
+  with_example(() => {
+    log = """
+      time,event,name,end,draft,minutes,ready,surge
+      2027-01-07 03:00,pilot,Ada,sea,,,,
+      2027-01-07 03:00,arrive,Auk,sea,6,25,2027-01-07 05:00,
+      2027-01-07 03:00,arrive,Tern,sea,6,30,2027-01-07 06:00,
+      2027-01-07 03:00,arrive,Maren,harbor,12.7,30,2027-01-07 06:40,
+      2027-01-07 03:00,arrive,Barge,sea,6,60,2027-01-07 06:02,
+      2027-01-07 04:30,delay,Auk,,,,2027-01-07 06:05,
+      2027-01-07 05:58,delay,Tern,,,,2027-01-07 12:00,
+      """
+    stdout = """
+                                Old  New
+      Ships through               4    4
+      Still waiting               0    0
+      Minutes waited          1,209  503
+      Tides missed                1    0
+      Pilot at the wrong end      1    0
+      Caught by a surge           0    0
+
+      Passages that differ: 3 of 4
+      Ship   Heading   Due               Old entry, pilot      New entry, pilot      Change
+      Auk    inbound   2027-01-07 05:00  2027-01-07 07:12 Ada  2027-01-07 06:05 Ada  1h07 earlier
+      Tern   inbound   2027-01-07 06:00  2027-01-07 12:00 Ada  2027-01-07 12:00 Ada  same
+      Maren  outbound  2027-01-07 06:40  2027-01-07 18:37 Ada  2027-01-07 06:40 Ada  11h57 earlier
+      Barge  inbound   2027-01-07 06:02  2027-01-07 06:02 Ada  2027-01-07 07:20 Ada  1h18 later
+
+      Missed tides
+      Ship   First chance      Last chance       Missed by
+      Maren  2027-01-07 06:40  2027-01-07 06:41  Old
+
+      Hazards
+      Ship  In   Entry, pilot          Hazard
+      Auk   Old  2027-01-07 07:12 Ada  Pilot at the wrong end
+
+      Turns that the new scheduler withdrew
+      Ship  Turn              Withdrawn         Because
+      Auk   2027-01-07 05:00  2027-01-07 04:30  the ship was delayed
+      Tern  2027-01-07 06:00  2027-01-07 05:58  the ship was delayed
+
+      """
+    expect run_log(log) == CommandResult { stdout }
+  })
+}
