@@ -338,8 +338,7 @@ fn upset_port(seed: u64, has_closure: Bool) -> Scenario {
   port_with(lines, Rules { ..usual_rules, launch: 40 + rng.below(160), notice: 200 })
 }
 
-// Whether these passages could all be made safely, with any pilots.
-fn is_possible(known: Conditions, passages: [Passage]) -> Bool {
+fn are_spaced(known: Conditions, passages: [Passage]) -> Bool {
   plan = passages.sorted_by(passage => passage.enters)
   for i in 1..plan.size {
     (ahead, behind) = (plan[i - 1], plan[i])
@@ -352,7 +351,12 @@ fn is_possible(known: Conditions, passages: [Passage]) -> Bool {
     if gap < known.rules.headway { return false }
   }
 
-  can_be_staffed(known, plan)
+  true
+}
+
+// Whether these passages could all be made safely, with any pilots.
+fn is_possible(known: Conditions, passages: [Passage]) -> Bool {
+  are_spaced(known, passages) and can_be_staffed(known, passages.sorted_by(each => each.enters))
 }
 
 test "no turn is lost that other lost turns, or a ship that's held back, could save" (seed: u64) {
@@ -377,4 +381,88 @@ test "no turn is lost that other lost turns, or a ship that's held back, could s
       }
     }
   }
+}
+
+// Ships that mostly bring each other's pilots, and bad news in several minutes. All of its times
+// are short, so that every minute can be tried.
+fn relay_port(edit rng: random.Rng) -> Scenario {
+  ends = ["sea", "harbor"]
+  pilots = 1 + rng.below(3)
+  var lines = List.filled_by(pilots, id => pilot(0, "p{id}", ends[Int(rng.below(4) == 0)]))
+  var ready = List<Int>()
+  for id in 0..4 + rng.below(6) {
+    ready.push((ready.last() else 2) + 2 + rng.below(9))
+    end = ends[(id + Int(rng.below(5) == 0)) % 2]
+    draft: Meters = if rng.below(4) == 0 { 9 } else { 5 }
+    lines.push(arrive(0, "s{id}", end, ready[id], draft, minutes: 1 + rng.below(4)))
+  }
+
+  for at in 1..=4 {
+    for id in 0..ready.size {
+      if rng.below(6) > 0 { continue }
+      ready[id] += rng.below([4, 4, 15, 200][rng.below(4)])
+      lines.push(delay(at, "s{id}", ready[id]))
+    }
+
+    closes = at + rng.below(40)
+    lines.push(match rng.below(6) {
+      0 => off(at, "p{rng.below(pilots)}")
+      1 => on(at, "p{rng.below(pilots)}")
+      2 => surge(at, Meters.units(-rng.below(20)))
+      3 => close(at, "c{at}", closes, closes + 1 + rng.below(8), ends[rng.below(2)])
+      else => arrive(at, "n{at}", ends[rng.below(2)], minutes: 1 + rng.below(15))
+    })
+  }
+
+  (headway, launch, notice) = (1 + rng.below(2), 8 + rng.below(30), 1 + rng.below(60))
+  port_with(lines, Rules { ..usual_rules, headway, launch, notice })
+}
+
+// Tries every way to make a plan possible by adding just `count` of these ships, at any minutes.
+fn could_carry(channel: Channel, plan: [Passage], ships: [Ship], count: Int) -> Bool {
+  known = channel.conditions
+  if count == 0 { return is_possible(known, plan) }
+
+  for at, ship in ships {
+    for enters in channel.now..(plan.map(turn => turn.enters).max() else 0) {
+      more = plan + [Passage { ship, enters, pilot: 0 }]
+      if known.is_ready(ship, enters)
+          and are_spaced(known, channel.sailed + more)
+          and could_carry(channel, more, ships[at + 1..], count - 1) {
+        return true
+      }
+    }
+  }
+
+  false
+}
+
+fn expect_no_needless_loss(scenario: Scenario) {
+  var dispatcher = Dispatcher(scenario, Water.from_table(scenario.tides, scenario.charted))
+  var held_back = List<Ship>()
+  for bulletin in scenario.log.bulletins {
+    dispatcher.run(bulletin.at)
+    before = dispatcher.channel.cleared
+    held_back.retain(ship => (dispatcher.channel.sailed + before).all(turn => turn.ship != ship))
+
+    dispatcher.hear(bulletin.news)
+    kept = before.filter(turn => has_turn(dispatcher.channel.cleared, turn))
+    var stranded = List<Passage>()
+    for lost in dispatcher.lost_turns.filter(each => each.at == bulletin.at) {
+      if lost.reason == :no_pilot {
+        stranded.push(lost.turn)
+      } else {
+        held_back.push(lost.turn.ship)
+      }
+    }
+
+    for turn in stranded {
+      expect not could_carry(dispatcher.channel, kept + [turn], held_back, 1)
+    }
+  }
+}
+
+test "no turn is lost that a held-back ship could save, whenever it was held back" (seed: u64) {
+  var rng = random.new(seed)
+  for _ in 0..20 { expect_no_needless_loss(relay_port(edit rng)) }
 }
