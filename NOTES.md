@@ -49,7 +49,8 @@ The new scheduler:
 - The launch is always available, doesn't block the channel, leaves as late as it can, and doesn't turn back.
 - An unsafe turn is withdrawn at once, and stays listed even if later news gives the ship the same minute back. The reason given is the first that applies of a delay, low water, a closure and a missing pilot.
 - An early `open` lets waiting ships go, but moves no cleared ship up.
-- A ship that loses its turn waits with the others, by the time that it's ready. But one that's held back by a delay, low water or a closure is cleared again first, even before a priority ship, if carrying a pilot across would save another ship's turn.
+- A ship is held back from when a delay, low water or a closure costs it its turn, until it's cleared again.
+- A ship that loses its turn waits with the others, by the time that it's ready. But one that's held back is cleared again first, even before a priority ship, if carrying a pilot across would save another ship's turn.
 - A ship that was never cleared isn't moved up to carry a pilot for another's turn.
 - Pilots aren't kept or swapped for a closing tide or a priority ship.
 

@@ -30,6 +30,8 @@ pub data Replay {
 type Dispatcher {
   channel: Channel,
   waiting: List<Ship> = [],  // The ships that aren't cleared, in the order that they're ready.
+  // Those of them that lost a turn to a delay, low water or a closure, the most recent first.
+  held_back: List<Ship> = [],
   lost_turns: List<Withdrawal> = [],
   heard: ProofOnly<List<Bulletin>> = proof_only([]),
   first_known: ProofOnly<Conditions>,  // As they were before any news.
@@ -91,6 +93,7 @@ fn Dispatcher.clear_next(edit self) -> Bool {
   @channel.clear(chosen)
   proof counts_after_filter(@waiting, ship => ship != chosen.ship)
   @waiting.retain(ship => ship != chosen.ship)
+  @held_back.retain(ship => ship != chosen.ship)
   true
 }
 
@@ -144,12 +147,12 @@ fn Dispatcher.run(edit self, until: Minute) {
 }
 
 // Gives back the turns that only lack a pilot, if pilots can be found.
-fn Dispatcher.restore(edit self, withdrawn: [Passage], held_back: [Passage]) {
+fn Dispatcher.restore(edit self, withdrawn: [Passage]) {
   proved require every ship: Ship { times_in(withdrawn, ship) <= 1 }
   claim identical(@channel.conditions, old @channel.conditions)
   claim every turn in old @channel.cleared { holds_turn(@channel.cleared, turn) }
 
-  while @plan_with_more(withdrawn, held_back) is some(plan) {
+  while @plan_with_more(withdrawn) is some(plan) {
     invariant every turn in old @channel.cleared { holds_turn(@channel.cleared, turn) }
 
     prove every ship: Ship {
@@ -157,6 +160,7 @@ fn Dispatcher.restore(edit self, withdrawn: [Passage], held_back: [Passage]) {
     }
 
     @waiting.retain(ship => not plan.any(turn => turn.ship == ship))
+    @held_back.retain(ship => not plan.any(turn => turn.ship == ship))
 
     // allow(slow-guard): the matching isn't proved, so each plan that it makes is checked.
     @channel.restaff(plan)
@@ -171,7 +175,7 @@ spec fn Dispatcher.only_adds_waiting_ships(self, plan: [Passage]) -> Bool {
 
 // A plan that restores the earliest of these turns that it can. Several in a row may fit where one
 // alone doesn't, as when the second brings a pilot back for a later job.
-fn Dispatcher.plan_with_more(self, withdrawn: [Passage], held_back: [Passage]) -> List<Passage>? {
+fn Dispatcher.plan_with_more(self, withdrawn: [Passage]) -> List<Passage>? {
   proved require every ship: Ship { times_in(withdrawn, ship) <= 1 }
   claim if result is some(plan) { @only_adds_waiting_ships(plan) }
 
@@ -196,7 +200,7 @@ fn Dispatcher.plan_with_more(self, withdrawn: [Passage], held_back: [Passage]) -
   }
 
   for turn in turns {
-    for held in held_back {
+    for held in @held_back {
       if @plan_with_late_ship(turn, held) is some(plan) { return plan }
     }
   }
@@ -206,17 +210,17 @@ fn Dispatcher.plan_with_more(self, withdrawn: [Passage], held_back: [Passage]) -
 
 // A plan that restores a turn by giving a later one to a ship that was held back, so that it still
 // carries a pilot across. That only helps if it's in time for a job that the launch would miss.
-fn Dispatcher.plan_with_late_ship(self, turn: Passage, held: Passage) -> List<Passage>? {
+fn Dispatcher.plan_with_late_ship(self, turn: Passage, held: Ship) -> List<Passage>? {
   proved require @waiting.has(turn.ship)
   claim if result is some(plan) { @only_adds_waiting_ships(plan) }
 
-  if held.ship == turn.ship or not @waiting.has(held.ship) { return none }
+  if held == turn.ship or not @waiting.has(held) { return none }
 
   rules = @channel.conditions.rules
-  jobs = (@channel.cleared + [turn]).filter(job => job.ship.from != held.ship.from)
+  jobs = (@channel.cleared + [turn]).filter(job => job.ship.from != held.from)
   for job in jobs.sorted_by(each => each.enters) {
     for enters in max(@channel.now, job.enters - rules.launch)..job.enters {
-      late = Passage { ..held, enters }
+      late = Passage { ship: held, enters, pilot: 0 }
       if keep_apart(late, turn, rules.headway)
           and @channel.is_open(late.ship, enters)
           and crew.staff(@channel.conditions, @channel.cleared, [turn, late]) is some(plan) {
@@ -258,21 +262,22 @@ fn Dispatcher.hear(edit self, news: [News]) {
 
   @waiting.extend(withdrawn.map(withdrawal => withdrawal.turn.ship))
   @waiting.sort_by(ship => (@channel.conditions.ready[ship.id], ship.id))
+  @held_back =
+    withdrawn.filter(lost => lost.reason != :no_pilot).map(lost => lost.turn.ship) + @held_back
 
   // Any ship that's cleared may yet bring a pilot over in time, so try again after each one.
   turns = withdrawn.map(withdrawal => withdrawal.turn)
-  held_back = withdrawn.filter(lost => lost.reason != :no_pilot).map(lost => lost.turn)
   spec kept = @channel.cleared
   prove every turn in old @channel.cleared {
     kept.has(turn) or any lost in withdrawn { lost.turn == turn }
   }
 
-  @restore(turns, held_back)
+  @restore(turns)
   while @clear_next() {
     invariant identical(@channel.conditions, known)
     invariant every turn in kept { holds_turn(@channel.cleared, turn) }
 
-    @restore(turns, held_back)
+    @restore(turns)
   }
 
   prove every lost in withdrawn {

@@ -229,6 +229,38 @@ test "a ship that was never cleared isn't moved up to bring that pilot" {
     == "Slow 10 Ada, X 90 Ada, B 130 Ada, A 600 Ada"
 }
 
+test "the ship that was held back most recently brings the pilot, if it can" {
+  (ready, expected) = each(
+    (305, "B 305 Ada, X 345 Ada, A 385 Ada, C 900 Ada"),
+    (306, "A 301 Ada, X 345 Ada, B 385 Ada, C 900 Ada"),
+  )
+  expect run([
+    pilot(0, "Ada", "sea"),
+    arrive(0, "A", "sea", 10),
+    delay(1, "A", 301),
+    arrive(1, "B", "sea", 10),
+    delay(2, "B", ready),
+    arrive(2, "C", "sea", 300),
+    arrive(2, "X", "harbor", 345),
+    delay(299, "C", 900),
+  ]) == expected
+}
+
+test "a ship that has been cleared again is no longer held back, even if it then loses its pilot" {
+  expect run([
+    pilot(0, "Ada", "sea"),
+    arrive(0, "A", "sea", 10),
+    delay(1, "A", 25),
+    off(2, "Ada"),
+    on(3, "Ada"),
+    delay(3, "A", 301),
+    arrive(3, "C", "sea", 300),
+    arrive(3, "X", "harbor", 345),
+    delay(299, "C", 900),
+    arrive(299, "Slow", "sea", minutes: 70),
+  ]) == "Slow 299 Ada, X 379 Ada, A 419 Ada, C 900 Ada"
+}
+
 fn reasons(lines: [Text]) -> Text {
   "{replayed(port_with(lines)).lost_turns.map(lost => lost.reason)}"
 }
