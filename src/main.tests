@@ -1062,3 +1062,43 @@ test "a ship that was held back earlier brings the pilot for a turn" with scenar
     expect run_log(log) == CommandResult { stdout }
   })
 }
+
+test "two ships that were held back save a turn that neither could alone" with scenarios {
+  with_example(() => {
+    log = """
+      time,event,name,end,draft,minutes,ready,surge
+      2027-01-07 03:00,pilot,Ada,sea,,,,
+      2027-01-07 03:00,arrive,Auk,sea,6,30,2027-01-07 06:00,
+      2027-01-07 03:00,arrive,Maren,harbor,6,30,2027-01-07 06:50,
+      2027-01-07 03:00,arrive,Gull,sea,6,30,2027-01-07 07:30,
+      2027-01-07 03:00,arrive,Skua,harbor,6,30,2027-01-07 08:20,
+      2027-01-07 05:55,delay,Auk,,,,2027-01-07 06:05,
+      2027-01-07 05:55,delay,Gull,,,,2027-01-07 07:35,
+      2027-01-07 05:55,arrive,Barge,sea,6,60,2027-01-07 06:00,
+      """
+    stdout = """
+                              Old  New
+      Ships through             5    5
+      Still waiting             0    0
+      Minutes waited          240  190
+      Tides missed              0    0
+      Pilot at the wrong end    0    0
+      Caught by a surge         0    0
+
+      Passages that differ: 5 of 5
+      Ship   Heading   Due               Old entry, pilot      New entry, pilot      Change
+      Auk    inbound   2027-01-07 06:00  2027-01-07 07:50 Ada  2027-01-07 06:05 Ada  1h45 earlier
+      Maren  outbound  2027-01-07 06:50  2027-01-07 07:10 Ada  2027-01-07 06:50 Ada  0h20 earlier
+      Gull   inbound   2027-01-07 07:30  2027-01-07 09:10 Ada  2027-01-07 07:35 Ada  1h35 earlier
+      Skua   outbound  2027-01-07 08:20  2027-01-07 08:30 Ada  2027-01-07 08:20 Ada  0h10 earlier
+      Barge  inbound   2027-01-07 06:00  2027-01-07 06:00 Ada  2027-01-07 09:00 Ada  3h00 later
+
+      Turns that the new scheduler withdrew
+      Ship  Turn              Withdrawn         Because
+      Auk   2027-01-07 06:00  2027-01-07 05:55  the ship was delayed
+      Gull  2027-01-07 07:30  2027-01-07 05:55  the ship was delayed
+
+      """
+    expect run_log(log, "--launch 90 --notice 180") == CommandResult { stdout }
+  })
+}
