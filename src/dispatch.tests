@@ -391,6 +391,12 @@ fn is_possible(known: Conditions, passages: [Passage]) -> Bool {
   are_spaced(known, passages) and can_be_staffed(known, passages.sorted_by(each => each.enters))
 }
 
+fn groups_of(passages: [Passage]) -> List<List<Passage>> {
+  var groups: List<List<Passage>> = [[]]
+  for passage in passages { groups += groups.map(group => group + [passage]) }
+  groups[1..]
+}
+
 test "no turn is lost that other lost turns, or a ship that's held back, could save" (seed: u64) {
   scenario = upset_port(seed, has_closure: each(false, true))
   var dispatcher = Dispatcher(scenario, Water.from_table(scenario.tides, scenario.charted))
@@ -402,9 +408,7 @@ test "no turn is lost that other lost turns, or a ship that's held back, could s
   known = dispatcher.channel.conditions
   kept = before.filter(turn => has_turn(dispatcher.channel.cleared, turn))
   stranded = dispatcher.lost_turns.filter(lost => lost.reason == :no_pilot).map(lost => lost.turn)
-  var groups: List<List<Passage>> = [[]]
-  for turn in stranded { groups += groups.map(group => group + [turn]) }
-  for group in groups[1..] { expect not is_possible(known, kept + group) }
+  for group in groups_of(stranded) { expect not is_possible(known, kept + group) }
 
   for held in dispatcher.lost_turns.filter(lost => lost.reason != :no_pilot) {
     for turn in stranded {
@@ -415,38 +419,42 @@ test "no turn is lost that other lost turns, or a ship that's held back, could s
   }
 }
 
-// Ships that mostly bring each other's pilots, and bad news in several minutes. All of its times
-// are short, so that every minute can be tried.
+// Ships that mostly bring each other's pilots. Bad news comes in several minutes, mostly for the
+// inbound ones, and newcomers want the pilots. Its times are short, so that every minute can be
+// tried.
 fn relay_port(edit rng: random.Rng) -> Scenario {
   ends = ["sea", "harbor"]
-  pilots = 1 + rng.below(3)
-  var lines = List.filled_by(pilots, id => pilot(0, "p{id}", ends[Int(rng.below(4) == 0)]))
+  pilots = 1 + rng.below(2) * rng.below(3)
+  var lines = List.filled_by(pilots, id => pilot(0, "p{id}", ends[Int(rng.below(6) == 0)]))
+  sides = List.filled_by(4 + rng.below(6), id => (id + Int(rng.below(10) == 0)) % 2)
   var ready = List<Int>()
-  for id in 0..4 + rng.below(6) {
-    ready.push((ready.last() else 2) + 2 + rng.below(9))
-    end = ends[(id + Int(rng.below(5) == 0)) % 2]
+  for id, side in sides {
+    ready.push((ready.last() else 0) + 3 + rng.below(7))
     draft: Meters = if rng.below(4) == 0 { 9 } else { 5 }
-    lines.push(arrive(0, "s{id}", end, ready[id], draft, minutes: 1 + rng.below(4)))
+    lines.push(arrive(0, "s{id}", ends[side], ready[id], draft, minutes: 1 + rng.below(4)))
   }
 
-  for at in 1..=4 {
-    for id in 0..ready.size {
-      if rng.below(6) > 0 { continue }
-      ready[id] += rng.below([4, 4, 15, 200][rng.below(4)])
+  for at in 1..=3 {
+    for id, side in sides {
+      if rng.below([2, 10][side]) > 0 { continue }
+      ready[id] += rng.below([3, 3, 3, 15, 200][rng.below(5)])
       lines.push(delay(at, "s{id}", ready[id]))
     }
 
     closes = at + rng.below(40)
     lines.push(match rng.below(6) {
-      0 => off(at, "p{rng.below(pilots)}")
-      1 => on(at, "p{rng.below(pilots)}")
-      2 => surge(at, Meters.units(-rng.below(20)))
-      3 => close(at, "c{at}", closes, closes + 1 + rng.below(8), ends[rng.below(2)])
-      else => arrive(at, "n{at}", ends[rng.below(2)], minutes: 1 + rng.below(15))
+      0 if pilots > 1 => off(at, "p{rng.below(pilots)}")
+      1 => surge(at, Meters.units(-rng.below(20)))
+      2 => close(at, "c{at}", closes, closes + 1 + rng.below(8), ends[rng.below(2)])
+      else => on(at, "p{rng.below(pilots)}")
     })
+
+    if rng.below(2) == 0 {
+      lines.push(arrive(at, "n{at}", "sea", minutes: 1 + rng.below(20)))
+    }
   }
 
-  (headway, launch, notice) = (1 + rng.below(2), 8 + rng.below(30), 1 + rng.below(60))
+  (headway, launch, notice) = (1 + rng.below(2), 6 + rng.below(25), 1 + rng.below(100))
   port_with(lines, Rules { ..usual_rules, headway, launch, notice })
 }
 
@@ -488,13 +496,15 @@ fn expect_no_needless_loss(scenario: Scenario) {
       }
     }
 
-    for turn in stranded {
-      expect not could_carry(dispatcher.channel, kept + [turn], held_back, 1)
+    for group in groups_of(stranded) {
+      for count in 0..=2 {
+        expect not could_carry(dispatcher.channel, kept + group, held_back, count)
+      }
     }
   }
 }
 
-test "no turn is lost that a held-back ship could save, whenever it was held back" (seed: u64) {
+test "no turn is lost that one or two ships could save, whenever they were held back" (seed: u64) {
   var rng = random.new(seed)
   for _ in 0..20 { expect_no_needless_loss(relay_port(edit rng)) }
 }
