@@ -2,14 +2,14 @@
 part proofs/dispatch
 
 import ./channel {
-  Channel, Withdrawal, are_piloted, clears_when_quiet, has_few_turns, is_explained, keep_apart,
+  Channel, Withdrawal, are_piloted, clears_when_quiet, has_few_turns, is_explained,
 }
 import ./conditions { Conditions }
 import ./convoys
-import ./crew
 import ./heard { arrivals, latest_duty, latest_ready, latest_standing, latest_surge, news_in }
 import ./logbook { Logbook }
 import ./pilots { Pilot, Trip }
+import ./rescue
 import ./safety {
   are_apart, could_be_staffed, could_go, gets_back, heard_by, holds_turn, is_accounted_for,
   is_on_duty, is_quiet, keep_their_shifts, was_fit, was_unsafe,
@@ -42,6 +42,7 @@ type Dispatcher {
   claim @channel.conditions.is_updated(@first_known, news_in(@heard), @channel.now)
   claim every bulletin in @heard { bulletin.at <= @channel.now }
   claim convoys.are_in_ready_order(@channel.conditions, @waiting)
+  claim every ship in @held_back { @waiting.has(ship) }
   // What has happened was right by what had been heard at the time, and no later news changes that.
   claim every made in @channel.sailed {
     made.enters < @channel.now and was_fit(@heard, @first_known.water, @first_known.rules, made)
@@ -152,84 +153,24 @@ fn Dispatcher.restore(edit self, withdrawn: [Passage]) {
   claim identical(@channel.conditions, old @channel.conditions)
   claim every turn in old @channel.cleared { holds_turn(@channel.cleared, turn) }
 
-  while @plan_with_more(withdrawn) is some(plan) {
-    invariant every turn in old @channel.cleared { holds_turn(@channel.cleared, turn) }
-
-    prove every ship: Ship {
-      plan.any(turn => turn.ship == ship) == (times_in(plan, ship) > 0)
-    }
-
-    @waiting.retain(ship => not plan.any(turn => turn.ship == ship))
-    @held_back.retain(ship => not plan.any(turn => turn.ship == ship))
-
-    // allow(slow-guard): the matching isn't proved, so each plan that it makes is checked.
-    @channel.restaff(plan)
-  }
-}
-
-spec fn Dispatcher.only_adds_waiting_ships(self, plan: [Passage]) -> Bool {
-  every ship: Ship {
-    0 <= times_in(plan, ship) - times_in(@channel.cleared, ship) <= @waiting.count_of(ship)
-  }
-}
-
-// A plan that restores the earliest of these turns that it can. Several in a row may fit where one
-// alone doesn't, as when the second brings a pilot back for a later job.
-fn Dispatcher.plan_with_more(self, withdrawn: [Passage]) -> List<Passage>? {
-  proved require every ship: Ship { times_in(withdrawn, ship) <= 1 }
-  claim if result is some(plan) { @only_adds_waiting_ships(plan) }
-
-  turns =
+  stranded =
     withdrawn.filter(turn => @waiting.has(turn.ship) and @channel.is_open(turn.ship, turn.enters))
+  if stranded.is_empty() { return }
+
   proof counts_among_turns(
     withdrawn,
     turn => @waiting.has(turn.ship) and @channel.is_open(turn.ship, turn.enters),
   )
+  plan = rescue.save_turns(@channel, stranded, @held_back)
   prove every ship: Ship {
-    if times_in(turns, ship) > 0 { @waiting.has(ship) }
+    plan.any(turn => turn.ship == ship) == (times_in(plan, ship) > 0)
   }
 
-  prove every ship: Ship { times_in(turns, ship) <= @waiting.count_of(ship) }
-  for first in 0..turns.size {
-    for last in first..turns.size {
-      proof counts_in_slice(turns, first, last + 1)
-      if crew.staff(@channel.conditions, @channel.cleared, turns[first..=last]) is some(plan) {
-        return plan
-      }
-    }
-  }
+  @waiting.retain(ship => not plan.any(turn => turn.ship == ship))
+  @held_back.retain(ship => not plan.any(turn => turn.ship == ship))
 
-  for turn in turns {
-    for held in @held_back {
-      if @plan_with_late_ship(turn, held) is some(plan) { return plan }
-    }
-  }
-
-  none
-}
-
-// A plan that restores a turn by giving a later one to a ship that was held back, so that it still
-// carries a pilot across. That only helps if it's in time for a job that the launch would miss.
-fn Dispatcher.plan_with_late_ship(self, turn: Passage, held: Ship) -> List<Passage>? {
-  proved require @waiting.has(turn.ship)
-  claim if result is some(plan) { @only_adds_waiting_ships(plan) }
-
-  if held == turn.ship or not @waiting.has(held) { return none }
-
-  rules = @channel.conditions.rules
-  jobs = (@channel.cleared + [turn]).filter(job => job.ship.from != held.from)
-  for job in jobs.sorted_by(each => each.enters) {
-    for enters in max(@channel.now, job.enters - rules.launch)..job.enters {
-      late = Passage { ship: held, enters, pilot: 0 }
-      if keep_apart(late, turn, rules.headway)
-          and @channel.is_open(late.ship, enters)
-          and crew.staff(@channel.conditions, @channel.cleared, [turn, late]) is some(plan) {
-        return plan
-      }
-    }
-  }
-
-  none
+  // allow(slow-guard): the matching isn't proved, so each plan that it makes is checked.
+  @channel.restaff(plan)
 }
 
 fn Dispatcher.hear(edit self, news: [News]) {

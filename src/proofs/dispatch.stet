@@ -11,11 +11,6 @@ proof fn counts_among_turns(turns: [Passage], keep: fn(Passage) -> Bool) {
   claim every ship: Ship { times_in(turns.filter(keep), ship) <= times_in(turns, ship) }
 }
 
-proof fn counts_in_slice(turns: [Passage], from: Int, to: Int) {
-  require 0 <= from <= to <= turns.size
-  claim every ship: Ship { times_in(turns[from..to], ship) <= times_in(turns, ship) }
-}
-
 proof fn counts_of_withdrawn(withdrawn: [Withdrawal]) {
   claim every ship: Ship {
     withdrawn.map(lost => lost.turn.ship).count_of(ship)

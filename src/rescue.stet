@@ -1,0 +1,108 @@
+// Saves the turns that only lack a pilot. It shares out the pilots again, and if that isn't enough,
+// gives late turns to ships that were held back, so that they carry pilots across.
+import ./channel { Channel, keep_apart }
+import ./crew
+import ./traffic { Passage, Ship, times_in }
+
+pub spec fn are_distinct(turns: [Passage]) -> Bool {
+  every ship: Ship { times_in(turns, ship) <= 1 }
+}
+
+// `more` has the plan's ships, and may add these others, once each.
+pub spec fn only_adds(
+  more: [Passage],
+  plan: [Passage],
+  turns: [Passage],
+  held_back: [Ship],
+) -> Bool {
+  every ship: Ship {
+    times_in(more, ship) == times_in(plan, ship)
+      or (times_in(plan, ship) == 0
+        and times_in(more, ship) == 1
+        and (times_in(turns, ship) > 0 or held_back.has(ship)))
+  }
+}
+
+// The cleared turns, with the stranded ones that can be saved and the late ones that save them.
+// `held_back` begins with the ship to prefer.
+pub fn save_turns(channel: Channel, stranded: [Passage], held_back: [Ship]) -> List<Passage> {
+  proved require are_distinct(stranded)
+  claim only_adds(result, channel.cleared, stranded, held_back)
+
+  var plan = copy channel.cleared
+  loop {
+    invariant only_adds(plan, channel.cleared, stranded, held_back)
+
+    turns = stranded.filter(turn => fits(channel, plan, turn))
+    plan = with_pilots_alone(channel, plan, turns)
+      else with_late_ships(channel, plan, turns, held_back)
+      else return plan
+  }
+}
+
+fn fits(channel: Channel, plan: [Passage], passage: Passage) -> Bool {
+  headway = channel.conditions.rules.headway
+  plan.all(other => other.ship != passage.ship and keep_apart(other, passage, headway))
+}
+
+// Adds the earliest of these turns that it can. Several in a row may fit where one alone doesn't,
+// as when the second brings a pilot back for a later job.
+fn with_pilots_alone(channel: Channel, plan: [Passage], turns: [Passage]) -> List<Passage>? {
+  proved require are_distinct(turns) and every turn in turns { fits(channel, plan, turn) }
+  claim if result is some(more) { only_adds(more, plan, turns, []) }
+
+  for first in 0..turns.size {
+    for last in first..turns.size {
+      proof counts_in_slice(turns, first, last + 1)
+      if crew.staff(channel.conditions, plan, turns[first..=last]) is some(more) { return more }
+    }
+  }
+
+  none
+}
+
+// Adds the earliest of these turns that a late ship can save.
+fn with_late_ships(
+  channel: Channel,
+  plan: [Passage],
+  turns: [Passage],
+  held_back: [Ship],
+) -> List<Passage>? {
+  proved require are_distinct(turns) and every turn in turns { fits(channel, plan, turn) }
+  claim if result is some(more) { only_adds(more, plan, turns, held_back) }
+
+  chances = held_back.flat_map(ship => chances_for(channel, plan, turns, ship))
+  for turn in turns {
+    for late in chances {
+      if fits(channel, [late], turn)
+          and crew.staff(channel.conditions, plan, [turn, late]) is some(more) {
+        return more
+      }
+    }
+  }
+
+  none
+}
+
+// The late turns that are worth trying for a ship, in order. One only helps if it's in time for a
+// job that the launch would miss.
+fn chances_for(channel: Channel, plan: [Passage], turns: [Passage], ship: Ship) -> List<Passage> {
+  launch = channel.conditions.rules.launch
+  needed_at = (plan + turns).filter(job => job.ship.from != ship.from).map(job => job.enters)
+  var found = List<Passage>()
+  for enters in channel.now..(needed_at.max() else channel.now) {
+    late = Passage { ship, enters, pilot: 0 }
+    if needed_at.any(minute => late.leaves() <= minute < enters + launch)
+        and channel.is_open(ship, enters)
+        and fits(channel, plan, late) {
+      found.push(late)
+    }
+  }
+
+  found
+}
+
+proof fn counts_in_slice(turns: [Passage], from: Int, to: Int) {
+  require 0 <= from <= to <= turns.size
+  claim every ship: Ship { times_in(turns[from..to], ship) <= times_in(turns, ship) }
+}
