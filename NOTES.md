@@ -19,6 +19,7 @@ Rules 1 to 5 bind the new scheduler. The old queue's faults are listed, and not 
 12. Priority leaves no trace in the report or the chart of a log that has no `priority`.
 13. No ship is picked to go next if another's tide would close before it's through, and that other could have been through by every other waiting ship's last chance.
 14. In a file that's accepted, no line is swallowed by another's cell.
+15. No turn is lost for want of a pilot if clearing one or two held-back ships would save it without costing another turn.
 
 ## Other rules
 Both schedulers:
@@ -51,6 +52,7 @@ The new scheduler:
 - An early `open` lets waiting ships go, but moves no cleared ship up.
 - A ship is held back from when a delay, low water or a closure costs it its turn, until it's cleared again.
 - A ship that loses its turn waits with the others, by the time that it's ready. But one that's held back is cleared again first, even before a priority ship, if carrying a pilot across would save another ship's turn.
+- One held-back ship is used for that if one will do, or else two. Those held back most recently are preferred, each at the first minute that works. Of ships held back in the same minute, the one whose turn came first is preferred.
 - A ship that was never cleared isn't moved up to carry a pilot for another's turn.
 - Pilots aren't kept or swapped for a closing tide or a priority ship.
 

@@ -2,7 +2,8 @@
 // gives late turns to ships that were held back, so that they carry pilots across.
 import ./channel { Channel, keep_apart }
 import ./crew
-import ./traffic { Passage, Ship, times_in }
+import ./pilots { Position }
+import ./traffic { Passage, Rules, Ship, times_in }
 
 pub spec fn are_distinct(turns: [Passage]) -> Bool {
   every ship: Ship { times_in(turns, ship) <= 1 }
@@ -61,7 +62,7 @@ fn with_pilots_alone(channel: Channel, plan: [Passage], turns: [Passage]) -> Lis
   none
 }
 
-// Adds the earliest of these turns that a late ship can save.
+// Adds the earliest of these turns that one late ship can save, or else that two can.
 fn with_late_ships(
   channel: Channel,
   plan: [Passage],
@@ -71,14 +72,56 @@ fn with_late_ships(
   proved require are_distinct(turns) and every turn in turns { fits(channel, plan, turn) }
   claim if result is some(more) { only_adds(more, plan, turns, held_back) }
 
-  chances = held_back.flat_map(ship => chances_for(channel, plan, turns, ship))
-  for turn in turns {
-    for late in chances {
-      if fits(channel, [late], turn)
-          and crew.staff(channel.conditions, plan, [turn, late]) is some(more) {
-        return more
+  chances = held_back.map(ship => chances_for(channel, plan, turns, ship))
+  for count in 1..=2 {
+    for turn in turns {
+      for late in choices(channel, chances, count) {
+        if fits(channel, late, turn)
+            and crew.staff(channel.conditions, plan, [turn] + late) is some(more) {
+          return more
+        }
       }
     }
+  }
+
+  none
+}
+
+// The ways to clear that many ships, given each one's chances. They're in order of ship, and then
+// of time.
+fn choices(channel: Channel, chances: [List<Passage>], count: Int) -> List<List<Passage>> {
+  if count == 1 { return chances.flat_map(own => own.map(late => [late])) }
+
+  var found = List<List<Passage>>()
+  for at, firsts in chances {
+    for seconds in chances[at + 1..] { found += pairs(channel, firsts, seconds) }
+  }
+
+  found
+}
+
+// If two ships' chances clash, either may wait for the other.
+fn pairs(channel: Channel, firsts: [Passage], seconds: [Passage]) -> List<List<Passage>> {
+  var found = List<List<Passage>>()
+  for first in firsts {
+    for second in seconds {
+      if fits(channel, [first], second) {
+        found.push([first, second])
+        continue
+      }
+
+      if put_off(channel, second, first) is some(later) { found.push([first, later]) }
+      if put_off(channel, first, second) is some(later) { found.push([later, second]) }
+    }
+  }
+
+  found.sorted_by(pair => (pair[0].enters, pair[1].enters))
+}
+
+fn put_off(channel: Channel, take late: Passage, ahead: Passage) -> Passage? {
+  while channel.is_open(late.ship, late.enters) {
+    if fits(channel, [ahead], late) { return late }
+    late.enters += 1
   }
 
   none
@@ -88,18 +131,33 @@ fn with_late_ships(
 // job that the launch would miss.
 fn chances_for(channel: Channel, plan: [Passage], turns: [Passage], ship: Ship) -> List<Passage> {
   launch = channel.conditions.rules.launch
-  needed_at = (plan + turns).filter(job => job.ship.from != ship.from).map(job => job.enters)
+  jobs = plan + turns
+  needed_at = jobs.filter(job => job.ship.from != ship.from).map(job => job.enters)
   var found = List<Passage>()
   for enters in channel.now..(needed_at.max() else channel.now) {
     late = Passage { ship, enters, pilot: 0 }
     if needed_at.any(minute => late.leaves() <= minute < enters + launch)
         and channel.is_open(ship, enters)
-        and fits(channel, plan, late) {
+        and fits(channel, plan, late)
+        and not could_be_sooner(channel, jobs, late) {
       found.push(late)
     }
   }
 
   found
+}
+
+// Whether a minute sooner, the ship would have the same room and the same choice of pilots. Then
+// this can't be the first minute that works, which leaves few pairs of minutes to try.
+fn could_be_sooner(channel: Channel, jobs: [Passage], late: Passage) -> Bool {
+  if late.enters == channel.now or not channel.is_open(late.ship, late.enters - 1) { return false }
+
+  Rules { headway, launch, .. } = channel.conditions.rules
+  sooner = Passage { ..late, enters: late.enters - 1 }
+  positions =
+    channel.conditions.pilots.map(pilot => pilot.position) + jobs.map(job => Position.after(job))
+  jobs.all(job => keep_apart(job, sooner, headway) or not keep_apart(job, late, headway))
+    and positions.all(each => each.can_meet(sooner, launch) == each.can_meet(late, launch))
 }
 
 proof fn counts_in_slice(turns: [Passage], from: Int, to: Int) {
