@@ -1,7 +1,7 @@
 import random
 import ./samples {
-  arrive, can_be_staffed, close, delay, meets_closure, off, on, open, pilot, port_with, priority,
-  random_port, surge, turns, usual_rules,
+  arrive, can_be_staffed, close, delay, first_rescue, groups_of, is_possible, meets_closure, off,
+  on, open, pilot, port_with, priority, random_port, surge, turns, usual_rules,
 }
 import ./traffic { Rules }
 import ./units { Meters }
@@ -261,6 +261,24 @@ test "a ship that has been cleared again is no longer held back, even if it then
   ]) == "Slow 299 Ada, X 379 Ada, A 419 Ada, C 900 Ada"
 }
 
+// Either A or B could bring Ada for X, but B is too slow to take her back for Y.
+test "a held-back ship isn't spent on a turn that another could save, if a second turn needs it" {
+  lines = [
+    pilot(0, "Ada", "sea"),
+    arrive(0, "B", "sea", 10, minutes: 35),
+    delay(1, "B", 301),
+    arrive(1, "A", "sea", 300),
+    arrive(1, "X", "harbor", 350),
+    arrive(1, "Ferry", "sea", 390),
+    priority(1, "Ferry"),
+    arrive(1, "Y", "harbor", 430),
+    delay(260, "A", 305),
+    delay(260, "Ferry", 900),
+  ]
+  expect run(lines, Rules { ..usual_rules, launch: 200 })
+    == "B 301 Ada, X 350 Ada, A 390 Ada, Y 430 Ada, Ferry 900 Ada"
+}
+
 fn reasons(lines: [Text]) -> Text {
   "{replayed(port_with(lines)).lost_turns.map(lost => lost.reason)}"
 }
@@ -370,33 +388,6 @@ fn upset_port(seed: u64, has_closure: Bool) -> Scenario {
   port_with(lines, Rules { ..usual_rules, launch: 40 + rng.below(160), notice: 200 })
 }
 
-fn are_spaced(known: Conditions, passages: [Passage]) -> Bool {
-  plan = passages.sorted_by(passage => passage.enters)
-  for i in 1..plan.size {
-    (ahead, behind) = (plan[i - 1], plan[i])
-    gap = if ahead.ship.from == behind.ship.from {
-      min(behind.enters - ahead.enters, behind.leaves() - ahead.leaves())
-    } else {
-      behind.enters - ahead.leaves()
-    }
-
-    if gap < known.rules.headway { return false }
-  }
-
-  true
-}
-
-// Whether these passages could all be made safely, with any pilots.
-fn is_possible(known: Conditions, passages: [Passage]) -> Bool {
-  are_spaced(known, passages) and can_be_staffed(known, passages.sorted_by(each => each.enters))
-}
-
-fn groups_of(passages: [Passage]) -> List<List<Passage>> {
-  var groups: List<List<Passage>> = [[]]
-  for passage in passages { groups += groups.map(group => group + [passage]) }
-  groups[1..]
-}
-
 test "no turn is lost that other lost turns, or a ship that's held back, could save" (seed: u64) {
   scenario = upset_port(seed, has_closure: each(false, true))
   var dispatcher = Dispatcher(scenario, Water.from_table(scenario.tides, scenario.charted))
@@ -458,25 +449,6 @@ fn relay_port(edit rng: random.Rng) -> Scenario {
   port_with(lines, Rules { ..usual_rules, headway, launch, notice })
 }
 
-// Tries every way to make a plan possible by adding just `count` of these ships, at any minutes.
-fn could_carry(channel: Channel, plan: [Passage], ships: [Ship], count: Int) -> Bool {
-  known = channel.conditions
-  if count == 0 { return is_possible(known, plan) }
-
-  for at, ship in ships {
-    for enters in channel.now..(plan.map(turn => turn.enters).max() else 0) {
-      more = plan + [Passage { ship, enters, pilot: 0 }]
-      if known.is_ready(ship, enters)
-          and are_spaced(known, channel.sailed + more)
-          and could_carry(channel, more, ships[at + 1..], count - 1) {
-        return true
-      }
-    }
-  }
-
-  false
-}
-
 fn expect_no_needless_loss(scenario: Scenario) {
   var dispatcher = Dispatcher(scenario, Water.from_table(scenario.tides, scenario.charted))
   var held_back = List<Ship>()
@@ -497,9 +469,7 @@ fn expect_no_needless_loss(scenario: Scenario) {
     }
 
     for group in groups_of(stranded) {
-      for count in 0..=2 {
-        expect not could_carry(dispatcher.channel, kept + group, held_back, count)
-      }
+      expect first_rescue(dispatcher.channel, kept + group, held_back) is none
     }
   }
 }

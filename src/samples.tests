@@ -1,6 +1,7 @@
 // Ports for the other tests: a small one whose clock starts at 0, so that times are plain numbers,
 // and random ones.
 import random
+import ./channel { Channel }
 import ./conditions { Conditions }
 import ./logbook
 import ./scenario { Scenario }
@@ -240,4 +241,61 @@ pub fn can_be_staffed(conditions: Conditions, take plan: List<Passage>, place: S
   }
 
   false
+}
+
+fn are_spaced(known: Conditions, passages: [Passage]) -> Bool {
+  plan = passages.sorted_by(passage => passage.enters)
+  for i in 1..plan.size {
+    (ahead, behind) = (plan[i - 1], plan[i])
+    gap = if ahead.ship.from == behind.ship.from {
+      min(behind.enters - ahead.enters, behind.leaves() - ahead.leaves())
+    } else {
+      behind.enters - ahead.leaves()
+    }
+
+    if gap < known.rules.headway { return false }
+  }
+
+  true
+}
+
+// Whether these passages could all be made safely, with any pilots.
+pub fn is_possible(known: Conditions, passages: [Passage]) -> Bool {
+  are_spaced(known, passages) and can_be_staffed(known, passages.sorted_by(each => each.enters))
+}
+
+pub fn groups_of(passages: [Passage]) -> List<List<Passage>> {
+  var groups: List<List<Passage>> = [[]]
+  for passage in passages { groups += groups.map(group => group + [passage]) }
+  groups[1..]
+}
+
+// Tries every way to make a plan possible by adding none of these ships, then one, and then two.
+pub fn first_rescue(channel: Channel, plan: [Passage], ships: [Ship]) -> List<Passage>? {
+  var choices: List<List<Ship>> = [[]]
+  for ship in ships { choices.push([ship]) }
+  for at, first in ships {
+    for second in ships[at + 1..] { choices.push([first, second]) }
+  }
+
+  for choice in choices {
+    if at_first_minutes(channel, plan, choice) is some(found) { return found }
+  }
+
+  none
+}
+
+fn at_first_minutes(channel: Channel, plan: [Passage], ships: [Ship]) -> List<Passage>? {
+  known = channel.conditions
+  [ship, ..] = ships else return if is_possible(known, plan) { plan } else { none }
+  for enters in channel.now..(plan.map(turn => turn.enters).max() else 0) {
+    more = plan + [Passage { ship, enters, pilot: 0 }]
+    if known.is_ready(ship, enters)
+        and are_spaced(known, channel.sailed + more)
+        and at_first_minutes(channel, more, ships[1..]) is some(found) {
+      return found
+    }
+  }
+
+  none
 }
