@@ -3,10 +3,11 @@
 import ./channel { Channel, keep_apart }
 import ./crew
 import ./pilots { Position }
-import ./traffic { Passage, Rules, Ship, times_in }
+import ./traffic { Passage, Rules, Ship, has_turn, times_in }
 
-pub spec fn are_distinct(turns: [Passage]) -> Bool {
-  every ship: Ship { times_in(turns, ship) <= 1 }
+// No ship has more than one turn among these and the plan's.
+pub spec fn are_new(turns: [Passage], plan: [Passage]) -> Bool {
+  every ship: Ship { times_in(turns, ship) + times_in(plan, ship) <= 1 }
 }
 
 // `more` has the plan's ships, and may add these others, once each.
@@ -27,7 +28,7 @@ pub spec fn only_adds(
 // The cleared turns, with the stranded ones that can be saved and the late ones that save them.
 // `held_back` begins with the ship to prefer.
 pub fn save_turns(channel: Channel, stranded: [Passage], held_back: [Ship]) -> List<Passage> {
-  proved require are_distinct(stranded)
+  proved require are_new(stranded, channel.cleared)
   claim only_adds(result, channel.cleared, stranded, held_back)
 
   var plan = copy channel.cleared
@@ -37,6 +38,7 @@ pub fn save_turns(channel: Channel, stranded: [Passage], held_back: [Ship]) -> L
     turns = stranded.filter(turn => fits(channel, plan, turn))
     plan = with_pilots_alone(channel, plan, turns)
       else with_late_ships(channel, plan, turns, held_back)
+      else with_other_ships(channel, plan, stranded, held_back)
       else return plan
   }
 }
@@ -49,7 +51,7 @@ fn fits(channel: Channel, plan: [Passage], passage: Passage) -> Bool {
 // Adds the earliest of these turns that it can. Several in a row may fit where one alone doesn't,
 // as when the second brings a pilot back for a later job.
 fn with_pilots_alone(channel: Channel, plan: [Passage], turns: [Passage]) -> List<Passage>? {
-  proved require are_distinct(turns) and every turn in turns { fits(channel, plan, turn) }
+  proved require are_new(turns, plan)
   claim if result is some(more) { only_adds(more, plan, turns, []) }
 
   for first in 0..turns.size {
@@ -62,22 +64,27 @@ fn with_pilots_alone(channel: Channel, plan: [Passage], turns: [Passage]) -> Lis
   none
 }
 
-// Adds the earliest of these turns that one late ship can save, or else that two can.
+// Adds the earliest of these turns that one late ship can save, or else that two can. All of those
+// in `saved` have to be added with it.
 fn with_late_ships(
   channel: Channel,
   plan: [Passage],
   turns: [Passage],
   held_back: [Ship],
+  saved: [Passage] = [],
 ) -> List<Passage>? {
-  proved require are_distinct(turns) and every turn in turns { fits(channel, plan, turn) }
-  claim if result is some(more) { only_adds(more, plan, turns, held_back) }
+  proved require are_new(saved + turns, plan)
+  claim if result is some(more) { only_adds(more, plan, saved + turns, held_back) }
 
-  chances = held_back.map(ship => chances_for(channel, plan, turns, ship))
+  if turns.is_empty() { return none }
+
+  chances = held_back.map(ship => chances_for(channel, plan + saved, turns, ship))
   for count in 1..=2 {
+    ways = choices(channel, chances, count)
     for turn in turns {
-      for late in choices(channel, chances, count) {
+      for late in ways {
         if fits(channel, late, turn)
-            and crew.staff(channel.conditions, plan, [turn] + late) is some(more) {
+            and crew.staff(channel.conditions, plan, saved + [turn] + late) is some(more) {
           return more
         }
       }
@@ -85,6 +92,24 @@ fn with_late_ships(
   }
 
   none
+}
+
+// Chooses the plan's late ships again, since a turn that's left may need one that was used for
+// another.
+fn with_other_ships(
+  channel: Channel,
+  plan: [Passage],
+  stranded: [Passage],
+  held_back: [Ship],
+) -> List<Passage>? {
+  proved require are_new(stranded, channel.cleared)
+  claim if result is some(more) { only_adds(more, channel.cleared, stranded, held_back) }
+
+  if not plan.any(turn => held_back.has(turn.ship)) { return none }
+
+  saved = stranded.filter(turn => has_turn(plan, turn))
+  left = stranded.filter(turn => not has_turn(plan, turn))
+  with_late_ships(channel, channel.cleared, left, held_back, saved)
 }
 
 // The ways to clear that many ships, given each one's chances. They're in order of ship, and then
