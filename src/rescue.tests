@@ -11,7 +11,7 @@ fn mostly(edit rng: random.Rng, end: End) -> End {
 
 fn announce(edit channel: Channel, edit rng: random.Rng, usual_end: End, ready: Int) -> Ship {
   id = channel.conditions.ready.size
-  ship = Ship { id, from: mostly(edit rng, usual_end), draft: 5, minutes: 1 + rng.below(4) }
+  ship = Ship { id, from: mostly(edit rng, usual_end), draft: 5, minutes: 1 + rng.below(7) }
   _ = channel.hear([:arrival(ship, ready)])
   ship
 }
@@ -19,7 +19,7 @@ fn announce(edit channel: Channel, edit rng: random.Rng, usual_end: End, ready: 
 // Any mix of cleared turns, turns with no pilot and held-back ships, within an hour or so. Most
 // turns are outbound, and most pilots and held-back ships are at sea.
 fn random_upset(edit rng: random.Rng) -> Upset {
-  rules = Rules { ..usual_rules, headway: 1 + rng.below(2), launch: 5 + rng.below(60) }
+  rules = Rules { ..usual_rules, headway: 1 + rng.below(3), launch: 5 + rng.below(60) }
   water = Water { start: 0, depths: List.filled(200, 10) }
   posts = List.filled_by(1 + rng.below(3), _ => mostly(edit rng, :sea))
   var upset = Upset { channel: Channel(rules, water, posts) }
@@ -30,12 +30,11 @@ fn random_upset(edit rng: random.Rng) -> Upset {
 
   var turns = List<Passage>()
   for _ in 0..3 + rng.below(4) {
-    enters = (turns.last()?.leaves() else 0) + rules.headway + rng.below(12)
-    turns.push(Passage {
-      ship: announce(edit upset.channel, edit rng, :harbor, 0),
-      enters,
-      pilot: 0,
-    })
+    ship = announce(edit upset.channel, edit rng, :harbor, 0)
+    var turn = Passage { ship, enters: turns.last()?.enters else rng.below(15), pilot: 0 }
+    while not turns.all(other => keep_apart(other, turn, rules.headway)) { turn.enters += 1 }
+    turn.enters += rng.below(2) * rng.below(15)
+    turns.push(turn)
   }
 
   for turn in reverse turns {
@@ -56,6 +55,25 @@ fn random_upset(edit rng: random.Rng) -> Upset {
 
 fn entries(plan: [Passage]) -> List<(Int, Int)> {
   plan.map(turn => (Int(turn.enters), Int(turn.ship.id))).sorted()
+}
+
+// If Quick followed Slow, it would land a pilot in time, but be in the way of the turn at 55.
+test "a late ship that waits for another keeps clear of the turns that they save" {
+  water = Water { start: 0, depths: List.filled(200, 10) }
+  var channel = Channel(Rules { ..usual_rules, launch: 200 }, water, [:sea, :sea])
+  slow = Ship { id: 0, from: :sea, draft: 5, minutes: 30 }
+  quick = Ship { ..slow, id: 1, minutes: 20 }
+  _ = channel.hear([:duty(0, true), :duty(1, true), :arrival(slow, 10), :arrival(quick, 5)])
+
+  var stranded = List<Passage>()
+  for (id, enters) in [(2, 55), (3, 65)] {
+    ship = Ship { ..slow, id, from: :harbor }
+    _ = channel.hear([:arrival(ship, 0)])
+    stranded.push(Passage { ship, enters, pilot: 0 })
+  }
+
+  expect entries(save_turns(channel, stranded, [slow, quick]))
+    == [(5, 1), (15, 0), (55, 2), (65, 3)]
 }
 
 test "a turn is saved by the fewest and most recent ships, at the first minutes" (seed: u64) {
