@@ -78,9 +78,10 @@ fn with_late_ships(
 
   if turns.is_empty() { return none }
 
-  chances = held_back.map(ship => chances_for(channel, plan + saved, turns, ship))
+  fixed = plan + saved
+  chances = held_back.map(ship => chances_for(channel, fixed, turns, ship))
   for count in 1..=2 {
-    ways = choices(channel, chances, count)
+    ways = choices(channel, fixed, chances, count)
     for turn in turns {
       for late in ways {
         if fits(channel, late, turn)
@@ -114,19 +115,29 @@ fn with_other_ships(
 
 // The ways to clear that many ships, given each one's chances. They're in order of ship, and then
 // of time.
-fn choices(channel: Channel, chances: [List<Passage>], count: Int) -> List<List<Passage>> {
+fn choices(
+  channel: Channel,
+  plan: [Passage],
+  chances: [List<Passage>],
+  count: Int,
+) -> List<List<Passage>> {
   if count == 1 { return chances.flat_map(own => own.map(late => [late])) }
 
   var found = List<List<Passage>>()
   for at, firsts in chances {
-    for seconds in chances[at + 1..] { found += pairs(channel, firsts, seconds) }
+    for seconds in chances[at + 1..] { found += pairs(channel, plan, firsts, seconds) }
   }
 
   found
 }
 
 // If two ships' chances clash, either may wait for the other.
-fn pairs(channel: Channel, firsts: [Passage], seconds: [Passage]) -> List<List<Passage>> {
+fn pairs(
+  channel: Channel,
+  plan: [Passage],
+  firsts: [Passage],
+  seconds: [Passage],
+) -> List<List<Passage>> {
   var found = List<List<Passage>>()
   for first in firsts {
     for second in seconds {
@@ -135,16 +146,16 @@ fn pairs(channel: Channel, firsts: [Passage], seconds: [Passage]) -> List<List<P
         continue
       }
 
-      if put_off(channel, second, first) is some(later) { found.push([first, later]) }
-      if put_off(channel, first, second) is some(later) { found.push([later, second]) }
+      if put_off(channel, plan, second, first) is some(later) { found.push([first, later]) }
+      if put_off(channel, plan, first, second) is some(later) { found.push([later, second]) }
     }
   }
 
   found.sorted_by(pair => (pair[0].enters, pair[1].enters))
 }
 
-fn put_off(channel: Channel, take late: Passage, ahead: Passage) -> Passage? {
-  while channel.is_open(late.ship, late.enters) {
+fn put_off(channel: Channel, plan: [Passage], take late: Passage, ahead: Passage) -> Passage? {
+  while channel.is_open(late.ship, late.enters) and fits(channel, plan, late) {
     if fits(channel, [ahead], late) { return late }
     late.enters += 1
   }
