@@ -161,7 +161,16 @@ fn Dispatcher.restore(edit self, withdrawn: [Passage]) {
     withdrawn,
     turn => @waiting.has(turn.ship) and @channel.is_open(turn.ship, turn.enters),
   )
+  prove every ship: Ship {
+    if times_in(stranded, ship) > 0 { @waiting.has(ship) }
+  }
+
+  prove every ship: Ship { times_in(stranded, ship) <= @waiting.count_of(ship) }
   plan = rescue.save_turns(@channel, stranded, @held_back)
+  prove every ship: Ship {
+    0 <= times_in(plan, ship) - times_in(@channel.cleared, ship) <= @waiting.count_of(ship)
+  }
+
   prove every ship: Ship {
     plan.any(turn => turn.ship == ship) == (times_in(plan, ship) > 0)
   }

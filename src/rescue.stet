@@ -84,6 +84,11 @@ fn with_late_ships(
     ways = choices(channel, fixed, chances, count)
     for turn in turns {
       for late in ways {
+        prove every each in late { held_back.has(each.ship) and times_in(fixed, each.ship) == 0 }
+        prove every ship: Ship {
+          if times_in(late, ship) > 0 { held_back.has(ship) and times_in(fixed, ship) == 0 }
+        }
+
         if fits(channel, late, turn)
             and crew.staff(channel.conditions, plan, saved + [turn] + late) is some(more) {
           return more
@@ -113,7 +118,7 @@ fn with_other_ships(
   with_late_ships(channel, channel.cleared, left, held_back, saved)
 }
 
-// The ways to clear that many ships, given each one's chances. They're in order of ship, and then
+// The ways to clear one ship or two, given each one's chances. They're in order of ship, and then
 // of time.
 fn choices(
   channel: Channel,
@@ -121,6 +126,14 @@ fn choices(
   chances: [List<Passage>],
   count: Int,
 ) -> List<List<Passage>> {
+  claim every late in result {
+    are_new(late, []) and every each in late {
+      any own in chances {
+        any chance in own { chance.ship == each.ship }
+      }
+    }
+  }
+
   if count == 1 { return chances.flat_map(own => own.map(late => [late])) }
 
   var found = List<List<Passage>>()
@@ -131,6 +144,13 @@ fn choices(
   found
 }
 
+spec fn is_pair(pair: [Passage], firsts: [Passage], seconds: [Passage]) -> Bool {
+  pair.size == 2
+    and pair[0].ship != pair[1].ship
+    and firsts.any(first => first.ship == pair[0].ship)
+    and seconds.any(second => second.ship == pair[1].ship)
+}
+
 // If two ships' chances clash, either may wait for the other.
 fn pairs(
   channel: Channel,
@@ -138,6 +158,8 @@ fn pairs(
   firsts: [Passage],
   seconds: [Passage],
 ) -> List<List<Passage>> {
+  claim every pair in result { is_pair(pair, firsts, seconds) }
+
   var found = List<List<Passage>>()
   for first in firsts {
     for second in seconds {
@@ -154,6 +176,7 @@ fn pairs(
   found.sorted_by(pair => (pair[0].enters, pair[1].enters))
 }
 
+// The first minute from this one that keeps clear of `ahead`, unless the ship's chance ends first.
 fn put_off(channel: Channel, plan: [Passage], take late: Passage, ahead: Passage) -> Passage? {
   while channel.is_open(late.ship, late.enters) and fits(channel, plan, late) {
     if fits(channel, [ahead], late) { return late }
@@ -166,6 +189,8 @@ fn put_off(channel: Channel, plan: [Passage], take late: Passage, ahead: Passage
 // The late turns that are worth trying for a ship, in order. One only helps if it's in time for a
 // job that the launch would miss.
 fn chances_for(channel: Channel, plan: [Passage], turns: [Passage], ship: Ship) -> List<Passage> {
+  claim every late in result { late.ship == ship and times_in(plan, ship) == 0 }
+
   launch = channel.conditions.rules.launch
   jobs = plan + turns
   needed_at = jobs.filter(job => job.ship.from != ship.from).map(job => job.enters)
