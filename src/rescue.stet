@@ -56,7 +56,6 @@ fn with_pilots_alone(channel: Channel, plan: [Passage], turns: [Passage]) -> Lis
 
   for first in 0..turns.size {
     for last in first..turns.size {
-      proof counts_in_slice(turns, first, last + 1)
       if crew.staff(channel.conditions, plan, turns[first..=last]) is some(more) { return more }
     }
   }
@@ -219,9 +218,4 @@ fn could_be_sooner(channel: Channel, jobs: [Passage], late: Passage) -> Bool {
     channel.conditions.pilots.map(pilot => pilot.position) + jobs.map(job => Position.after(job))
   jobs.all(job => keep_apart(job, sooner, headway) or not keep_apart(job, late, headway))
     and positions.all(each => each.can_meet(sooner, launch) == each.can_meet(late, launch))
-}
-
-proof fn counts_in_slice(turns: [Passage], from: Int, to: Int) {
-  require 0 <= from <= to <= turns.size
-  claim every ship: Ship { times_in(turns[from..to], ship) <= times_in(turns, ship) }
 }
