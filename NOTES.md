@@ -4,7 +4,7 @@
 None.
 
 ## Rules that must always hold
-Rules 1 to 5 bind the new scheduler. The old queue's faults are listed, and not corrected.
+Rules 1 to 5, 13 and 15 bind the new scheduler. The old queue's faults are listed, and not corrected.
 1. Opposing ships are never in the channel together.
 2. No ship enters without enough modeled depth for its whole passage, judged by what was known at entry. A ship that a later surge catches is listed.
 3. Every ship has a pilot who is on duty and at its end, and no pilot is in two places at once.

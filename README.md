@@ -62,6 +62,9 @@ Closures may overlap, and may run past the tide table. Each holds its name from 
 
 Other columns are ignored. But if the header lacks `closes` or `reopens`, a `close` row with anything but blanks in an ignored column is a mistake, since that may be its time under a misspelled heading. So to keep notes on closures, give the header both columns.
 
+## Keeping a turn
+A ship is held back from when a delay, low water or a closure costs it its turn, until it's cleared again. If a cleared ship loses its pilot, the new scheduler shares out the pilots again. If that isn't enough, it clears held-back ships to carry pilots across: one if one will do, or else two. It prefers those held back most recently, each at the first minute that works. A turn that needs three may still be lost.
+
 ## What's proved and what's tested
 Proved of the passages that the new scheduler returns, for any log that's accepted (`replay` in src/dispatch.stet, in the terms of src/safety.stet):
 - Opposing ships are never in the channel together, and ships keep a headway apart.
@@ -90,8 +93,8 @@ The proofs stop there. They take the depths from the C code, and the table's row
 **Only tested,** with examples and, where it says so, on random ports with their own tides, dates and rules, with and without closures and priority:
 - The depths, against a plain rule of twelfths on random tables.
 - The old queue. On random ports it keeps ships apart, ready and afloat, sends none that a known closure bars, and leaves none behind. Its passages are the same with or without priority.
-- The rest of the choice of ships, such as convoys, ties and fitting in ahead of a priority ship, against a plain model on random ports with pilots to spare. With few pilots there are only examples.
-- That a turn is saved whenever sharing out the pilots again would do it, alone or with a later turn for one ship that's held back, against trying every way. A turn that needs two held-back ships can still be lost ([REVIEWS.md](REVIEWS.md)).
+- The rest of the choice of ships, such as convoys, ties, which of several ships goes to save its tide, and fitting in ahead of a priority ship, against a plain model on random ports with pilots to spare. With few pilots there are only examples.
+- That a turn is saved whenever sharing out the pilots again would do it, alone or with later turns for one or two held-back ships, and which ships and minutes are used, against trying every way on small random ports.
 - That the schedulers' passages reach the report, with their waits, missed tides, ships caught by a surge or a closure, and the old passages with a pilot at the wrong end, against a plain count on random ports.
 - That the options reach both schedulers, by running the command on examples and random ports.
 - That a table within `--tide-gap` is accepted and gives the same report at the tightest limit and the loosest, and that a refusal names the first gap, on random tables.
