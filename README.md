@@ -63,7 +63,7 @@ Closures may overlap, and may run past the tide table. Each holds its name from 
 Other columns are ignored. But if the header lacks `closes` or `reopens`, a `close` row with anything but blanks in an ignored column is a mistake, since that may be its time under a misspelled heading. So to keep notes on closures, give the header both columns.
 
 ## Keeping a turn
-A ship is held back from when a delay, low water or a closure costs it its turn, until it's cleared again. If a cleared ship loses its pilot, the new scheduler shares out the pilots again. If that isn't enough, it clears held-back ships to carry pilots across: one if one will do, or else two. It prefers those held back most recently, each at the first minute that works. A turn that needs three may still be lost.
+A ship is held back from when a delay, low water or a closure costs it its turn, until it's cleared again. If a cleared ship loses its pilot, the new scheduler shares out the pilots again. If that isn't enough, it clears held-back ships to carry pilots across: one if one will do, or else two. It prefers those held back most recently, each at the first minute that works. A turn that needs three may still be lost, and so may one of several turns that need three between them.
 
 ## What's proved and what's tested
 Proved of the passages that the new scheduler returns, for any log that's accepted (`replay` in src/dispatch.stet, in the terms of src/safety.stet):
