@@ -7,7 +7,7 @@ import ./units { minute_text }
 
 const example_tides: Str = embed "../example/tides.csv"
 const example_log: Str = embed "../example/log.csv"
-const example_closures: Str = embed "../example/closures.csv"
+pub const example_closures: Str = embed "../example/closures.csv"
 const example_report: Str = embed "../example/report.txt"
 const header = "time,event,name,end,draft,minutes,ready,surge\n"
 
@@ -18,6 +18,18 @@ fn with_example(scene: fn()) {
     files: [("tides", example_tides), ("log", example_log)],
     scene,
   )
+}
+
+// Replays a log in a channel that's charted at 9.5 m, and lists every ship.
+pub fn run_log(log: Str, tide_table: Str = example_tides, options: Str = "") -> CommandResult {
+  var ended: CommandResult? = none
+  with_example(() => {
+    write_file("tides", tide_table)
+    write_file("log", "{log}\n")
+    ended = run_command("tides log --depth 9.5 --all {options}")
+  })
+
+  ended else panic("the scene has run")
 }
 
 test "the example gives its report" with scenarios {
@@ -316,279 +328,16 @@ test "the chart is saved, but never over an input" with scenarios {
   })
 }
 
-fn run_with_closures(lines: Str) -> CommandResult {
-  write_file("log", "time,event,name,end,draft,minutes,ready,surge,closes,reopens\n{lines}\n")
-  run_command("tides log --depth 9.50 --all")
-}
-
-test "fog catches a ship under way, and holds the rest until it lifts" with scenarios {
-  with_example(() => {
-    lines = """
-      2027-01-07 05:00,pilot,Ada,sea,,,,,,
-      2027-01-07 05:00,pilot,Bram,sea,,,,,,
-      2027-01-07 05:00,arrive,Osprey,sea,6.00,40,2027-01-07 06:00,,,
-      2027-01-07 05:00,arrive,Tern,sea,6.00,40,2027-01-07 06:30,,,
-      2027-01-07 06:20,close,Fog,,,,,,,
-      2027-01-07 08:00,open,Fog,,,,,,,
-      2027-01-07 08:40,close,Fog,,,,,,,
-      2027-01-07 09:00,arrive,Maren,harbor,6.00,40,,,,
-      """
-    stdout = """
-                                Old    New
-      Ships through               2      2
-      Still waiting               1      1
-      Minutes waited          1,429  1,429
-      Tides missed                0      0
-      Pilot at the wrong end      0      0
-      Caught by a surge           0      0
-      Caught by a closure         1      1
-
-      Passages that differ: 0 of 3
-      Ship    Heading   Due               Old entry, pilot       New entry, pilot       Change
-      Osprey  inbound   2027-01-07 06:00  2027-01-07 06:00 Ada   2027-01-07 06:00 Ada   same
-      Tern    inbound   2027-01-07 06:30  2027-01-07 08:00 Bram  2027-01-07 08:00 Bram  same
-      Maren   outbound  2027-01-07 09:00  still waiting          still waiting          same
-
-      Hazards
-      Ship    In   Entry, pilot          Hazard
-      Osprey  Old  2027-01-07 06:00 Ada  Caught by a closure
-      Osprey  New  2027-01-07 06:00 Ada  Caught by a closure
-
-      Turns that the new scheduler withdrew
-      Ship  Turn              Withdrawn         Because
-      Tern  2027-01-07 06:30  2027-01-07 06:20  the channel was closed
-
-      """
-    expect run_with_closures(lines) == CommandResult { stdout }
-  })
-}
-
-test "a closure scraps the old convoy, but only the new turn that it bars" with scenarios {
-  with_example(() => {
-    lines = """
-      2027-01-07 05:00,pilot,Ada,sea,,,,,,
-      2027-01-07 05:00,pilot,Bram,sea,,,,,,
-      2027-01-07 05:00,pilot,Chen,sea,,,,,,
-      2027-01-07 05:00,arrive,Osprey,sea,6.00,40,2027-01-07 06:00,,,
-      2027-01-07 05:00,arrive,Tern,sea,6.00,40,2027-01-07 06:00,,,
-      2027-01-07 05:00,arrive,Dunlin,sea,6.00,40,2027-01-07 06:00,,,
-      2027-01-07 06:05,close,Divers,,,,,,2027-01-07 06:50,2027-01-07 07:30
-      2027-01-07 06:05,close,Survey,,,,,,2027-01-07 07:20,2027-01-07 08:00
-      """
-    stdout = """
-                              Old  New
-      Ships through             3    3
-      Still waiting             0    0
-      Minutes waited          250  130
-      Tides missed              0    0
-      Pilot at the wrong end    0    0
-      Caught by a surge         0    0
-      Caught by a closure       0    0
-
-      Passages that differ: 2 of 3
-      Ship    Heading  Due               Old entry, pilot       New entry, pilot       Change
-      Osprey  inbound  2027-01-07 06:00  2027-01-07 06:00 Ada   2027-01-07 06:00 Ada   same
-      Tern    inbound  2027-01-07 06:00  2027-01-07 08:00 Bram  2027-01-07 06:10 Bram  1h50 earlier
-      Dunlin  inbound  2027-01-07 06:00  2027-01-07 08:10 Chen  2027-01-07 08:00 Chen  0h10 earlier
-
-      Turns that the new scheduler withdrew
-      Ship    Turn              Withdrawn         Because
-      Dunlin  2027-01-07 06:20  2027-01-07 06:05  the channel was closed
-
-      """
-    expect run_with_closures(lines) == CommandResult { stdout }
-  })
-}
-
-test "a deep ship whose tide ends during dredging goes first" with scenarios {
-  with_example(() => {
-    lines = """
-      2027-01-07 02:00,pilot,Ada,sea,,,,,,
-      2027-01-07 02:00,pilot,Bram,harbor,,,,,,
-      2027-01-07 02:30,close,Dredging,,,,,,2027-01-07 05:50,2027-01-07 07:52
-      2027-01-07 03:00,arrive,Maren,harbor,6.00,40,2027-01-07 04:40,,,
-      2027-01-07 03:00,arrive,Deep,sea,12.00,40,2027-01-07 04:50,,,
-      """
-    stdout = """
-                              Old  New
-      Ships through             2    2
-      Still waiting             0    0
-      Minutes waited          736  192
-      Tides missed              1    0
-      Pilot at the wrong end    0    0
-      Caught by a surge         0    0
-      Caught by a closure       0    0
-
-      Passages that differ: 2 of 2
-      Ship   Heading   Due               Old entry, pilot       New entry, pilot      Change
-      Maren  outbound  2027-01-07 04:40  2027-01-07 04:40 Ada   2027-01-07 07:52 Ada  3h12 later
-      Deep   inbound   2027-01-07 04:50  2027-01-07 17:06 Bram  2027-01-07 04:50 Ada  12h16 earlier
-
-      Missed tides
-      Ship  First chance      Last chance       Missed by
-      Deep  2027-01-07 04:50  2027-01-07 05:10  Old
-
-      """
-    expect run_with_closures(lines) == CommandResult { stdout }
-  })
-}
-
-test "a deep ship that can still use its tide after dredging gains nothing" with scenarios {
-  with_example(() => {
-    lines = """
-      2027-01-07 02:00,pilot,Ada,sea,,,,,,
-      2027-01-07 02:00,pilot,Bram,harbor,,,,,,
-      2027-01-07 02:30,close,Dredging,,,,,,2027-01-07 05:50,2027-01-07 07:51
-      2027-01-07 03:00,arrive,Maren,harbor,6.00,40,2027-01-07 04:40,,,
-      2027-01-07 03:00,arrive,Deep,sea,12.00,40,2027-01-07 04:50,,,
-      """
-    stdout = """
-                              Old  New
-      Ships through             2    2
-      Still waiting             0    0
-      Minutes waited          181  181
-      Tides missed              0    0
-      Pilot at the wrong end    0    0
-      Caught by a surge         0    0
-      Caught by a closure       0    0
-
-      Passages that differ: 0 of 2
-      Ship   Heading   Due               Old entry, pilot       New entry, pilot       Change
-      Maren  outbound  2027-01-07 04:40  2027-01-07 04:40 Ada   2027-01-07 04:40 Bram  same
-      Deep   inbound   2027-01-07 04:50  2027-01-07 07:51 Bram  2027-01-07 07:51 Ada   same
-
-      """
-    expect run_with_closures(lines) == CommandResult { stdout }
-  })
-}
-
-test "a tide that was all barred isn't missed, and one that was partly barred isn't split"
-    with scenarios {
-  with_example(() => {
-    lines = """
-      2027-01-07 03:00,pilot,Ada,harbor,,,,,,
-      2027-01-07 03:30,close,Swell,sea,,,,,,2027-01-07 09:00
-      2027-01-07 04:00,arrive,Deep,sea,12.00,40,,,,
-      2027-01-07 05:00,arrive,Maren,harbor,6.00,40,,,,
-      2027-01-07 12:00,off,Ada,,,,,,,
-      2027-01-07 13:00,close,Divers,,,,,,2027-01-07 16:00,2027-01-07 17:30
-      2027-01-07 13:00,close,Survey,,,,,,2027-01-07 18:30,2027-01-07 18:40
-      2027-01-07 22:00,on,Ada,,,,,,,
-      """
-    stdout = """
-                                Old    New
-      Ships through               2      2
-      Still waiting               0      0
-      Minutes waited          1,511  1,511
-      Tides missed                1      1
-      Pilot at the wrong end      0      0
-      Caught by a surge           0      0
-      Caught by a closure         0      0
-
-      Passages that differ: 0 of 2
-      Ship   Heading   Due               Old entry, pilot      New entry, pilot      Change
-      Deep   inbound   2027-01-07 04:00  2027-01-08 05:11 Ada  2027-01-08 05:11 Ada  same
-      Maren  outbound  2027-01-07 05:00  2027-01-07 05:00 Ada  2027-01-07 05:00 Ada  same
-
-      Missed tides
-      Ship  First chance      Last chance       Missed by
-      Deep  2027-01-07 17:30  2027-01-07 20:12  Old, New
-
-      """
-    expect run_with_closures(lines) == CommandResult { stdout }
-  })
-}
-
-test "one closure ends early and another is called off, and no cleared ship moves up"
-    with scenarios {
-  with_example(() => {
-    lines = """
-      2027-01-07 05:00,pilot,Ada,sea,,,,,,
-      2027-01-07 05:00,pilot,Bram,sea,,,,,,
-      2027-01-07 05:00,close,Dredging,,,,,,2027-01-07 06:00,2027-01-07 08:00
-      2027-01-07 05:00,close,Regatta,,,,,,2027-01-07 09:00,2027-01-07 12:00
-      2027-01-07 05:30,arrive,Osprey,sea,6.00,40,2027-01-07 06:10,,,
-      2027-01-07 07:30,open,Dredging,,,,,,,
-      2027-01-07 07:30,arrive,Tern,sea,6.00,40,,,,
-      2027-01-07 08:00,arrive,Maren,harbor,6.00,40,2027-01-07 09:30,,,
-      2027-01-07 08:45,open,Regatta,,,,,,,
-      """
-    stdout = """
-                              Old  New
-      Ships through             3    3
-      Still waiting             0    0
-      Minutes waited           90  110
-      Tides missed              0    0
-      Pilot at the wrong end    0    0
-      Caught by a surge         0    0
-      Caught by a closure       0    0
-
-      Passages that differ: 2 of 3
-      Ship    Heading   Due               Old entry, pilot       New entry, pilot       Change
-      Osprey  inbound   2027-01-07 06:10  2027-01-07 07:30 Ada   2027-01-07 08:00 Ada   0h30 later
-      Tern    inbound   2027-01-07 07:30  2027-01-07 07:40 Bram  2027-01-07 07:30 Bram  0h10 earlier
-      Maren   outbound  2027-01-07 09:30  2027-01-07 09:30 Ada   2027-01-07 09:30 Ada   same
-
-      """
-    expect run_with_closures(lines) == CommandResult { stdout }
-  })
-}
-
-test "a turn is lost if a barred ship was to bring its pilot, and the launch is too late"
-    with scenarios {
-  with_example(() => {
-    lines = """
-      2027-01-07 05:00,pilot,Ada,sea,,,,,,
-      2027-01-07 05:00,arrive,Tern,sea,6.00,30,2027-01-07 06:00,,,
-      2027-01-07 05:00,arrive,Maren,harbor,6.00,40,2027-01-07 06:40,,,
-      2027-01-07 05:58,close,Swell,sea,,,,,,2027-01-07 09:00
-      """
-    stdout = """
-                              Old  New
-      Ships through             2    2
-      Still waiting             0    0
-      Minutes waited          180  183
-      Tides missed              0    0
-      Pilot at the wrong end    0    0
-      Caught by a surge         0    0
-      Caught by a closure       0    0
-
-      Passages that differ: 1 of 2
-      Ship   Heading   Due               Old entry, pilot      New entry, pilot      Change
-      Tern   inbound   2027-01-07 06:00  2027-01-07 09:00 Ada  2027-01-07 09:00 Ada  same
-      Maren  outbound  2027-01-07 06:40  2027-01-07 06:40 Ada  2027-01-07 06:43 Ada  0h03 later
-
-      Turns that the new scheduler withdrew
-      Ship   Turn              Withdrawn         Because
-      Tern   2027-01-07 06:00  2027-01-07 05:58  the channel was closed
-      Maren  2027-01-07 06:40  2027-01-07 05:58  no pilot could be there
-
-      """
-    expect run_with_closures(lines) == CommandResult { stdout }
-  })
-}
-
 test "a closure that has run out can't be opened" with scenarios {
-  with_example(() => {
-    lines = """
-      2027-01-07 05:00,pilot,Ada,sea,,,,,,
-      2027-01-07 05:00,close,Dredging,,,,,,2027-01-07 06:00,2027-01-07 08:00
-      2027-01-07 05:30,arrive,Osprey,sea,6.00,40,,,,
-      2027-01-07 08:30,open,Dredging,,,,,,,
-      """
-    stderr = "turns: log: line 5: there's no closure named Dredging, or it has already ended\n"
-    expect run_with_closures(lines) == CommandResult { exit_code: 1, stderr }
-  })
-}
-
-test "in the example of closures, one ship waits for the fog and one for the dredging"
-    with scenarios {
-  with_example(() => {
-    write_file("log", example_closures)
-    printed = run_command("tides log --depth 9.5 --all").stdout
-    expect printed.contains("06:30  2027-01-07 08:00 Ada  2027-01-07 08:00 Ada")
-    expect printed.contains("09:30  2027-01-07 12:00 Ada  2027-01-07 12:00 Ada")
-  })
+  log = """
+    time,event,name,end,draft,minutes,ready,surge,closes,reopens
+    2027-01-07 05:00,pilot,Ada,sea,,,,,,
+    2027-01-07 05:00,close,Dredging,,,,,,2027-01-07 06:00,2027-01-07 08:00
+    2027-01-07 05:30,arrive,Osprey,sea,6.00,40,,,,
+    2027-01-07 08:30,open,Dredging,,,,,,,
+    """
+  stderr = "turns: log: line 5: there's no closure named Dredging, or it has already ended\n"
+  expect run_log(log) == CommandResult { exit_code: 1, stderr }
 }
 
 const even_tides = """
@@ -861,244 +610,222 @@ test "a ship can't be given priority above its arrival" with scenarios {
   })
 }
 
-fn run_log(log: Str, options: Str = "") -> CommandResult {
-  write_file("log", "{log}\n")
-  run_command("tides log --depth 9.5 --all {options}")
-}
-
 test "a ship doesn't lose its tide by giving way to one that's safe" with scenarios {
-  with_example(() => {
-    log = """
-      time,event,name,end,draft,minutes,ready,surge
-      2027-01-07 03:00,pilot,Ada,sea,,,,
-      2027-01-07 03:00,pilot,Bo,harbor,,,,
-      2027-01-07 03:00,arrive,Maren,harbor,12.2,40,2027-01-07 06:00,
-      2027-01-07 03:00,arrive,Atlas,sea,12.2,50,2027-01-07 06:45,
-      """
-    stdout = """
-                              Old  New
-      Ships through             2    2
-      Still waiting             0    0
-      Minutes waited            5    5
-      Tides missed              0    0
-      Pilot at the wrong end    0    0
-      Caught by a surge         0    0
+  log = """
+    time,event,name,end,draft,minutes,ready,surge
+    2027-01-07 03:00,pilot,Ada,sea,,,,
+    2027-01-07 03:00,pilot,Bo,harbor,,,,
+    2027-01-07 03:00,arrive,Maren,harbor,12.2,40,2027-01-07 06:00,
+    2027-01-07 03:00,arrive,Atlas,sea,12.2,50,2027-01-07 06:45,
+    """
+  stdout = """
+                            Old  New
+    Ships through             2    2
+    Still waiting             0    0
+    Minutes waited            5    5
+    Tides missed              0    0
+    Pilot at the wrong end    0    0
+    Caught by a surge         0    0
 
-      Passages that differ: 0 of 2
-      Ship   Heading   Due               Old entry, pilot      New entry, pilot      Change
-      Maren  outbound  2027-01-07 06:00  2027-01-07 06:00 Ada  2027-01-07 06:00 Bo   same
-      Atlas  inbound   2027-01-07 06:45  2027-01-07 06:50 Bo   2027-01-07 06:50 Ada  same
+    Passages that differ: 0 of 2
+    Ship   Heading   Due               Old entry, pilot      New entry, pilot      Change
+    Maren  outbound  2027-01-07 06:00  2027-01-07 06:00 Ada  2027-01-07 06:00 Bo   same
+    Atlas  inbound   2027-01-07 06:45  2027-01-07 06:50 Bo   2027-01-07 06:50 Ada  same
 
-      """
-    expect run_log(log) == CommandResult { stdout }
-  })
+    """
+  expect run_log(log) == CommandResult { stdout }
 }
 
 test "it may be through at the other's last chance, and doesn't give way to priority"
     with scenarios {
-  with_example(() => {
-    log = """
-      time,event,name,end,draft,minutes,ready,surge
-      2027-01-07 03:00,pilot,Ada,sea,,,,
-      2027-01-07 03:00,pilot,Bo,harbor,,,,
-      2027-01-07 03:00,arrive,Maren,harbor,12.2,40,2027-01-07 06:32,
-      2027-01-07 03:00,arrive,Atlas,sea,12.2,50,2027-01-07 06:45,
-      2027-01-07 03:00,arrive,Ferry,harbor,6,30,2027-01-07 06:30,
-      2027-01-07 03:00,priority,Ferry,,,,,
-      """
-    stdout = """
-                              Old  New
-      Ships through             3    3
-      Still waiting             0    0
-      Minutes waited          679  149
-      Tides missed              1    0
-      Pilot at the wrong end    0    0
-      Caught by a surge         0    0
+  log = """
+    time,event,name,end,draft,minutes,ready,surge
+    2027-01-07 03:00,pilot,Ada,sea,,,,
+    2027-01-07 03:00,pilot,Bo,harbor,,,,
+    2027-01-07 03:00,arrive,Maren,harbor,12.2,40,2027-01-07 06:32,
+    2027-01-07 03:00,arrive,Atlas,sea,12.2,50,2027-01-07 06:45,
+    2027-01-07 03:00,arrive,Ferry,harbor,6,30,2027-01-07 06:30,
+    2027-01-07 03:00,priority,Ferry,,,,,
+    """
+  stdout = """
+                            Old  New
+    Ships through             3    3
+    Still waiting             0    0
+    Minutes waited          679  149
+    Tides missed              1    0
+    Pilot at the wrong end    0    0
+    Caught by a surge         0    0
 
-      Passages that differ: 3 of 3
-      Ship   Heading   Due               Old entry, pilot      New entry, pilot      Change
-      Maren  outbound  2027-01-07 06:32  2027-01-07 07:10 Bo   2027-01-07 06:32 Bo   0h38 earlier
-      Atlas  inbound   2027-01-07 06:45  2027-01-07 17:26 Ada  2027-01-07 07:22 Ada  10h04 earlier
-      Ferry  outbound  2027-01-07 06:30  2027-01-07 06:30 Ada  2027-01-07 08:22 Ada  1h52 later
+    Passages that differ: 3 of 3
+    Ship   Heading   Due               Old entry, pilot      New entry, pilot      Change
+    Maren  outbound  2027-01-07 06:32  2027-01-07 07:10 Bo   2027-01-07 06:32 Bo   0h38 earlier
+    Atlas  inbound   2027-01-07 06:45  2027-01-07 17:26 Ada  2027-01-07 07:22 Ada  10h04 earlier
+    Ferry  outbound  2027-01-07 06:30  2027-01-07 06:30 Ada  2027-01-07 08:22 Ada  1h52 later
 
-      Missed tides
-      Ship   First chance      Last chance       Missed by
-      Atlas  2027-01-07 06:45  2027-01-07 07:22  Old
+    Missed tides
+    Ship   First chance      Last chance       Missed by
+    Atlas  2027-01-07 06:45  2027-01-07 07:22  Old
 
-      """
-    expect run_log(log) == CommandResult { stdout }
-  })
+    """
+  expect run_log(log) == CommandResult { stdout }
 }
 
 test "a minute later, the tide that closes first wins" with scenarios {
-  with_example(() => {
-    log = """
-      time,event,name,end,draft,minutes,ready,surge
-      2027-01-07 03:00,pilot,Ada,sea,,,,
-      2027-01-07 03:00,pilot,Bo,harbor,,,,
-      2027-01-07 03:00,arrive,Maren,harbor,12.2,40,2027-01-07 06:33,
-      2027-01-07 03:00,arrive,Atlas,sea,12.2,50,2027-01-07 06:45,
-      """
-    stdout = """
-                              Old  New
-      Ships through             2    2
-      Still waiting             0    0
-      Minutes waited          641  653
-      Tides missed              1    1
-      Pilot at the wrong end    0    0
-      Caught by a surge         0    0
+  log = """
+    time,event,name,end,draft,minutes,ready,surge
+    2027-01-07 03:00,pilot,Ada,sea,,,,
+    2027-01-07 03:00,pilot,Bo,harbor,,,,
+    2027-01-07 03:00,arrive,Maren,harbor,12.2,40,2027-01-07 06:33,
+    2027-01-07 03:00,arrive,Atlas,sea,12.2,50,2027-01-07 06:45,
+    """
+  stdout = """
+                            Old  New
+    Ships through             2    2
+    Still waiting             0    0
+    Minutes waited          641  653
+    Tides missed              1    1
+    Pilot at the wrong end    0    0
+    Caught by a surge         0    0
 
-      Passages that differ: 2 of 2
-      Ship   Heading   Due               Old entry, pilot      New entry, pilot      Change
-      Maren  outbound  2027-01-07 06:33  2027-01-07 06:33 Ada  2027-01-07 17:26 Ada  10h53 later
-      Atlas  inbound   2027-01-07 06:45  2027-01-07 17:26 Bo   2027-01-07 06:45 Ada  10h41 earlier
+    Passages that differ: 2 of 2
+    Ship   Heading   Due               Old entry, pilot      New entry, pilot      Change
+    Maren  outbound  2027-01-07 06:33  2027-01-07 06:33 Ada  2027-01-07 17:26 Ada  10h53 later
+    Atlas  inbound   2027-01-07 06:45  2027-01-07 17:26 Bo   2027-01-07 06:45 Ada  10h41 earlier
 
-      Missed tides
-      Ship   First chance      Last chance       Missed by
-      Maren  2027-01-07 06:33  2027-01-07 07:32  New
-      Atlas  2027-01-07 06:45  2027-01-07 07:22  Old
+    Missed tides
+    Ship   First chance      Last chance       Missed by
+    Maren  2027-01-07 06:33  2027-01-07 07:32  New
+    Atlas  2027-01-07 06:45  2027-01-07 07:22  Old
 
-      """
-    expect run_log(log) == CommandResult { stdout }
-  })
+    """
+  expect run_log(log) == CommandResult { stdout }
 }
 
 test "a log whose ditto marks would swallow a surge is refused" with scenarios {
-  with_example(() => {
-    log = """
-      time,event,name,end,draft,minutes,ready,surge,note
-      2027-01-07 03:00,pilot,Ada,sea,,,,,by radio
-      2027-01-07 03:00,arrive,Atlas,sea,12.2,50,2027-01-07 06:00,,"
-      2027-01-07 05:00,surge,,,,,,-1.0,"
-      """
-    stderr =
-      "turns: log: line 3: a cell has a line break in it, and a stray quote may be the cause\n"
-    expect run_log(log) == CommandResult { exit_code: 1, stderr }
-  })
+  log = """
+    time,event,name,end,draft,minutes,ready,surge,note
+    2027-01-07 03:00,pilot,Ada,sea,,,,,by radio
+    2027-01-07 03:00,arrive,Atlas,sea,12.2,50,2027-01-07 06:00,,"
+    2027-01-07 05:00,surge,,,,,,-1.0,"
+    """
+  stderr = "turns: log: line 3: a cell has a line break in it, and a stray quote may be the cause\n"
+  expect run_log(log) == CommandResult { exit_code: 1, stderr }
 }
 
 test "a log whose misspelled header would make a closure endless is refused" with scenarios {
-  with_example(() => {
-    log = """
-      time,event,name,end,draft,minutes,ready,surge,closes,reopen
-      2027-01-07 05:00,pilot,Ada,sea,,,,,,
-      2027-01-07 05:00,close,Dredging,harbor,,,,,2027-01-07 09:00,2027-01-07 12:00
-      2027-01-07 09:30,arrive,Maren,harbor,6,40,,,,
-      """
-    stderr = "turns: log: line 3: the header lacks reopens, and this closure has a value in a column that would be ignored\n"
-    expect run_log(log) == CommandResult { exit_code: 1, stderr }
-  })
+  log = """
+    time,event,name,end,draft,minutes,ready,surge,closes,reopen
+    2027-01-07 05:00,pilot,Ada,sea,,,,,,
+    2027-01-07 05:00,close,Dredging,harbor,,,,,2027-01-07 09:00,2027-01-07 12:00
+    2027-01-07 09:30,arrive,Maren,harbor,6,40,,,,
+    """
+  stderr = "turns: log: line 3: the header lacks reopens, and this closure has a value in a column that would be ignored\n"
+  expect run_log(log) == CommandResult { exit_code: 1, stderr }
 }
 
 test "with both of its columns, a closure may have a note" with scenarios {
-  with_example(() => {
-    log = """
-      time,event,name,end,draft,minutes,ready,surge,closes,reopens,note
-      2027-01-07 05:00,pilot,Ada,sea,,,,,,,
-      2027-01-07 05:00,close,Dredging,harbor,,,,,2027-01-07 09:00,2027-01-07 12:00,"berth 4, by ""Mudlark"""
-      2027-01-07 09:30,arrive,Maren,harbor,6,40,,,,,
-      """
-    stdout = """
-                              Old  New
-      Ships through             1    1
-      Still waiting             0    0
-      Minutes waited          150  150
-      Tides missed              0    0
-      Pilot at the wrong end    0    0
-      Caught by a surge         0    0
-      Caught by a closure       0    0
+  log = """
+    time,event,name,end,draft,minutes,ready,surge,closes,reopens,note
+    2027-01-07 05:00,pilot,Ada,sea,,,,,,,
+    2027-01-07 05:00,close,Dredging,harbor,,,,,2027-01-07 09:00,2027-01-07 12:00,"berth 4, by ""Mudlark"""
+    2027-01-07 09:30,arrive,Maren,harbor,6,40,,,,,
+    """
+  stdout = """
+                            Old  New
+    Ships through             1    1
+    Still waiting             0    0
+    Minutes waited          150  150
+    Tides missed              0    0
+    Pilot at the wrong end    0    0
+    Caught by a surge         0    0
+    Caught by a closure       0    0
 
-      Passages that differ: 0 of 1
-      Ship   Heading   Due               Old entry, pilot      New entry, pilot      Change
-      Maren  outbound  2027-01-07 09:30  2027-01-07 12:00 Ada  2027-01-07 12:00 Ada  same
+    Passages that differ: 0 of 1
+    Ship   Heading   Due               Old entry, pilot      New entry, pilot      Change
+    Maren  outbound  2027-01-07 09:30  2027-01-07 12:00 Ada  2027-01-07 12:00 Ada  same
 
-      """
-    expect run_log(log) == CommandResult { stdout }
-  })
+    """
+  expect run_log(log) == CommandResult { stdout }
 }
 
 test "a ship that was held back earlier brings the pilot for a turn" with scenarios {
-  with_example(() => {
-    log = """
-      time,event,name,end,draft,minutes,ready,surge
-      2027-01-07 03:00,pilot,Ada,sea,,,,
-      2027-01-07 03:00,arrive,Auk,sea,6,25,2027-01-07 05:00,
-      2027-01-07 03:00,arrive,Tern,sea,6,30,2027-01-07 06:00,
-      2027-01-07 03:00,arrive,Maren,harbor,12.7,30,2027-01-07 06:40,
-      2027-01-07 03:00,arrive,Barge,sea,6,60,2027-01-07 06:02,
-      2027-01-07 04:30,delay,Auk,,,,2027-01-07 06:05,
-      2027-01-07 05:58,delay,Tern,,,,2027-01-07 12:00,
-      """
-    stdout = """
-                                Old  New
-      Ships through               4    4
-      Still waiting               0    0
-      Minutes waited          1,209  503
-      Tides missed                1    0
-      Pilot at the wrong end      1    0
-      Caught by a surge           0    0
+  log = """
+    time,event,name,end,draft,minutes,ready,surge
+    2027-01-07 03:00,pilot,Ada,sea,,,,
+    2027-01-07 03:00,arrive,Auk,sea,6,25,2027-01-07 05:00,
+    2027-01-07 03:00,arrive,Tern,sea,6,30,2027-01-07 06:00,
+    2027-01-07 03:00,arrive,Maren,harbor,12.7,30,2027-01-07 06:40,
+    2027-01-07 03:00,arrive,Barge,sea,6,60,2027-01-07 06:02,
+    2027-01-07 04:30,delay,Auk,,,,2027-01-07 06:05,
+    2027-01-07 05:58,delay,Tern,,,,2027-01-07 12:00,
+    """
+  stdout = """
+                              Old  New
+    Ships through               4    4
+    Still waiting               0    0
+    Minutes waited          1,209  503
+    Tides missed                1    0
+    Pilot at the wrong end      1    0
+    Caught by a surge           0    0
 
-      Passages that differ: 3 of 4
-      Ship   Heading   Due               Old entry, pilot      New entry, pilot      Change
-      Auk    inbound   2027-01-07 05:00  2027-01-07 07:12 Ada  2027-01-07 06:05 Ada  1h07 earlier
-      Tern   inbound   2027-01-07 06:00  2027-01-07 12:00 Ada  2027-01-07 12:00 Ada  same
-      Maren  outbound  2027-01-07 06:40  2027-01-07 18:37 Ada  2027-01-07 06:40 Ada  11h57 earlier
-      Barge  inbound   2027-01-07 06:02  2027-01-07 06:02 Ada  2027-01-07 07:20 Ada  1h18 later
+    Passages that differ: 3 of 4
+    Ship   Heading   Due               Old entry, pilot      New entry, pilot      Change
+    Auk    inbound   2027-01-07 05:00  2027-01-07 07:12 Ada  2027-01-07 06:05 Ada  1h07 earlier
+    Tern   inbound   2027-01-07 06:00  2027-01-07 12:00 Ada  2027-01-07 12:00 Ada  same
+    Maren  outbound  2027-01-07 06:40  2027-01-07 18:37 Ada  2027-01-07 06:40 Ada  11h57 earlier
+    Barge  inbound   2027-01-07 06:02  2027-01-07 06:02 Ada  2027-01-07 07:20 Ada  1h18 later
 
-      Missed tides
-      Ship   First chance      Last chance       Missed by
-      Maren  2027-01-07 06:40  2027-01-07 06:41  Old
+    Missed tides
+    Ship   First chance      Last chance       Missed by
+    Maren  2027-01-07 06:40  2027-01-07 06:41  Old
 
-      Hazards
-      Ship  In   Entry, pilot          Hazard
-      Auk   Old  2027-01-07 07:12 Ada  Pilot at the wrong end
+    Hazards
+    Ship  In   Entry, pilot          Hazard
+    Auk   Old  2027-01-07 07:12 Ada  Pilot at the wrong end
 
-      Turns that the new scheduler withdrew
-      Ship  Turn              Withdrawn         Because
-      Auk   2027-01-07 05:00  2027-01-07 04:30  the ship was delayed
-      Tern  2027-01-07 06:00  2027-01-07 05:58  the ship was delayed
+    Turns that the new scheduler withdrew
+    Ship  Turn              Withdrawn         Because
+    Auk   2027-01-07 05:00  2027-01-07 04:30  the ship was delayed
+    Tern  2027-01-07 06:00  2027-01-07 05:58  the ship was delayed
 
-      """
-    expect run_log(log) == CommandResult { stdout }
-  })
+    """
+  expect run_log(log) == CommandResult { stdout }
 }
 
 test "two ships that were held back save a turn that neither could alone" with scenarios {
-  with_example(() => {
-    log = """
-      time,event,name,end,draft,minutes,ready,surge
-      2027-01-07 03:00,pilot,Ada,sea,,,,
-      2027-01-07 03:00,arrive,Auk,sea,6,30,2027-01-07 06:00,
-      2027-01-07 03:00,arrive,Maren,harbor,6,30,2027-01-07 06:50,
-      2027-01-07 03:00,arrive,Gull,sea,6,30,2027-01-07 07:30,
-      2027-01-07 03:00,arrive,Skua,harbor,6,30,2027-01-07 08:20,
-      2027-01-07 05:55,delay,Auk,,,,2027-01-07 06:05,
-      2027-01-07 05:55,delay,Gull,,,,2027-01-07 07:35,
-      2027-01-07 05:55,arrive,Barge,sea,6,60,2027-01-07 06:00,
-      """
-    stdout = """
-                              Old  New
-      Ships through             5    5
-      Still waiting             0    0
-      Minutes waited          240  190
-      Tides missed              0    0
-      Pilot at the wrong end    0    0
-      Caught by a surge         0    0
+  log = """
+    time,event,name,end,draft,minutes,ready,surge
+    2027-01-07 03:00,pilot,Ada,sea,,,,
+    2027-01-07 03:00,arrive,Auk,sea,6,30,2027-01-07 06:00,
+    2027-01-07 03:00,arrive,Maren,harbor,6,30,2027-01-07 06:50,
+    2027-01-07 03:00,arrive,Gull,sea,6,30,2027-01-07 07:30,
+    2027-01-07 03:00,arrive,Skua,harbor,6,30,2027-01-07 08:20,
+    2027-01-07 05:55,delay,Auk,,,,2027-01-07 06:05,
+    2027-01-07 05:55,delay,Gull,,,,2027-01-07 07:35,
+    2027-01-07 05:55,arrive,Barge,sea,6,60,2027-01-07 06:00,
+    """
+  stdout = """
+                            Old  New
+    Ships through             5    5
+    Still waiting             0    0
+    Minutes waited          240  190
+    Tides missed              0    0
+    Pilot at the wrong end    0    0
+    Caught by a surge         0    0
 
-      Passages that differ: 5 of 5
-      Ship   Heading   Due               Old entry, pilot      New entry, pilot      Change
-      Auk    inbound   2027-01-07 06:00  2027-01-07 07:50 Ada  2027-01-07 06:05 Ada  1h45 earlier
-      Maren  outbound  2027-01-07 06:50  2027-01-07 07:10 Ada  2027-01-07 06:50 Ada  0h20 earlier
-      Gull   inbound   2027-01-07 07:30  2027-01-07 09:10 Ada  2027-01-07 07:35 Ada  1h35 earlier
-      Skua   outbound  2027-01-07 08:20  2027-01-07 08:30 Ada  2027-01-07 08:20 Ada  0h10 earlier
-      Barge  inbound   2027-01-07 06:00  2027-01-07 06:00 Ada  2027-01-07 09:00 Ada  3h00 later
+    Passages that differ: 5 of 5
+    Ship   Heading   Due               Old entry, pilot      New entry, pilot      Change
+    Auk    inbound   2027-01-07 06:00  2027-01-07 07:50 Ada  2027-01-07 06:05 Ada  1h45 earlier
+    Maren  outbound  2027-01-07 06:50  2027-01-07 07:10 Ada  2027-01-07 06:50 Ada  0h20 earlier
+    Gull   inbound   2027-01-07 07:30  2027-01-07 09:10 Ada  2027-01-07 07:35 Ada  1h35 earlier
+    Skua   outbound  2027-01-07 08:20  2027-01-07 08:30 Ada  2027-01-07 08:20 Ada  0h10 earlier
+    Barge  inbound   2027-01-07 06:00  2027-01-07 06:00 Ada  2027-01-07 09:00 Ada  3h00 later
 
-      Turns that the new scheduler withdrew
-      Ship  Turn              Withdrawn         Because
-      Auk   2027-01-07 06:00  2027-01-07 05:55  the ship was delayed
-      Gull  2027-01-07 07:30  2027-01-07 05:55  the ship was delayed
+    Turns that the new scheduler withdrew
+    Ship  Turn              Withdrawn         Because
+    Auk   2027-01-07 06:00  2027-01-07 05:55  the ship was delayed
+    Gull  2027-01-07 07:30  2027-01-07 05:55  the ship was delayed
 
-      """
-    expect run_log(log, "--launch 90 --notice 180") == CommandResult { stdout }
-  })
+    """
+  expect run_log(log, options: "--launch 90 --notice 180") == CommandResult { stdout }
 }
