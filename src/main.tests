@@ -1,15 +1,12 @@
 // These tests run the real main, with the real C code, on a simulated machine.
-import random
 import server/scenarios { CommandResult, read_file, run_command, write_file }
-import ./samples { arrive, log_text, pilot, random_port_and_lines, random_tides }
-import ./tides { Tide }
-import ./units { minute_text }
+import ./samples { arrive, log_text, pilot, gaps_in, random_port_and_lines, table_text }
 
-const example_tides: Str = embed "../example/tides.csv"
+pub const example_tides: Str = embed "../example/tides.csv"
 const example_log: Str = embed "../example/log.csv"
 pub const example_closures: Str = embed "../example/closures.csv"
-const example_report: Str = embed "../example/report.txt"
-const header = "time,event,name,end,draft,minutes,ready,surge\n"
+pub const example_report: Str = embed "../example/report.txt"
+pub const log_header = "time,event,name,end,draft,minutes,ready,surge\n"
 
 // High water is at 06:00 and 18:00 on 2027-01-01.
 pub const new_years_tides = """
@@ -21,7 +18,7 @@ pub const new_years_tides = """
   2027-01-02 00:00,0.40
   """
 
-fn with_example(scene: fn()) {
+pub fn with_example(scene: fn()) {
   scenarios.run(
     main,
     autostart: false,
@@ -113,14 +110,6 @@ test "--notice sets when a turn is given, and so whether a latecomer can go firs
   })
 }
 
-fn table_text(tide_table: [Tide]) -> Text {
-  "time,height\n" + tide_table.map(tide => "{minute_text(tide.at)},{tide.height}\n").join("")
-}
-
-fn gaps_in(tide_table: [Tide]) -> List<Int> {
-  List.filled_by(tide_table.size - 1, i => tide_table[i + 1].at - tide_table[i].at)
-}
-
 test "the command reports on the very port that its files and options describe" (seed: u64)
     with scenarios {
   (scenario, lines) =
@@ -140,7 +129,8 @@ test "hazards and ships left waiting are listed" with scenarios {
   with_example(() => {
     write_file(
       "log",
-      header + "2027-01-08 06:30,pilot,Ada,sea,,,,\n2027-01-08 06:30,arrive,Tern,harbor,5,30,,\n",
+      log_header
+        + "2027-01-08 06:30,pilot,Ada,sea,,,,\n2027-01-08 06:30,arrive,Tern,harbor,5,30,,\n",
     )
     expect run_command("tides log --depth 9.5").stdout.ends_with("""
       Tern  outbound  2027-01-08 06:30  2027-01-08 06:30 Ada  still waiting     only in old
@@ -160,152 +150,9 @@ test "each kind of mistake has its message and exit code" with scenarios {
     expect run_command("tides log --depth 9.5 --headway 0").exit_code == 2
     expect run_command("tides lost --depth 9.5")
       == CommandResult { exit_code: 2, stderr: "turns: \"lost\": no such file or folder\n" }
-    write_file("log", header + "2027-01-07 03:00,off,Ada,,,,,\n")
+    write_file("log", log_header + "2027-01-07 03:00,off,Ada,,,,,\n")
     expect run_command("tides log --depth 9.5")
       == CommandResult { exit_code: 1, stderr: "turns: log: line 2: there's no pilot named Ada\n" }
-  })
-}
-
-// One ship that needs 13 m, and is ready just before the example's low water of 12:46.
-const midday_log = """
-  time,event,name,end,draft,minutes,ready,surge
-  2027-01-07 11:00,pilot,Ada,sea,,,,
-  2027-01-07 12:30,arrive,Deep,sea,12.0,40,,
-  """
-
-fn gap_refusal(line: Int, gap: Int, limit: Int = 540) -> CommandResult {
-  CommandResult {
-    exit_code: 1,
-    stderr: "turns: tides: line {line}: a tide may be missing: this one is {gap} minutes after the one above it, and --tide-gap is {limit}\n",
-  }
-}
-
-test "a table with a low water left out is refused, and no chart is written or replaced"
-    with scenarios {
-  with_example(() => {
-    write_file("log", midday_log)
-    expect run_command("tides log --depth 9.5 --all").stdout
-      .ends_with("2027-01-07 17:06 Ada  2027-01-07 17:06 Ada  same\n")
-
-    write_file("tides", example_tides.replace("2027-01-07 12:46,0.6\n", ""))
-    write_file("old.svg", "an earlier chart")
-    option = each("--all", "--chart new.svg", "--chart old.svg")
-    expect run_command("tides log --depth 9.5 {option}") == gap_refusal(line: 4, gap: 745)
-    expect read_file("new.svg") is none and read_file("old.svg") == "an earlier chart"
-  })
-}
-
-test "a table is refused at its first gap over --tide-gap, though no ship needs it" (seed: u64)
-    with scenarios {
-  var rng = random.new(seed)
-  tide_table = random_tides(edit rng)
-  gaps = gaps_in(tide_table)
-  limit = max(gaps[rng.below(gaps.size)] - rng.below(2), 1)
-  with_example(() => {
-    write_file("tides", table_text(tide_table))
-    write_file("log", header)
-    ended = run_command("tides log --depth 9.5 --chart out.svg --tide-gap {limit}")
-    if gaps.find_where(gap => gap > limit) is some(first) {
-      expect ended == gap_refusal(line: first + 3, gap: gaps[first], limit: limit)
-      expect read_file("out.svg") is none
-    } else {
-      expect ended.exit_code == 0 and read_file("out.svg") is not none
-    }
-  })
-}
-
-test "of two gaps after the last ship has gone, the first is given" with scenarios {
-  with_example(() => {
-    write_file("log", midday_log)
-    write_file(
-      "tides",
-      example_tides + "2027-01-09 01:58,0.7\n2027-01-09 08:09,4.4\n2027-01-09 20:33,4.3\n",
-    )
-    expect run_command("tides log --depth 9.5 --all") == gap_refusal(line: 8, gap: 1119)
-  })
-}
-
-const morning_log = """
-  time,event,name,end,draft,minutes,ready,surge
-  2027-01-07 05:00,pilot,Ada,sea,,,,
-  2027-01-07 06:00,arrive,Deep,sea,12.0,40,,
-  """
-
-fn morning_report(enters: Str, wait: Int) -> CommandResult {
-  waited = "{wait}".pad_start(3)
-  stdout = """
-                            Old  New
-    Ships through             1    1
-    Still waiting             0    0
-    Minutes waited          {waited}  {waited}
-    Tides missed              0    0
-    Pilot at the wrong end    0    0
-    Caught by a surge         0    0
-
-    Passages that differ: 0 of 1
-    Ship  Heading  Due               Old entry, pilot      New entry, pilot      Change
-    Deep  inbound  2027-01-07 06:00  2027-01-07 {enters} Ada  2027-01-07 {enters} Ada  same
-
-    """
-  CommandResult { stdout }
-}
-
-test "a gap of nine hours and a double high water are accepted, but not a minute more"
-    with scenarios {
-  with_example(() => {
-    tide_table = """
-      time,height
-      2027-01-07 00:00,0.5
-      2027-01-07 09:00,4.1
-      2027-01-07 11:00,4.0
-      2027-01-07 15:00,0.6
-      """
-    write_file("log", morning_log)
-    write_file("tides", tide_table)
-    expect run_command("tides log --depth 9.5 --all") == morning_report("06:45", wait: 45)
-    write_file("tides", tide_table.replace("09:00", "09:01"))
-    expect run_command("tides log --depth 9.5 --all") == gap_refusal(line: 3, gap: 541)
-  })
-}
-
-test "a port with one tide a day needs a larger --tide-gap" with scenarios {
-  with_example(() => {
-    write_file("log", morning_log)
-    write_file(
-      "tides",
-      "time,height\n2027-01-07 00:00,0.5\n2027-01-07 12:00,4.1\n2027-01-08 01:00,0.5\n",
-    )
-    expect run_command("tides log --depth 9.5 --all") == gap_refusal(line: 3, gap: 720)
-    expect run_command("tides log --depth 9.5 --all --tide-gap 780")
-      == morning_report("09:00", wait: 180)
-  })
-}
-
-test "--tide-gap can be lowered as far as the table's longest gap" with scenarios {
-  with_example(() => {
-    expect run_command("tides log --depth 9.5 --tide-gap 374")
-      == CommandResult { stdout: example_report }
-    write_file("log", midday_log)
-    expect run_command("tides log --depth 9.5 --all --tide-gap 373")
-      == gap_refusal(line: 4, gap: 374, limit: 373)
-  })
-}
-
-test "--tide-gap is a whole number from 1 to 1440, as --help says" with scenarios {
-  with_example(() => {
-    (value, problem) = each(
-      ("0", "must be 1 to 1440"),
-      ("-540", "must be 1 to 1440"),
-      ("1441", "must be 1 to 1440"),
-      ("540.5", "has to be an integer"),
-      ("9h", "has to be an integer"),
-    )
-    expect run_command("tides log --depth 9.5 --all --tide-gap {value}")
-      == CommandResult { exit_code: 2, stderr: "turns: --tide-gap {problem} (see --help)\n" }
-    help = run_command("--help").stdout
-    expect help.lines().any(
-      line => line.contains("--tide-gap MINUTES") and line.ends_with("(1 to 1440) (540 by default)")
-    )
   })
 }
 

@@ -91,6 +91,14 @@ pub fn random_tides(edit rng: random.Rng) -> List<Tide> {
   tides.map(tide => Tide { ..tide, at: start + tide.at })
 }
 
+pub fn table_text(tide_table: [Tide]) -> Text {
+  "time,height\n" + tide_table.map(tide => "{minute_text(tide.at)},{tide.height}\n").join("")
+}
+
+pub fn gaps_in(tide_table: [Tide]) -> List<Int> {
+  List.filled_by(tide_table.size - 1, i => tide_table[i + 1].at - tide_table[i].at)
+}
+
 // Made-up traffic, from quiet to overloaded. A draft of `even_draft` just floats at a height of 0.
 fn random_log(edit rng: random.Rng, first: Minute, last: Minute, even_draft: Meters) -> List<Text> {
   var lines = List<Text>(), ready = List<Int>(), at = first + rng.below(2) * rng.below(300)
