@@ -59,6 +59,26 @@ test "a log whose ditto marks would swallow a surge is refused" with scenarios {
   expect run_log(log) == CommandResult { exit_code: 1, stderr }
 }
 
+test "a table whose ditto marks would swallow a tide is refused, whatever --tide-gap allows"
+    with scenarios {
+  tide_table = """
+    time,height,source
+    2027-01-01 00:00,0.40,predicted
+    2027-01-01 06:00,4.00,"
+    2027-01-01 12:00,0.40,"
+    2027-01-01 18:00,4.00,
+    2027-01-02 00:00,0.40,
+    """
+  log = """
+    time,event,name,end,draft,minutes,ready,surge
+    2027-01-01 00:00,pilot,Ada,sea,,,,
+    2027-01-01 03:00,arrive,Tern,sea,6.00,40,2027-01-01 06:00,
+    """
+  stderr =
+    "turns: tides: line 3: a cell has a line break in it, and a stray quote may be the cause\n"
+  expect run_log(log, tide_table, "--tide-gap 1440") == CommandResult { exit_code: 1, stderr }
+}
+
 test "a log whose misspelled header would make a closure endless is refused" with scenarios {
   log = """
     time,event,name,end,draft,minutes,ready,surge,closes,reopen

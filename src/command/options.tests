@@ -1,7 +1,7 @@
 // The options that set the port's rules reach both schedulers.
 import server/scenarios { CommandResult, run_command, write_file }
 import ../comparison
-import ../main { with_example }
+import ../main { new_years_tides, with_example }
 import ../report
 import ../samples { arrive, gaps_in, log_text, pilot, random_port_and_lines, table_text }
 import ../traffic { Rules }
@@ -66,6 +66,43 @@ test "--notice sets when a turn is given, and so whether a latecomer can go firs
     )
     expect last_entries([arrive(0, "A", "sea", 100), arrive(heard, "B", "sea", 95)], options)
       == entries
+  })
+}
+
+test "--headway, --convoy and --under-keel apply together" with scenarios {
+  log = """
+    time,event,name,end,draft,minutes,ready,surge
+    2027-01-01 00:00,pilot,Ada,sea,,,,
+    2027-01-01 00:00,pilot,Bo,sea,,,,
+    2027-01-01 00:00,pilot,Cy,sea,,,,
+    2027-01-01 00:00,pilot,Di,harbor,,,,
+    2027-01-01 01:00,arrive,Atlas,sea,11.60,40,,
+    2027-01-01 03:00,arrive,Tern,sea,6.00,40,2027-01-01 06:00,
+    2027-01-01 03:00,arrive,Gull,sea,6.00,40,2027-01-01 06:00,
+    2027-01-01 03:00,arrive,Auk,sea,6.00,40,2027-01-01 06:00,
+    2027-01-01 03:00,arrive,Maren,harbor,6.00,40,2027-01-01 06:05,
+    """
+  stdout = """
+                            Old  New
+    Ships through             5    5
+    Still waiting             0    0
+    Minutes waited          355  435
+    Tides missed              0    0
+    Pilot at the wrong end    0    0
+    Caught by a surge         0    0
+
+    Passages that differ: 3 of 5
+    Ship   Heading   Due               Old entry, pilot      New entry, pilot      Change
+    Gull   inbound   2027-01-01 06:00  2027-01-01 06:15 Cy   2027-01-01 07:50 Cy   1h35 later
+    Auk    inbound   2027-01-01 06:00  2027-01-01 07:10 Di   2027-01-01 08:05 Ada  0h55 later
+    Maren  outbound  2027-01-01 06:05  2027-01-01 08:05 Ada  2027-01-01 06:55 Ada  1h10 earlier
+
+    """
+  with_example(() => {
+    write_file("tides", new_years_tides)
+    write_file("log", log)
+    expect run_command("tides log --depth 9.50 --headway 15 --convoy 2 --under-keel 0.55")
+      == CommandResult { stdout }
   })
 }
 

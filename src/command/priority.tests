@@ -226,3 +226,35 @@ test "a priority ship that's waiting for water holds up no other" with scenarios
     """
   expect run_log(log, new_years_tides) == CommandResult { stdout }
 }
+
+test "a priority ship that's announced late waits behind a turn that was already given"
+    with scenarios {
+  log = """
+    time,event,name,end,draft,minutes,ready,surge
+    2027-01-01 00:00,pilot,Ada,sea,,,,
+    2027-01-01 00:00,pilot,Bo,harbor,,,,
+    2027-01-01 03:00,arrive,Tern,sea,6.00,40,2027-01-01 06:00,
+    2027-01-01 05:25,arrive,Ferry,harbor,5.00,30,,
+    2027-01-01 05:25,priority,Ferry,,,,,
+    """
+  stdout = """
+                            Old  New
+    Ships through             2    2
+    Still waiting             0    0
+    Minutes waited            5   85
+    Tides missed              0    0
+    Pilot at the wrong end    1    0
+    Caught by a surge         0    0
+
+    Passages that differ: 2 of 2
+    Ship   Heading   Due               Old entry, pilot      New entry, pilot      Change
+    Tern   inbound   2027-01-01 06:00  2027-01-01 06:05 Bo   2027-01-01 06:00 Ada  0h05 earlier
+    Ferry  outbound  2027-01-01 05:25  2027-01-01 05:25 Ada  2027-01-01 06:50 Bo   1h25 later
+
+    Hazards
+    Ship   In   Entry, pilot          Hazard
+    Ferry  Old  2027-01-01 05:25 Ada  Pilot at the wrong end
+
+    """
+  expect run_log(log, new_years_tides) == CommandResult { stdout }
+}
