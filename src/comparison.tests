@@ -73,7 +73,7 @@ test "the old rota's pilot is reported if the launch couldn't have brought them"
   expect last_voyage([arrive(100, "A", "sea", 150)]).legacy.hazards == []
 }
 
-test "that launch can't leave before the pilot comes on duty, or has landed" {
+test "a launch for the old rota's pilot can't leave before they come on duty, or have landed" {
   (ready, hazards) = each((149, 1), (150, 0))
   late_pilot = port_with([arrive(0, "A", "sea", ready), pilot(100, "Eve", "harbor")])
   expect compare(late_pilot).voyages[0].legacy.hazards.size == hazards
@@ -83,7 +83,7 @@ test "that launch can't leave before the pilot comes on duty, or has landed" {
   expect compare(second_ship).voyages[1].legacy.hazards.size == hazards
 }
 
-test "nor can it leave while the pilot is off duty" {
+test "a launch for the old rota's pilot can't leave while they're off duty" {
   (goes_off, ready, hazards) = each((10, 100, 1), (10, 149, 1), (10, 150, 0), (11, 100, 0))
   scenario = port_with([
     pilot(0, "Eve", "harbor"),
@@ -94,7 +94,7 @@ test "nor can it leave while the pilot is off duty" {
   expect compare(scenario).voyages[0].legacy.hazards.size == hazards
 }
 
-test "the old queue keeps opposing ships apart too, and only a surge leaves one short" (seed: u64) {
+test "the old queue keeps opposing ships apart, and only a surge leaves one short" (seed: u64) {
   scenario = random_port(seed)
   voyages = compare(scenario).voyages
   passages = voyages.filter_map(voyage => voyage.legacy.passage)

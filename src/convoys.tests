@@ -169,7 +169,7 @@ test "a ship only goes ahead of a more urgent one if it would otherwise lose its
   ]) == expected
 }
 
-test "of several such ships, the first tide to close goes, and then the first to be ready" {
+test "of ships that could save their tides, the most urgent goes, then the first to be ready" {
   (draft, expected): (Meters, Str) =
     each((11.85, "X 380, Deep 420, Y 960"), (11.7, "Y 379, Deep 419, X 960"))
   expect entries([

@@ -66,7 +66,7 @@ test "a pilot isn't kept or swapped for a closing tide" {
   ]) == "A 490 Ada, Deep 960 Ada"
 }
 
-test "nor is one kept or swapped for a priority ship" {
+test "a pilot isn't kept or swapped for a priority ship" {
   ada = pilot(0, "Ada", "sea")
   expect run([ada, arrive(0, "A", "sea"), arrive(0, "Ferry", "sea", 40), priority(0, "Ferry")])
     == "A 0 Ada, Ferry 80 Ada"
@@ -196,14 +196,14 @@ test "a turn is only lost if the delayed ship can't bring its pilot in time" {
   expect "{result.lost_turns.map(withdrawal => withdrawal.reason)}" == lost
 }
 
-test "the delayed ship brings that pilot, even if a third ship wants the channel or the pilot" {
+test "a delayed ship brings a turn's pilot, even if a third ship wants the channel or the pilot" {
   lines = [pilot(0, "Ada", "sea"), arrive(0, "A", "sea", 20), arrive(0, "X", "harbor", 70)]
   third = each(arrive(10, "B", "sea", minutes: 70), arrive(0, "B", "sea", 110))
   expect run(lines + [third, delay(10, "A", 25)], Rules { ..usual_rules, launch: 120 })
     == "A 25 Ada, X 70 Ada, B 110 Ada"
 }
 
-test "it does so even if the third ship has priority, since a turn is only lost if it's unsafe" {
+test "a delayed ship brings a turn's pilot, even if a priority ship wants that pilot" {
   lines = [
     pilot(0, "Ada", "sea"),
     arrive(0, "A", "sea", 20),
@@ -215,7 +215,7 @@ test "it does so even if the third ship has priority, since a turn is only lost 
   expect run(lines, Rules { ..usual_rules, launch: 120 }) == "A 25 Ada, X 70 Ada, Ferry 110 Ada"
 }
 
-test "a ship that was never cleared isn't moved up to bring that pilot" {
+test "a ship that was never cleared isn't moved up to bring a turn's pilot" {
   lines = [
     pilot(0, "Ada", "sea"),
     arrive(0, "A", "sea", 20),

@@ -185,7 +185,7 @@ test "however the header is spelled, a closure has the times in its row or is re
   expect logbook.stoppages[0].closure == Closure { id: 0, end: none, closes, reopens }
 }
 
-test "the refusal names whichever columns are missing, and other events may still have notes" {
+test "a closure with a note is refused with the columns that are missing, but an open isn't" {
   (columns, lacked) =
     each(("closes,", "reopens"), (",reopens", "closes"), ("Closes,Reopens", "closes and reopens"))
   text = """

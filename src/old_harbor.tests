@@ -44,7 +44,7 @@ test "a harmless delay still scraps the convoy" {
   ]) == "A 0 Ada, X 40 Ben, B 80 Cy"
 }
 
-test "so does falling water, or a booked pilot going off duty" {
+test "falling water scraps the convoy, and so does a booked pilot going off duty" {
   news = each(surge(5, -0.1), off(5, "Ben"))
   expect run([arrive(0, "A", "sea"), arrive(0, "B", "sea"), news, on(6, "Ben")])
     == "A 0 Ada, B 40 Ben"
@@ -70,12 +70,12 @@ test "a closure scraps the rest of the convoy only if it bars a ship that's stil
   expect run(convoy + [harmless]) == "A 0 Ada, B 10 Ben, C 20 Cy"
 }
 
-test "it does so even if it's called off in the same minute" {
+test "a closure scraps the convoy even if it's called off in the same minute" {
   expect run([arrive(0, "A", "sea"), arrive(0, "B", "sea"), close(5, "Fog"), open(5, "Fog")])
     == "A 0 Ada, B 40 Ben"
 }
 
-test "its passages are the same with or without priority" (seed: u64) {
+test "the old queue's passages are the same with or without priority" (seed: u64) {
   has_closures = each(false, true)
   expect replay(random_port(seed, has_closures, has_priority: true))
     == replay(random_port(seed, has_closures))

@@ -63,7 +63,7 @@ test "every ship that sails is ready, has water, isn't barred, and meets no othe
   expect_safe(scenario, water, replay.passages)
 }
 
-test "the old queue keeps those rules too, and leaves no ship that could have gone" (seed: u64) {
+test "the old queue's passages are safe, and it leaves no ship that could have gone" (seed: u64) {
   scenario = random_port(seed, has_closures: each(false, true), has_priority: each(false, true))
   water = Water.from_table(scenario.tides, scenario.charted)
   passages = old_harbor.replay(scenario)

@@ -67,13 +67,13 @@ test "every minute of an uneven table follows the rule of twelfths" (seed: u64, 
   }
 }
 
-test "the first and last minutes both count" {
+test "the water has to be deep in both the first minute and the last" {
   water = one_tide()
   expect water.is_deep(12.7, 340, 580)
   expect not water.is_deep(12.7, 339, 580) and not water.is_deep(12.7, 340, 581)
 }
 
-test "a low water partway through counts, and so does a surge" {
+test "the water has to be deep partway through a passage, with any surge added" {
   water = Water { start: 0, depths: [9, 8, 9] }
   expect not water.is_deep(9, 0, 2)
   expect Water { ..water, surge: 1 }.is_deep(9, 0, 2)
