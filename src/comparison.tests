@@ -1,6 +1,5 @@
-import ./samples {
-  arrive, close, delay, meets_closure, off, on, open, pilot, port_with, random_port, surge,
-}
+import ./models { meets_closure }
+import ./samples { arrive, close, delay, off, on, open, pilot, port_with, random_port, surge }
 
 fn last_voyage(lines: [Text]) -> Voyage {
   voyages = compare(port_with([pilot(0, "Eve", "harbor"), pilot(0, "Ada", "sea")] + lines)).voyages

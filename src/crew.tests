@@ -1,5 +1,6 @@
+import ./models { can_be_staffed }
 import ./pilots { Pilot }
-import ./samples { can_be_staffed, usual_rules }
+import ./samples { usual_rules }
 import ./traffic { End, Ship }
 import ./water { Water }
 

@@ -1,7 +1,8 @@
 import random
+import ./models { can_be_staffed, first_rescue, groups_of, is_possible, meets_closure }
 import ./samples {
-  arrive, can_be_staffed, close, delay, first_rescue, groups_of, is_possible, meets_closure, off,
-  on, open, pilot, port_with, priority, random_port, surge, turns, usual_rules,
+  arrive, close, delay, off, on, open, pilot, port_with, priority, random_port, surge, turns,
+  usual_rules,
 }
 import ./traffic { Rules }
 import ./units { Meters }

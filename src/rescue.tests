@@ -1,5 +1,6 @@
 import random
-import ./samples { first_rescue, groups_of, is_possible, usual_rules }
+import ./models { first_rescue, groups_of, is_possible }
+import ./samples { usual_rules }
 import ./traffic { Closure, End, has_turn }
 import ./water { Water }
 

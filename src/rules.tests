@@ -1,8 +1,9 @@
 // Checks whole replays against the rules in NOTES.md. The checks read the log and the depths for
 // themselves, and share no code with the schedulers.
 import ./dispatch { Replay }
+import ./models { meets_closure }
 import ./old_harbor
-import ./samples { meets_closure, random_port }
+import ./samples { random_port }
 import ./scenario { Scenario }
 import ./traffic { Bulletin, News, Passage, Ship }
 import ./units { Meters }
