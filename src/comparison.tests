@@ -1,4 +1,5 @@
 import ./models { meets_closure }
+import ./replays { predicted_water, replayed }
 import ./samples { arrive, close, delay, off, on, open, pilot, port_with, random_port, surge }
 
 fn last_voyage(lines: [Text]) -> Voyage {
@@ -114,7 +115,7 @@ test "the old queue keeps opposing ships apart, and only a surge leaves one shor
 
 // The depth at each minute of the table, with the latest surge by then.
 fn actual_depths(scenario: Scenario) -> List<Meters> {
-  predicted = Water.from_table(scenario.tides, scenario.charted)
+  predicted = predicted_water(scenario)
   var depths = predicted.depths.map(depth => Meters.units(depth.units))
   for bulletin in scenario.log.bulletins {
     for news in bulletin.news {
@@ -162,8 +163,7 @@ test "each ship's passage, wait, missed tides and hazards agree with a plain cou
   depths = actual_depths(scenario)
   expect compared.voyages.map(voyage => voyage.call) == scenario.log.calls
 
-  new_passages =
-    dispatch.replay(scenario, Water.from_table(scenario.tides, scenario.charted)).passages
+  new_passages = replayed(scenario).passages
   old_passages = old_harbor.replay(scenario)
   for voyage in compared.voyages {
     ship = voyage.call.ship

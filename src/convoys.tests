@@ -1,17 +1,13 @@
 // Checks the choice of convoys against NOTES.md, in ports where no ship has to wait for a pilot.
-import ./dispatch
 import ./logbook { Posting }
+import ./replays { predicted_water, replayed, turns }
 import ./samples {
-  arrive, close, delay, open, pilot, port_with, priority, random_port, turns, usual_rules,
+  arrive, close, delay, open, pilot, port_with, priority, random_port, usual_rules,
 }
 import ./scenario { Scenario }
 import ./traffic { Bulletin, Closure, News, Rules }
 import ./units { Meters }
 import ./water { Water }
-
-fn passages(scenario: Scenario) -> List<Passage> {
-  dispatch.replay(scenario, Water.from_table(scenario.tides, scenario.charted)).passages
-}
 
 // Deep's last chance is 450. X takes 30 minutes, and traffic can turn around 10 minutes later.
 test "a closing tide goes first within two hours, or within the launch's time if that's longer" {
@@ -28,7 +24,7 @@ test "a closing tide goes first within two hours, or within the launch's time if
     arrive(at, "Deep", "sea", draft: 11.7),
   ]
   scenario = port_with(lines, Rules { ..usual_rules, launch })
-  expect turns(scenario, passages(scenario)) == expected
+  expect turns(scenario, replayed(scenario).passages) == expected
 }
 
 // Deep can only enter from 340 to 350. A is out of its way by then, but X wouldn't be.
@@ -45,7 +41,8 @@ test "a ship that's moved up gives way to a closing tide too" {
   ]
   pilots = ["Ada", "Ben", "Cy"].map(name => pilot(0, name, "sea"))
   scenario = port_with(pilots + lines, Rules { ..usual_rules, convoy })
-  expect turns(scenario, passages(scenario)) == "First 200 Ada, A 300 Cy, Deep 340 Ben, X 380 Ada"
+  expect turns(scenario, replayed(scenario).passages)
+    == "First 200 Ada, A 300 Cy, Deep 340 Ben, X 380 Ada"
 }
 
 // Deep has water to enter until 450, so only a closure can make it urgent at 240.
@@ -63,7 +60,7 @@ test "a tide closes at its last chance that no closure with a set end bars" {
   pilots = [pilot(0, "Ada", "sea"), pilot(0, "Eve", "harbor")]
   ships = [arrive(240, "X", "harbor"), arrive(240, "Deep", "sea", draft: 11.7)]
   scenario = port_with(pilots + closures + ships)
-  expect turns(scenario, passages(scenario)) == expected
+  expect turns(scenario, replayed(scenario).passages) == expected
 }
 
 test "a shallow ship's tide only closes if a closure leaves it no chance before the table ends" {
@@ -75,13 +72,15 @@ test "a shallow ship's tide only closes if a closure leaves it no chance before 
     arrive(0, "X", "harbor"),
     arrive(0, "A", "sea"),
   ])
-  expect turns(scenario, passages(scenario)) == expected
+  expect turns(scenario, replayed(scenario).passages) == expected
 }
 
 // Lists the entries as in "Tern 40, Gull 50".
 fn entries(lines: [Text], rules: Rules = usual_rules) -> Text {
   scenario = with_ample_pilots(port_with(lines, rules))
-  passages(scenario).map(made => "{scenario.log.calls[made.ship.id].name} {made.enters}").join(", ")
+  replayed(scenario).passages
+    .map(made => "{scenario.log.calls[made.ship.id].name} {made.enters}")
+    .join(", ")
 }
 
 test "a ship gives way to a priority ship that could enter before it's through, unless it fits in" {
@@ -334,10 +333,7 @@ fn Model.hear(edit self, bulletin: Bulletin) {
 }
 
 fn modeled_turns(scenario: Scenario) -> List<Turn> {
-  var model = Model {
-    rules: scenario.rules,
-    water: Water.from_table(scenario.tides, scenario.charted),
-  }
+  var model = Model { rules: scenario.rules, water: predicted_water(scenario) }
 
   for now in model.water.start..model.water.end() {
     if scenario.log.bulletins.first_where(each => each.at == now) is some(bulletin) {
@@ -375,6 +371,6 @@ test "with pilots to spare, every ship enters when a plain model says" (seed: u6
   scenario = with_ample_pilots(
     random_port(seed, has_closures: each(false, true), has_priority: each(false, true))
   )
-  expect passages(scenario).map(made => Turn { ship: made.ship, enters: made.enters })
+  expect replayed(scenario).passages.map(made => Turn { ship: made.ship, enters: made.enters })
     == modeled_turns(scenario)
 }

@@ -1,15 +1,11 @@
 import random
 import ./models { can_be_staffed, first_rescue, groups_of, is_possible, meets_closure }
+import ./replays { predicted_water, replayed, turns }
 import ./samples {
-  arrive, close, delay, off, on, open, pilot, port_with, priority, random_port, surge, turns,
-  usual_rules,
+  arrive, close, delay, off, on, open, pilot, port_with, priority, random_port, surge, usual_rules,
 }
 import ./traffic { Rules }
 import ./units { Meters }
-
-fn replayed(scenario: Scenario) -> Replay {
-  replay(scenario, Water.from_table(scenario.tides, scenario.charted))
-}
 
 fn run(lines: [Text], rules: Rules = usual_rules) -> Text {
   scenario = port_with(lines, rules)
@@ -332,7 +328,7 @@ test "a barred ship is cleared again first, if it can still bring the pilot for 
 
 test "a turn is only lost if its ship is held back, or if no pilots could cover it" (seed: u64) {
   scenario = random_port(seed, has_closures: each(false, true), has_priority: each(false, true))
-  var dispatcher = Dispatcher(scenario, Water.from_table(scenario.tides, scenario.charted))
+  var dispatcher = Dispatcher(scenario, predicted_water(scenario))
   for bulletin in scenario.log.bulletins {
     promised = dispatcher.channel.cleared
     dispatcher.run(bulletin.at)
@@ -391,7 +387,7 @@ fn upset_port(seed: u64, has_closure: Bool) -> Scenario {
 
 test "no turn is lost that other lost turns, or a ship that's held back, could save" (seed: u64) {
   scenario = upset_port(seed, has_closure: each(false, true))
-  var dispatcher = Dispatcher(scenario, Water.from_table(scenario.tides, scenario.charted))
+  var dispatcher = Dispatcher(scenario, predicted_water(scenario))
   dispatcher.hear(scenario.log.bulletins[0].news)
   dispatcher.run(10)
   before = dispatcher.channel.cleared
@@ -451,7 +447,7 @@ fn relay_port(edit rng: random.Rng) -> Scenario {
 }
 
 fn expect_no_needless_loss(scenario: Scenario) {
-  var dispatcher = Dispatcher(scenario, Water.from_table(scenario.tides, scenario.charted))
+  var dispatcher = Dispatcher(scenario, predicted_water(scenario))
   var held_back = List<Ship>()
   for bulletin in scenario.log.bulletins {
     dispatcher.run(bulletin.at)

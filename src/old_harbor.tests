@@ -1,7 +1,6 @@
 // These tests call the real C code, and record how it behaves, faults included.
-import ./samples {
-  arrive, close, delay, off, on, open, pilot, port_with, random_port, surge, turns,
-}
+import ./replays { turns }
+import ./samples { arrive, close, delay, off, on, open, pilot, port_with, random_port, surge }
 
 fn run(lines: [Text]) -> Text {
   scenario = port_with(["Ada", "Ben", "Cy", "Di"].map(name => pilot(0, name, "sea")) + lines)

@@ -1,8 +1,8 @@
 // Checks whole replays against the rules in NOTES.md. The checks read the log and the depths for
 // themselves, and share no code with the schedulers.
-import ./dispatch { Replay }
 import ./models { meets_closure }
 import ./old_harbor
+import ./replays { predicted_water, replayed }
 import ./samples { random_port }
 import ./scenario { Scenario }
 import ./traffic { Bulletin, News, Passage, Ship }
@@ -36,11 +36,6 @@ fn is_on_duty(heard: [News], pilot: Int) -> Bool {
   heard.last_where(news => news is :duty(id, _) and id == pilot) is some(:duty(_, true))
 }
 
-fn replayed(scenario: Scenario) -> (Water, Replay) {
-  water = Water.from_table(scenario.tides, scenario.charted)
-  (water, dispatch.replay(scenario, water))
-}
-
 fn expect_safe(scenario: Scenario, water: Water, passages: [Passage]) {
   headway = scenario.rules.headway
   for i, Passage { ship, enters, pilot } in passages {
@@ -60,13 +55,12 @@ fn expect_safe(scenario: Scenario, water: Water, passages: [Passage]) {
 
 test "every ship that sails is ready, has water, isn't barred, and meets no other" (seed: u64) {
   scenario = random_port(seed, has_closures: each(false, true), has_priority: each(false, true))
-  (water, replay) = replayed(scenario)
-  expect_safe(scenario, water, replay.passages)
+  expect_safe(scenario, predicted_water(scenario), replayed(scenario).passages)
 }
 
 test "the old queue's passages are safe, and it leaves no ship that could have gone" (seed: u64) {
   scenario = random_port(seed, has_closures: each(false, true), has_priority: each(false, true))
-  water = Water.from_table(scenario.tides, scenario.charted)
+  water = predicted_water(scenario)
   passages = old_harbor.replay(scenario)
   expect_safe(scenario, water, passages)
   last_leaves = passages.last()?.leaves() else 0
@@ -75,7 +69,7 @@ test "the old queue's passages are safe, and it leaves no ship that could have g
 
 test "every ship has a pilot who was on duty, and had got to its end" (seed: u64) {
   scenario = random_port(seed, has_closures: each(false, true), has_priority: each(false, true))
-  (_, replay) = replayed(scenario)
+  replay = replayed(scenario)
   for id, posting in scenario.log.pilots {
     var end = posting.end
     var free_at: Int = posting.since
@@ -115,13 +109,13 @@ fn expect_none_left(scenario: Scenario, water: Water, passages: [Passage], free_
 
 test "no ship is left behind that could have gone once all was quiet" (seed: u64) {
   scenario = random_port(seed, has_closures: each(false, true), has_priority: each(false, true))
-  (water, replay) = replayed(scenario)
+  replay = replayed(scenario)
   last_busy = (
     scenario.log.bulletins.map(bulletin => Int(bulletin.at))
       + replay.pilots.flat_map(pilot => pilot.trips.map(trip => trip.ends))
   ).max() else 0
   free_at = last_busy + max(scenario.rules.launch, scenario.rules.headway)
-  expect_none_left(scenario, water, replay.passages, free_at)
+  expect_none_left(scenario, predicted_water(scenario), replay.passages, free_at)
 }
 
 // If it looked ahead to the next event, empty bulletins would change its decisions.
@@ -132,14 +126,14 @@ test "a replay is the same when it's run minute by minute" (seed: u64) {
   ticking.log.bulletins =
     List.filled_by(last - first + 1, i => Bulletin { at: first + i, news: [] })
   for bulletin in scenario.log.bulletins { ticking.log.bulletins[bulletin.at - first] = bulletin }
-  (ticked, whole) = (replayed(ticking).1, replayed(scenario).1)
+  (ticked, whole) = (replayed(ticking), replayed(scenario))
   expect ticked.passages == whole.passages and ticked.waiting == whole.waiting
   expect ticked.pilots == whole.pilots and ticked.lost_turns == whole.lost_turns
 }
 
 test "priority changes nothing if it's given again, or after the ship has entered" (seed: u64) {
   scenario = random_port(seed, has_closures: each(false, true), has_priority: true)
-  (_, whole) = replayed(scenario)
+  whole = replayed(scenario)
   var repeated = copy scenario
   for edit bulletin in repeated.log.bulletins {
     bulletin.news += heard_by(scenario, bulletin.at).filter(news => news is :priority(_))
@@ -148,6 +142,6 @@ test "priority changes nothing if it's given again, or after the ship has entere
     }
   }
 
-  (_, again) = replayed(repeated)
+  again = replayed(repeated)
   expect again.passages == whole.passages and again.lost_turns == whole.lost_turns
 }

@@ -4,7 +4,7 @@ import random
 import ./logbook
 import ./scenario { Scenario }
 import ./tides { Tide }
-import ./traffic { Passage, Rules }
+import ./traffic { Rules }
 import ./units { Meters, Minute, minute_text, parse_minute }
 
 const last_minute = 5_259_491_999  // 9999-12-31 23:59
@@ -56,14 +56,6 @@ fn even_tides() -> List<Tide> {
 // of 11.7 m has its meter to spare from 240 to 480.
 pub fn port_with(lines: [Text], rules: Rules = usual_rules) -> Scenario {
   Scenario { tides: even_tides(), charted: 10, rules, log: logbook.parse(log_text(lines), 0, 2880) }
-}
-
-// Lists passages as in "Tern 40 Ada, Gull 50 Ben".
-pub fn turns(scenario: Scenario, passages: [Passage]) -> Text {
-  log = scenario.log
-  passages
-    .map(each => "{log.calls[each.ship.id].name} {each.enters} {log.pilots[each.pilot].name}")
-    .join(", ")
 }
 
 // About two days of tides, at the start of the calendar, at its end or in between. They're uneven
