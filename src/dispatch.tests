@@ -2,10 +2,10 @@ import random
 import ./models { can_be_staffed, first_rescue, groups_of, is_possible, meets_closure }
 import ./replays { predicted_water, replayed, turns }
 import ./samples {
-  arrive, close, delay, off, on, open, pilot, port_with, priority, random_port, surge, usual_rules,
+  arrive, close, delay, off, on, open, pilot, port_with, priority, random_port, relay_port, surge,
+  upset_port, usual_rules,
 }
 import ./traffic { Rules }
-import ./units { Meters }
 
 fn run(lines: [Text], rules: Rules = usual_rules) -> Text {
   scenario = port_with(lines, rules)
@@ -326,152 +326,50 @@ test "a barred ship is cleared again first, if it can still bring the pilot for 
   ) == "A 25 Ada, X 70 Ada, B 110 Ada"
 }
 
-test "a turn is only lost if its ship is held back, or if no pilots could cover it" (seed: u64) {
-  scenario = random_port(seed, has_closures: each(false, true), has_priority: each(false, true))
+// Steps through the log. Each turn has to be kept or listed as lost, and none may be lost that up
+// to `most_ships` held-back ships could have saved.
+fn expect_no_needless_loss(scenario: Scenario, most_ships: Int) {
   var dispatcher = Dispatcher(scenario, predicted_water(scenario))
+  var held_back = List<Ship>()  // This is worked out here, and not taken from the dispatcher.
   for bulletin in scenario.log.bulletins {
     promised = dispatcher.channel.cleared
     dispatcher.run(bulletin.at)
     before = dispatcher.channel.cleared
     expect promised.all(turn => before.has(turn) or dispatcher.channel.sailed.has(turn))
-
-    dispatcher.hear(bulletin.news)
-    kept = before.filter(turn => has_turn(dispatcher.channel.cleared, turn))
-    for turn in before {
-      if kept.has(turn) { continue }
-      expect dispatcher.lost_turns.any(lost => lost.turn == turn)
-      expect not can_be_staffed(
-        dispatcher.channel.conditions,
-        before.filter(other => other == turn or kept.has(other)),
-      )
-    }
-  }
-
-  for lost in dispatcher.lost_turns {
-    is_in_the_way = meets_closure(scenario, lost.at, lost.turn.ship, lost.turn.enters)
-    if lost.reason is :closed | :no_pilot { expect is_in_the_way == (lost.reason == :closed) }
-  }
-}
-
-// A run of turns for few pilots, who can seldom wait for the launch, and then bad news at
-// minute 10.
-fn upset_port(seed: u64, has_closure: Bool) -> Scenario {
-  var rng = random.new(seed)
-  ends = ["sea", "harbor"]
-  pilots = 1 + rng.below(3)
-  ready = List.filled_by(3 + rng.below(4), _ => 10 + rng.below(150))
-  var lines = List.filled_by(pilots, id => pilot(0, "p{id}", ends[rng.below(2)]))
-  for id, at in ready {
-    draft: Meters = if rng.below(4) == 0 { 9 } else { 5 }
-    lines.push(arrive(0, "s{id}", ends[rng.below(2)], at, draft, minutes: 5 + rng.below(25)))
-  }
-
-  for id, at in ready {
-    if rng.below(4) == 0 { lines.push(delay(10, "s{id}", at + rng.below(30))) }
-  }
-
-  for id in 1..pilots {
-    if rng.below(3) == 0 { lines.push(off(10, "p{id}")) }
-  }
-
-  if rng.below(4) == 0 { lines.push(surge(10, -0.3)) }
-  lines.push(arrive(10, "newcomer", ends[rng.below(2)], minutes: 5 + rng.below(90)))
-  if has_closure {
-    closes = 10 + rng.below(100)
-    end = ["", "sea", "harbor"][rng.below(3)]
-    lines.push(close(10, "Fog", closes, closes + 1 + rng.below(30), end))
-  }
-
-  port_with(lines, Rules { ..usual_rules, launch: 40 + rng.below(160), notice: 200 })
-}
-
-test "no turn is lost that other lost turns, or a ship that's held back, could save" (seed: u64) {
-  scenario = upset_port(seed, has_closure: each(false, true))
-  var dispatcher = Dispatcher(scenario, predicted_water(scenario))
-  dispatcher.hear(scenario.log.bulletins[0].news)
-  dispatcher.run(10)
-  before = dispatcher.channel.cleared
-  dispatcher.hear(scenario.log.bulletins[1].news)
-
-  known = dispatcher.channel.conditions
-  kept = before.filter(turn => has_turn(dispatcher.channel.cleared, turn))
-  stranded = dispatcher.lost_turns.filter(lost => lost.reason == :no_pilot).map(lost => lost.turn)
-  for group in groups_of(stranded) { expect not is_possible(known, kept + group) }
-
-  for held in dispatcher.lost_turns.filter(lost => lost.reason != :no_pilot) {
-    for turn in stranded {
-      for enters in 10..400 {
-        expect not is_possible(known, kept + [turn, Passage { ..held.turn, enters }])
-      }
-    }
-  }
-}
-
-// Ships that mostly bring each other's pilots. Bad news comes in several minutes, mostly for the
-// inbound ones, and newcomers want the pilots. Its times are short, so that every minute can be
-// tried.
-fn relay_port(edit rng: random.Rng) -> Scenario {
-  ends = ["sea", "harbor"]
-  pilots = 1 + rng.below(2) * rng.below(3)
-  var lines = List.filled_by(pilots, id => pilot(0, "p{id}", ends[Int(rng.below(6) == 0)]))
-  sides = List.filled_by(4 + rng.below(6), id => (id + Int(rng.below(10) == 0)) % 2)
-  var ready = List<Int>()
-  for id, side in sides {
-    ready.push((ready.last() else 0) + 3 + rng.below(7))
-    draft: Meters = if rng.below(4) == 0 { 9 } else { 5 }
-    lines.push(arrive(0, "s{id}", ends[side], ready[id], draft, minutes: 1 + rng.below(4)))
-  }
-
-  for at in 1..=3 {
-    for id, side in sides {
-      if rng.below([2, 10][side]) > 0 { continue }
-      ready[id] += rng.below([3, 3, 3, 15, 200][rng.below(5)])
-      lines.push(delay(at, "s{id}", ready[id]))
-    }
-
-    closes = at + rng.below(40)
-    lines.push(match rng.below(6) {
-      0 if pilots > 1 => off(at, "p{rng.below(pilots)}")
-      1 => surge(at, Meters.units(-rng.below(20)))
-      2 => close(at, "c{at}", closes, closes + 1 + rng.below(8), ends[rng.below(2)])
-      else => on(at, "p{rng.below(pilots)}")
-    })
-
-    if rng.below(2) == 0 {
-      lines.push(arrive(at, "n{at}", "sea", minutes: 1 + rng.below(20)))
-    }
-  }
-
-  (headway, launch, notice) = (1 + rng.below(2), 6 + rng.below(25), 1 + rng.below(100))
-  port_with(lines, Rules { ..usual_rules, headway, launch, notice })
-}
-
-fn expect_no_needless_loss(scenario: Scenario) {
-  var dispatcher = Dispatcher(scenario, predicted_water(scenario))
-  var held_back = List<Ship>()
-  for bulletin in scenario.log.bulletins {
-    dispatcher.run(bulletin.at)
-    before = dispatcher.channel.cleared
     held_back.retain(ship => (dispatcher.channel.sailed + before).all(turn => turn.ship != ship))
 
     dispatcher.hear(bulletin.news)
-    kept = before.filter(turn => has_turn(dispatcher.channel.cleared, turn))
+    channel = dispatcher.channel
+    kept = before.filter(turn => has_turn(channel.cleared, turn))
+    withdrawn = dispatcher.lost_turns.filter(lost => lost.at == bulletin.at)
+    expect withdrawn.map(lost => lost.turn) == before.filter(turn => not kept.has(turn))
+
     var stranded = List<Passage>()
-    for lost in dispatcher.lost_turns.filter(each => each.at == bulletin.at) {
-      if lost.reason == :no_pilot {
-        stranded.push(lost.turn)
-      } else {
-        held_back.push(lost.turn.ship)
+    for Withdrawal { at, turn, reason } in withdrawn {
+      expect not can_be_staffed(channel.conditions, (kept + [turn]).sorted_by(each => each.enters))
+      if reason is :closed | :no_pilot {
+        expect meets_closure(scenario, at, turn.ship, turn.enters) == (reason == :closed)
       }
+
+      if reason == :no_pilot { stranded.push(turn) } else { held_back.push(turn.ship) }
     }
 
     for group in groups_of(stranded) {
-      expect first_rescue(dispatcher.channel, kept + group, held_back) is none
+      expect first_rescue(channel, kept + group, held_back, most_ships) is none
     }
   }
+}
+
+test "on a random port, no turn is lost that sharing out the pilots could save" (seed: u64) {
+  scenario = random_port(seed, has_closures: each(false, true), has_priority: each(false, true))
+  expect_no_needless_loss(scenario, most_ships: 0)
+}
+
+test "after one minute's bad news, no turn is lost that a held-back ship could save" (seed: u64) {
+  expect_no_needless_loss(upset_port(seed, has_closure: each(false, true)), most_ships: 1)
 }
 
 test "no turn is lost that one or two ships could save, whenever they were held back" (seed: u64) {
   var rng = random.new(seed)
-  for _ in 0..20 { expect_no_needless_loss(relay_port(edit rng)) }
+  for _ in 0..20 { expect_no_needless_loss(relay_port(edit rng), most_ships: 2) }
 }

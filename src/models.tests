@@ -70,14 +70,20 @@ pub fn groups_of(passages: [Passage]) -> List<List<Passage>> {
 }
 
 // Tries every way to make a plan possible by adding none of these ships, then one, and then two.
-pub fn first_rescue(channel: Channel, plan: [Passage], ships: [Ship]) -> List<Passage>? {
+// That takes long on a large port, so `most_ships` can stop it sooner.
+pub fn first_rescue(
+  channel: Channel,
+  plan: [Passage],
+  ships: [Ship],
+  most_ships: Int = 2,
+) -> List<Passage>? {
   var choices: List<List<Ship>> = [[]]
   for ship in ships { choices.push([ship]) }
   for at, first in ships {
     for second in ships[at + 1..] { choices.push([first, second]) }
   }
 
-  for choice in choices {
+  for choice in choices.filter(each => each.size <= most_ships) {
     if at_first_minutes(channel, plan, choice) is some(found) { return found }
   }
 

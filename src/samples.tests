@@ -204,3 +204,74 @@ pub fn random_port_and_lines(
 pub fn random_port(seed: u64, has_closures: Bool = false, has_priority: Bool = false) -> Scenario {
   random_port_and_lines(seed, has_closures, has_priority).0
 }
+
+// A run of turns for few pilots, who can seldom wait for the launch, and then bad news at
+// minute 10.
+pub fn upset_port(seed: u64, has_closure: Bool) -> Scenario {
+  var rng = random.new(seed)
+  ends = ["sea", "harbor"]
+  pilots = 1 + rng.below(3)
+  ready = List.filled_by(3 + rng.below(4), _ => 10 + rng.below(150))
+  var lines = List.filled_by(pilots, id => pilot(0, "p{id}", ends[rng.below(2)]))
+  for id, at in ready {
+    draft: Meters = if rng.below(4) == 0 { 9 } else { 5 }
+    lines.push(arrive(0, "s{id}", ends[rng.below(2)], at, draft, minutes: 5 + rng.below(25)))
+  }
+
+  for id, at in ready {
+    if rng.below(4) == 0 { lines.push(delay(10, "s{id}", at + rng.below(30))) }
+  }
+
+  for id in 1..pilots {
+    if rng.below(3) == 0 { lines.push(off(10, "p{id}")) }
+  }
+
+  if rng.below(4) == 0 { lines.push(surge(10, -0.3)) }
+  lines.push(arrive(10, "newcomer", ends[rng.below(2)], minutes: 5 + rng.below(90)))
+  if has_closure {
+    closes = 10 + rng.below(100)
+    end = ["", "sea", "harbor"][rng.below(3)]
+    lines.push(close(10, "Fog", closes, closes + 1 + rng.below(30), end))
+  }
+
+  port_with(lines, Rules { ..usual_rules, launch: 40 + rng.below(160), notice: 200 })
+}
+
+// Ships that mostly bring each other's pilots. Bad news comes in several minutes, mostly for the
+// inbound ones, and newcomers want the pilots. Its times are short, so that every minute can be
+// tried.
+pub fn relay_port(edit rng: random.Rng) -> Scenario {
+  ends = ["sea", "harbor"]
+  pilots = 1 + rng.below(2) * rng.below(3)
+  var lines = List.filled_by(pilots, id => pilot(0, "p{id}", ends[Int(rng.below(6) == 0)]))
+  sides = List.filled_by(4 + rng.below(6), id => (id + Int(rng.below(10) == 0)) % 2)
+  var ready = List<Int>()
+  for id, side in sides {
+    ready.push((ready.last() else 0) + 3 + rng.below(7))
+    draft: Meters = if rng.below(4) == 0 { 9 } else { 5 }
+    lines.push(arrive(0, "s{id}", ends[side], ready[id], draft, minutes: 1 + rng.below(4)))
+  }
+
+  for at in 1..=3 {
+    for id, side in sides {
+      if rng.below([2, 10][side]) > 0 { continue }
+      ready[id] += rng.below([3, 3, 3, 15, 200][rng.below(5)])
+      lines.push(delay(at, "s{id}", ready[id]))
+    }
+
+    closes = at + rng.below(40)
+    lines.push(match rng.below(6) {
+      0 if pilots > 1 => off(at, "p{rng.below(pilots)}")
+      1 => surge(at, Meters.units(-rng.below(20)))
+      2 => close(at, "c{at}", closes, closes + 1 + rng.below(8), ends[rng.below(2)])
+      else => on(at, "p{rng.below(pilots)}")
+    })
+
+    if rng.below(2) == 0 {
+      lines.push(arrive(at, "n{at}", "sea", minutes: 1 + rng.below(20)))
+    }
+  }
+
+  (headway, launch, notice) = (1 + rng.below(2), 6 + rng.below(25), 1 + rng.below(100))
+  port_with(lines, Rules { ..usual_rules, headway, launch, notice })
+}
