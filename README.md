@@ -73,7 +73,7 @@ Proved of the passages that the new scheduler returns, for any log that's accept
 - Each ship in the log sails once or is still waiting. None is left waiting that could have gone once all was quiet. All is quiet two launch crossings after the last event and the last passage, or a headway after them if that's longer.
 - A cleared ship sails at its turn, or is listed as having lost it. It only loses it to a delay, low water or a closure that rules the turn out, or because its own pilot is off duty or can't get there without a ship that's been held back. Finding it another pilot is only tested.
 
-Proved of each choice of the next ship to clear (`choose` in src/convoys.stet):
+Proved of each choice of the next ship to clear (`final_choice` in src/convoys.stet):
 - No waiting ship's tide closes before the chosen ship is through, unless the chosen ship's own tide closes at least as soon.
 - Even then, no other ship's tide closes before the chosen ship is through, if that other could itself have been through by the last chance of every other waiting ship that could enter before then.
 - A ship without priority isn't chosen if a priority ship could enter before it's through, and a priority ship isn't chosen if another could enter sooner. The exception is a ship whose tide is closing.

@@ -40,7 +40,7 @@ fn Sheet.covers(self, first: Int, last: Int) -> Bool { first < @end and last >= 
 fn Sheet.has_row_for(self, voyage: Voyage) -> Bool {
   Scheduler.all.any(scheduler => {
     fared = voyage.under(scheduler)
-    fared.missed.any(window => @covers(window.opens, window.closes))
+    fared.missed.any(window => @covers(window.first_chance, window.last_chance))
       or (fared.passage is some(made)
         and @covers(made.enters, made.leaves())
         and (voyage.differs() or not fared.hazards.is_empty()))
@@ -276,11 +276,11 @@ fn Sheet.lane(self, compared: Comparison, voyage: Voyage, scheduler: Scheduler, 
   fared = voyage.under(scheduler)
   var lane = line(@x(voyage.call.ready), y, @x(voyage.call.ready + fared.wait), y, color(scheduler))
   for window in fared.missed {
-    if not @covers(window.opens, window.closes) { continue }
+    if not @covers(window.first_chance, window.last_chance) { continue }
     lane.add(
       titled(
-        "Missed tide: last chance {minute_text(window.closes)}",
-        bar(@x(window.opens), @x(window.closes), y, missed_color),
+        "Missed tide: last chance {minute_text(window.last_chance)}",
+        bar(@x(window.first_chance), @x(window.last_chance), y, missed_color),
       )
     )
   }

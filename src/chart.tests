@@ -94,7 +94,7 @@ test "every passage that differs, missed tide and closure is on some sheet" (see
   for voyage in compared.voyages {
     if voyage.differs() { expect picture.contains("<title>{voyage.call.name}</title>") }
     for window in voyage.legacy.missed + voyage.replacement.missed {
-      expect picture.contains("last chance {minute_text(window.closes)}")
+      expect picture.contains("last chance {minute_text(window.last_chance)}")
     }
   }
 }

@@ -10,21 +10,21 @@ import ./units { Height, Meters, Minute }
 import ./water { Water }
 
 // The first and last minutes at which a ship could have entered on one tide.
-pub data Window { opens: Minute, closes: Minute }
+pub data Window { first_chance: Minute, last_chance: Minute }
 
 // From the first to the last of these minutes that no closure bars, or none if all are barred.
 fn Window.unbarred(self, ship: Ship, closures: [Closure]) -> Window? {
-  var opens: Int = @opens, closes: Int = @closes
-  while closures.first_where(closure => closure.bars(ship, opens)) is some(closure) {
-    opens = try closure.reopens
-    if opens > closes { return none }
+  var first_chance: Int = @first_chance, last_chance: Int = @last_chance
+  while closures.first_where(closure => closure.bars(ship, first_chance)) is some(closure) {
+    first_chance = try closure.reopens
+    if first_chance > last_chance { return none }
   }
 
-  while closures.first_where(closure => closure.bars(ship, closes)) is some(closure) {
-    closes = closure.closes - ship.minutes
+  while closures.first_where(closure => closure.bars(ship, last_chance)) is some(closure) {
+    last_chance = closure.closes - ship.minutes
   }
 
-  Window { opens, closes }
+  Window { first_chance, last_chance }
 }
 
 pub table Hazard    | text: Str {
@@ -149,12 +149,13 @@ fn outcome(
 
 // The spells of deep water that were long enough for the passage, and ended while the ship waited.
 fn missed_tides(call: Call, water: Water, needed: Meters, waited_until: Int) -> List<Window> {
-  var missed = List<Window>(), opens: Int = call.ready
+  var missed = List<Window>(), first_chance: Int = call.ready
   for minute in call.ready..=waited_until {
     if water.is_deep(needed, minute, minute) { continue }
-    closes = minute - 1 - call.ship.minutes
-    if opens <= closes { missed.push(Window { opens, closes }) }
-    opens = minute + 1
+    last_chance = minute - 1 - call.ship.minutes
+    if first_chance <= last_chance { missed.push(Window { first_chance, last_chance }) }
+
+    first_chance = minute + 1
   }
 
   missed

@@ -10,7 +10,8 @@ fn last_voyage(lines: [Text]) -> Voyage {
 test "the old queue misses a tide that the new one catches" {
   deep = last_voyage([arrive(430, "X", "harbor"), arrive(430, "Deep", "sea", draft: 11.7)])
   expect deep.differs()
-  expect deep.legacy.missed == [Window { opens: 430, closes: 450 }] and deep.legacy.wait == 530
+  expect deep.legacy.missed == [Window { first_chance: 430, last_chance: 450 }]
+    and deep.legacy.wait == 530
   expect deep.replacement.missed == [] and deep.replacement.wait == 0
 }
 
@@ -24,7 +25,10 @@ test "a ship that never sails misses each tide that was deep enough, as the wate
   lines = [arrive(0, "Deep", "sea", draft: 11.7), surge(700, -1), surge(2000, -0.3)]
   fared = compare(port_with(lines)).voyages[0].under(each(Scheduler.all))
   expect fared.passage is none and fared.wait == 2880
-  expect fared.missed == [Window { opens: 240, closes: 450 }, Window { opens: 2430, closes: 2580 }]
+  expect fared.missed == [
+    Window { first_chance: 240, last_chance: 450 },
+    Window { first_chance: 2430, last_chance: 2580 },
+  ]
 }
 
 expect last_voyage([arrive(0, "Late", "sea", 5000)]).replacement
@@ -65,7 +69,8 @@ test "a missed tide runs from its first chance that wasn't barred to its last" {
   )
   deep = last_voyage([arrive(0, "Deep", "sea", draft: 11.7), delay(1, "Deep", 500)] + news)
   fared = deep.under(each(Scheduler.all))
-  expect fared.missed.map(window => (window.opens, window.closes)) == missed and fared.wait == 960
+  expect fared.missed.map(window => (window.first_chance, window.last_chance)) == missed
+    and fared.wait == 960
 }
 
 test "the old rota's pilot is reported if the launch couldn't have brought them" {
@@ -137,13 +142,13 @@ fn chances(scenario: Scenario, depths: [Meters], call: Call) -> List<Window> {
     deep_minutes = if is_deep { deep_minutes + 1 } else { 0 }
     enters = scenario.tides[0].at + offset - call.ship.minutes
     if deep_minutes <= call.ship.minutes or enters < call.ready { continue }
-    opens = if windows.last()?.closes == enters - 1 {
-      windows.pop()?.opens else enters
+    first_chance = if windows.last()?.last_chance == enters - 1 {
+      windows.pop()?.first_chance else enters
     } else {
       enters
     }
 
-    windows.push(Window { opens, closes: enters })
+    windows.push(Window { first_chance, last_chance: enters })
   }
 
   windows
@@ -152,9 +157,9 @@ fn chances(scenario: Scenario, depths: [Meters], call: Call) -> List<Window> {
 // Tries every minute of the window against the whole log.
 fn open_part(scenario: Scenario, ship: Ship, window: Window) -> Window? {
   minutes = List
-    .filled_by(window.closes + 1 - window.opens, i => window.opens + i)
+    .filled_by(window.last_chance + 1 - window.first_chance, i => window.first_chance + i)
     .filter(enters => not meets_closure(scenario, Int.max_value(), ship, enters))
-  Window { opens: try minutes.first(), closes: try minutes.last() }
+  Window { first_chance: try minutes.first(), last_chance: try minutes.last() }
 }
 
 test "each ship's passage, wait, missed tides and hazards agree with a plain count" (seed: u64) {
@@ -175,13 +180,13 @@ test "each ship's passage, wait, missed tides and hazards agree with a plain cou
       expect fared.wait == max(until - voyage.call.ready, 0)
       expect fared.missed
         == windows
-          .filter(window => window.closes + ship.minutes < until)
+          .filter(window => window.last_chance + ship.minutes < until)
           .filter_map(window => open_part(scenario, ship, window))
       expect fared.hazards.has(:caught_by_closure)
         == (fared.passage is not none and meets_closure(scenario, Int.max_value(), ship, until))
       expect fared.hazards.has(:caught_by_surge)
         == (fared.passage is not none
-          and not windows.any(window => window.opens <= until <= window.closes))
+          and not windows.any(window => window.first_chance <= until <= window.last_chance))
     }
   }
 }

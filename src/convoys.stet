@@ -57,7 +57,7 @@ pub fn first_opening(channel: Channel, ships: [Ship], limit: Int) -> Passage? {
 }
 
 // A closure until further notice may be lifted at any time, so it takes no chance from a tide.
-fn is_ruled_out(known: Conditions, ship: Ship, enters: Minute) -> Bool {
+fn is_barred_until_set_time(known: Conditions, ship: Ship, enters: Minute) -> Bool {
   known.closures.any(closure => closure.reopens is not none and closure.bars(ship, enters))
 }
 
@@ -72,7 +72,7 @@ spec fn can_wait(known: Conditions, passage: Passage, until: Int) -> Bool {
   until < passage.enters or any later: Minute {
     until <= later
       and tide_lasts(known, passage, later)
-      and not is_ruled_out(known, passage.ship, later)
+      and not is_barred_until_set_time(known, passage.ship, later)
   }
 }
 
@@ -148,7 +148,7 @@ spec fn goes_for_tide(
 }
 
 // Decides whether `soonest` gives way. `waiting` begins with the ship that has waited longest.
-pub fn choose(channel: Channel, waiting: [Ship], soonest: Passage) -> Passage {
+pub fn final_choice(channel: Channel, waiting: [Ship], soonest: Passage) -> Passage {
   proved require are_in_ready_order(channel.conditions, waiting)
   proved require waiting.has(soonest.ship) and channel.can_clear(soonest)
   claim waiting.has(result.ship) and channel.can_clear(result)
@@ -170,7 +170,7 @@ pub fn choose(channel: Channel, waiting: [Ship], soonest: Passage) -> Passage {
     if shuts_out(channel, waiting, result, other) { not costs_no_tide(channel, waiting, other) }
   }
 
-  picked = pick(channel, waiting, soonest)
+  picked = first_choice(channel, waiting, soonest)
   through = picked.leaves() + channel.conditions.rules.headway
 
   // No rival's tide closes before the picked ship's, so there's seldom any need to look.
@@ -209,7 +209,7 @@ fn goes_instead(channel: Channel, waiting: [Ship], picked: Passage) -> Passage? 
   }
 
   through = picked.leaves() + channel.conditions.rules.headway
-  harmless.min_by(rival => tide_closes(channel, rival, through))
+  harmless.min_by(rival => too_late_at(channel, rival, through))
 }
 
 // The other ships' first openings on tides that would close before this passage is through.
@@ -229,7 +229,7 @@ fn shut_out_by(channel: Channel, waiting: [Ship], passage: Passage) -> List<Pass
 }
 
 // The ship that tides, priority and convoys put next.
-fn pick(channel: Channel, waiting: [Ship], soonest: Passage) -> Passage {
+fn first_choice(channel: Channel, waiting: [Ship], soonest: Passage) -> Passage {
   proved require are_in_ready_order(channel.conditions, waiting)
   proved require waiting.has(soonest.ship) and channel.can_clear(soonest)
   claim waiting.has(result.ship) and channel.can_clear(result)
@@ -321,18 +321,18 @@ fn most_urgent(channel: Channel, waiting: [Ship], passage: Passage) -> Passage? 
     if channel.can_clear(other) { can_wait(channel.conditions, other, other.enters) }
   } by {
     prove tide_lasts(channel.conditions, other, other.enters)
-      and not is_ruled_out(channel.conditions, other.ship, other.enters)
+      and not is_barred_until_set_time(channel.conditions, other.ship, other.enters)
   }
 
   rules = channel.conditions.rules
   at_risk_until = passage.leaves() + rules.headway + max(tide_margin_minutes, rules.launch)
   urgent = try rivals(channel, waiting, passage)
-    .min_by(rival => tide_closes(channel, rival, at_risk_until))
-  closes = tide_closes(channel, urgent, at_risk_until)
-  if closes >= at_risk_until { return none }
+    .min_by(rival => too_late_at(channel, rival, at_risk_until))
+  too_late = too_late_at(channel, urgent, at_risk_until)
+  if too_late >= at_risk_until { return none }
 
   // So does this one.
-  prove not can_wait(channel.conditions, urgent, closes)
+  prove not can_wait(channel.conditions, urgent, too_late)
   urgent
 }
 
@@ -364,7 +364,7 @@ fn other_ends_turn(channel: Channel, waiting: [Ship], passage: Passage) -> Passa
 
 // The first minute at which it would be too late to enter on this tide, or `limit` if that's
 // sooner.
-fn tide_closes(channel: Channel, passage: Passage, limit: Int) -> Int {
+fn too_late_at(channel: Channel, passage: Passage, limit: Int) -> Int {
   claim result <= limit
   claim every minute: Int {
     if minute < limit {
@@ -373,28 +373,30 @@ fn tide_closes(channel: Channel, passage: Passage, limit: Int) -> Int {
   }
 
   // If a closure spans the limit, this looks past it for a chance on the same tide.
-  var closes: Int = passage.enters
-  while channel.conditions.has_water(passage.ship, closes) {
-    if closes >= limit and not is_ruled_out(channel.conditions, passage.ship, closes) {
+  var too_late: Int = passage.enters
+  while channel.conditions.has_water(passage.ship, too_late) {
+    if too_late >= limit
+        and not is_barred_until_set_time(channel.conditions, passage.ship, too_late) {
       return limit
     }
 
-    closes += 1
+    too_late += 1
   }
 
-  closes = min(closes, limit)
-  while closes > passage.enters and is_ruled_out(channel.conditions, passage.ship, closes - 1) {
-    closes -= 1
+  too_late = min(too_late, limit)
+  while too_late > passage.enters
+      and is_barred_until_set_time(channel.conditions, passage.ship, too_late - 1) {
+    too_late -= 1
   }
 
-  closes
+  too_late
 }
 
 // Whether the ship's last chance on this tide is at that minute or later.
 fn has_time(channel: Channel, passage: Passage, until: Int) -> Bool {
   claim result == can_wait(channel.conditions, passage, until)
 
-  tide_closes(channel, passage, until + 1) > until
+  too_late_at(channel, passage, until + 1) > until
 }
 
 // Whether a whole convoy goes the same way just ahead of this passage.

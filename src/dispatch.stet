@@ -89,7 +89,7 @@ fn Dispatcher.clear_next(edit self) -> Bool {
 
   soonest =
     convoys.first_opening(@channel, @waiting, @channel.now + @notice() + 1) else return false
-  chosen = convoys.choose(@channel, @waiting, soonest)
+  chosen = convoys.final_choice(@channel, @waiting, soonest)
   prove @waiting.count_of(chosen.ship) == 1
   @channel.clear(chosen)
   proof counts_after_filter(@waiting, ship => ship != chosen.ship)

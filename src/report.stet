@@ -80,8 +80,8 @@ fn missed_tides(compared: Comparison) -> Text {
       missed_by = Scheduler.all.filter(scheduler => voyage.under(scheduler).missed.has(window))
       rows.push([
         voyage.call.name,
-        minute_text(window.opens),
-        minute_text(window.closes),
+        minute_text(window.first_chance),
+        minute_text(window.last_chance),
         missed_by.map(scheduler => scheduler.label).join(", "),
       ])
     }
