@@ -171,7 +171,7 @@ pub fn final_choice(channel: Channel, waiting: [Ship], soonest: Passage) -> Pass
   }
 
   picked = first_choice(channel, waiting, soonest)
-  through = picked.leaves() + channel.conditions.rules.headway
+  through = through_at(channel, picked)
 
   // No rival's tide closes before the picked ship's, so there's seldom any need to look.
   if has_time(channel, picked, through) { return picked }
@@ -208,7 +208,7 @@ fn goes_instead(channel: Channel, waiting: [Ship], picked: Passage) -> Passage? 
     if shut_out_by(channel, waiting, rival).is_empty() { harmless.push(rival) }
   }
 
-  through = picked.leaves() + channel.conditions.rules.headway
+  through = through_at(channel, picked)
   harmless.min_by(rival => too_late_at(channel, rival, through))
 }
 
@@ -223,7 +223,7 @@ fn shut_out_by(channel: Channel, waiting: [Ship], passage: Passage) -> List<Pass
     }
   }
 
-  through = passage.leaves() + channel.conditions.rules.headway
+  through = through_at(channel, passage)
   rivals(channel, waiting, passage)
     .filter(rival => rival.ship != passage.ship and not has_time(channel, rival, through))
 }
@@ -269,6 +269,12 @@ fn tide_or_priority(channel: Channel, waiting: [Ship], passage: Passage) -> Pass
   most_urgent(channel, waiting, passage) else first_with_priority(channel, waiting, passage)
 }
 
+// A ship is through a headway after it leaves, since any other could then enter. The claims work
+// this out for themselves, so that they don't share a slip in it.
+fn through_at(channel: Channel, passage: Passage) -> Int {
+  passage.leaves() + channel.conditions.rules.headway
+}
+
 fn ready_before(known: Conditions, waiting: [Ship], limit: Int) -> [Ship] {
   waiting[..waiting.partition_point(ship => known.ready[ship.id] < limit)]
 }
@@ -279,7 +285,7 @@ spec fn is_first_opening(channel: Channel, passage: Passage) -> Bool {
   }
 }
 
-// The first opening of each ship that could enter before this passage is out of the way.
+// The first opening of each ship that could enter before this passage is through.
 fn rivals(channel: Channel, waiting: [Ship], passage: Passage) -> List<Passage> {
   proved require are_in_ready_order(channel.conditions, waiting)
   claim every rival in result { waiting.has(rival.ship) and channel.can_clear(rival) }
@@ -296,9 +302,9 @@ fn rivals(channel: Channel, waiting: [Ship], passage: Passage) -> List<Passage> 
     }
   }
 
-  free_again = passage.leaves() + channel.conditions.rules.headway
-  ready_before(channel.conditions, waiting, free_again)
-    .filter_map(ship => first_opening(channel, [ship], free_again))
+  through = through_at(channel, passage)
+  ready_before(channel.conditions, waiting, through)
+    .filter_map(ship => first_opening(channel, [ship], through))
 }
 
 // Of the rivals whose tides this passage puts at risk, the one whose tide closes first.
@@ -324,8 +330,8 @@ fn most_urgent(channel: Channel, waiting: [Ship], passage: Passage) -> Passage? 
       and not is_barred_until_set_time(channel.conditions, other.ship, other.enters)
   }
 
-  rules = channel.conditions.rules
-  at_risk_until = passage.leaves() + rules.headway + max(tide_margin_minutes, rules.launch)
+  margin = max(tide_margin_minutes, channel.conditions.rules.launch)
+  at_risk_until = through_at(channel, passage) + margin
   urgent = try rivals(channel, waiting, passage)
     .min_by(rival => too_late_at(channel, rival, at_risk_until))
   too_late = too_late_at(channel, urgent, at_risk_until)
@@ -343,9 +349,9 @@ fn first_with_priority(channel: Channel, waiting: [Ship], passage: Passage) -> P
   claim respects_priority(channel, waiting, result else passage)
 
   known = channel.conditions
-  free_again = passage.leaves() + known.rules.headway
-  ships = ready_before(known, waiting, free_again).filter(ship => known.has_priority(ship))
-  first_opening(channel, ships, free_again)
+  through = through_at(channel, passage)
+  ships = ready_before(known, waiting, through).filter(ship => known.has_priority(ship))
+  first_opening(channel, ships, through)
 }
 
 // The opposing ship that goes instead, if this passage would follow a full convoy.
