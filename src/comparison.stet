@@ -154,7 +154,6 @@ fn missed_tides(call: Call, water: Water, needed: Meters, waited_until: Int) -> 
     if water.is_deep(needed, minute, minute) { continue }
     last_chance = minute - 1 - call.ship.minutes
     if first_chance <= last_chance { missed.push(Window { first_chance, last_chance }) }
-
     first_chance = minute + 1
   }
 

@@ -6,6 +6,8 @@
 // way to a closing tide, or else to a priority ship, or else to the other end after a full convoy.
 // If the ship that this picks would cost another its tide, and that one would cost none, it goes
 // instead.
+part proofs/convoys
+
 import ./channel { Channel }
 import ./conditions { Conditions }
 import ./traffic { Passage, Ship }
@@ -13,16 +15,6 @@ import ./units { Minute }
 
 // A tide that closes this soon after the next ship is through is treated as at risk.
 const tide_margin_minutes = 120
-
-pub spec fn are_in_ready_order(known: Conditions, ships: [Ship]) -> Bool {
-  every j, later in ships {
-    every earlier in ships[..j] {
-      known.ready.get(earlier.id) is some(first)
-        and known.ready.get(later.id) is some(second)
-        and first <= second
-    }
-  }
-}
 
 // The first minute before `limit` at which any of these ships could enter. They have to be in the
 // order that they're ready, since a log may announce thousands long before they're due.
@@ -59,92 +51,6 @@ pub fn first_opening(channel: Channel, ships: [Ship], limit: Int) -> Passage? {
 // A closure until further notice may be lifted at any time, so it takes no chance from a tide.
 fn is_barred_until_set_time(known: Conditions, ship: Ship, enters: Minute) -> Bool {
   known.closures.any(closure => closure.reopens is not none and closure.bars(ship, enters))
-}
-
-spec fn tide_lasts(known: Conditions, passage: Passage, until: Int) -> Bool {
-  every minute: Minute {
-    if passage.enters <= minute <= until { known.has_water(passage.ship, minute) }
-  }
-}
-
-// Whether the ship could put off this passage until then or later, and still go on the same tide.
-spec fn can_wait(known: Conditions, passage: Passage, until: Int) -> Bool {
-  until < passage.enters or any later: Minute {
-    until <= later
-      and tide_lasts(known, passage, later)
-      and not is_barred_until_set_time(known, passage.ship, later)
-  }
-}
-
-// No ship's tide closes while the channel is given to one that could have waited longer.
-spec fn spares_tides(channel: Channel, waiting: [Ship], chosen: Passage) -> Bool {
-  every other: Passage {
-    every minute in other.enters..=chosen.leaves() + channel.conditions.rules.headway {
-      if waiting.has(other.ship)
-          and channel.can_clear(other)
-          and can_wait(channel.conditions, chosen, minute) {
-        can_wait(channel.conditions, other, minute)
-      }
-    }
-  }
-}
-
-// Another waiting ship could make the `other` passage, but its tide closes before this is through.
-spec fn shuts_out(channel: Channel, waiting: [Ship], passage: Passage, other: Passage) -> Bool {
-  other.ship != passage.ship
-    and waiting.has(other.ship)
-    and channel.can_clear(other)
-    and not can_wait(channel.conditions, other, passage.leaves() + channel.conditions.rules.headway)
-}
-
-spec fn costs_no_tide(channel: Channel, waiting: [Ship], passage: Passage) -> Bool {
-  every other: Passage { not shuts_out(channel, waiting, passage, other) }
-}
-
-// No waiting ship that has priority could enter before this minute.
-spec fn no_priority_before(channel: Channel, waiting: [Ship], minute: Int) -> Bool {
-  every other: Passage {
-    if waiting.has(other.ship)
-        and channel.conditions.priority.has(other.ship.id)
-        and other.enters < minute {
-      not channel.can_clear(other)
-    }
-  }
-}
-
-// No priority ship could enter before the chosen one if that has priority too, or else before it's
-// through.
-spec fn respects_priority(channel: Channel, waiting: [Ship], chosen: Passage) -> Bool {
-  known = channel.conditions
-  through = chosen.leaves() + known.rules.headway
-  no_priority_before(
-    channel,
-    waiting,
-    if known.priority.has(chosen.ship.id) { chosen.enters } else { through },
-  )
-}
-
-// The chosen ship's tide closes within the margin after the other would be through.
-spec fn is_at_risk(known: Conditions, chosen: Passage, other: Passage) -> Bool {
-  not can_wait(known, chosen, other.leaves() + known.rules.headway + max(120, known.rules.launch))
-}
-
-// The chosen ship's tide is put at risk by a passage that might have gone next: one that could
-// enter before `soonest` is through, or no later than any priority ship could.
-spec fn goes_for_tide(
-  channel: Channel,
-  waiting: [Ship],
-  soonest: Passage,
-  chosen: Passage,
-) -> Bool {
-  known = channel.conditions
-  any other: Passage {
-    waiting.has(other.ship)
-      and channel.can_clear(other)
-      and (other.enters < soonest.leaves() + known.rules.headway
-        or no_priority_before(channel, waiting, other.enters))
-      and is_at_risk(known, chosen, other)
-  }
 }
 
 // Decides whether `soonest` gives way. `waiting` begins with the ship that has waited longest.
@@ -277,12 +183,6 @@ fn through_at(channel: Channel, passage: Passage) -> Int {
 
 fn ready_before(known: Conditions, waiting: [Ship], limit: Int) -> [Ship] {
   waiting[..waiting.partition_point(ship => known.ready[ship.id] < limit)]
-}
-
-spec fn is_first_opening(channel: Channel, passage: Passage) -> Bool {
-  every other: Passage {
-    if other.ship == passage.ship and channel.can_clear(other) { passage.enters <= other.enters }
-  }
 }
 
 // The first opening of each ship that could enter before this passage is through.
