@@ -1,11 +1,14 @@
 // Chooses which waiting ship is cleared next. It only picks among the channel's offers, so a poor
 // choice here can cost time but can't be unsafe.
 //
-// The ship that can enter soonest usually goes next. That forms convoys, since a ship can follow
-// another after a headway, while an opposing one has to wait for the channel to empty. It gives
-// way to a closing tide, or else to a priority ship, or else to the other end after a full convoy.
-// If the ship that this picks would cost another its tide, and that one would cost none, it goes
-// instead.
+// These are the rules, in the order that they apply, which is also their order in this file:
+// 1. The ship that can enter soonest goes next. That forms convoys, since a ship can follow another
+//    after a headway, while an opposing one has to wait for the channel to empty.
+// 2. It gives way to a closing tide,
+// 3. or else to a priority ship,
+// 4. or else to the other end after a full convoy.
+// 5. If that first choice would cost another ship its tide, and that one would cost none, it goes
+//    instead.
 part proofs/convoys
 
 import ./channel { Channel }
@@ -16,8 +19,8 @@ import ./units { Minute }
 // A tide that closes this soon after the next ship is through is treated as at risk.
 const tide_margin_minutes = 120
 
-// The first minute before `limit` at which any of these ships could enter. They have to be in the
-// order that they're ready, since a log may announce thousands long before they're due.
+// Rule 1. The first minute before `limit` at which any of these ships could enter. They have to be
+// in the order that they're ready, since a log may announce thousands long before they're due.
 pub fn first_opening(channel: Channel, ships: [Ship], limit: Int) -> Passage? {
   proved require are_in_ready_order(channel.conditions, ships)
   claim if result is some(passage) { ships.has(passage.ship) and channel.can_clear(passage) }
@@ -48,12 +51,8 @@ pub fn first_opening(channel: Channel, ships: [Ship], limit: Int) -> Passage? {
   none
 }
 
-// A closure until further notice may be lifted at any time, so it takes no chance from a tide.
-fn is_barred_until_set_time(known: Conditions, ship: Ship, enters: Minute) -> Bool {
-  known.closures.any(closure => closure.reopens is not none and closure.bars(ship, enters))
-}
-
-// Decides whether `soonest` gives way. `waiting` begins with the ship that has waited longest.
+// The passage to clear, once rules 2 to 5 have decided whether `soonest` gives way. `waiting`
+// begins with the ship that has waited longest.
 pub fn final_choice(channel: Channel, waiting: [Ship], soonest: Passage) -> Passage {
   proved require are_in_ready_order(channel.conditions, waiting)
   proved require waiting.has(soonest.ship) and channel.can_clear(soonest)
@@ -77,64 +76,10 @@ pub fn final_choice(channel: Channel, waiting: [Ship], soonest: Passage) -> Pass
   }
 
   picked = first_choice(channel, waiting, soonest)
-  through = through_at(channel, picked)
-
-  // No rival's tide closes before the picked ship's, so there's seldom any need to look.
-  if has_time(channel, picked, through) { return picked }
   goes_instead(channel, waiting, picked) else picked
 }
 
-// Of the ships that would lose their tides to this passage, and cost no other its own, the one
-// whose tide closes first.
-fn goes_instead(channel: Channel, waiting: [Ship], picked: Passage) -> Passage? {
-  proved require are_in_ready_order(channel.conditions, waiting)
-  claim if result is some(rival) {
-    shuts_out(channel, waiting, picked, rival) and costs_no_tide(channel, waiting, rival)
-  }
-
-  claim if result is some(rival) { is_first_opening(channel, rival) }
-  claim every other: Passage {
-    if result is none and shuts_out(channel, waiting, picked, other) {
-      not costs_no_tide(channel, waiting, other)
-    }
-  }
-
-  shut_out = shut_out_by(channel, waiting, picked)
-  var harmless = List<Passage>()
-  for at, rival in shut_out {
-    // A ship that would cost another its tide would still do so if it went later.
-    invariant every done in shut_out[..at] {
-      every later: Passage {
-        if harmless.is_empty() and later.ship == done.ship and done.enters <= later.enters {
-          not costs_no_tide(channel, waiting, later)
-        }
-      }
-    }
-
-    if shut_out_by(channel, waiting, rival).is_empty() { harmless.push(rival) }
-  }
-
-  through = through_at(channel, picked)
-  harmless.min_by(rival => too_late_at(channel, rival, through))
-}
-
-// The other ships' first openings on tides that would close before this passage is through.
-fn shut_out_by(channel: Channel, waiting: [Ship], passage: Passage) -> List<Passage> {
-  proved require are_in_ready_order(channel.conditions, waiting)
-  claim every rival in result { shuts_out(channel, waiting, passage, rival) }
-  claim every rival in result { is_first_opening(channel, rival) }
-  claim every other: Passage {
-    if shuts_out(channel, waiting, passage, other) {
-      any rival in result { rival.ship == other.ship and rival.enters <= other.enters }
-    }
-  }
-
-  through = through_at(channel, passage)
-  rivals(channel, waiting, passage)
-    .filter(rival => rival.ship != passage.ship and not has_time(channel, rival, through))
-}
-
-// The ship that tides, priority and convoys put next.
+// The passage that rules 2 to 4 put next, which rule 5 may still overrule.
 fn first_choice(channel: Channel, waiting: [Ship], soonest: Passage) -> Passage {
   proved require are_in_ready_order(channel.conditions, waiting)
   proved require waiting.has(soonest.ship) and channel.can_clear(soonest)
@@ -175,39 +120,7 @@ fn tide_or_priority(channel: Channel, waiting: [Ship], passage: Passage) -> Pass
   most_urgent(channel, waiting, passage) else first_with_priority(channel, waiting, passage)
 }
 
-// A ship is through a headway after it leaves, since any other could then enter. The claims work
-// this out for themselves, so that they don't share a slip in it.
-fn through_at(channel: Channel, passage: Passage) -> Int {
-  passage.leaves() + channel.conditions.rules.headway
-}
-
-fn ready_before(known: Conditions, waiting: [Ship], limit: Int) -> [Ship] {
-  waiting[..waiting.partition_point(ship => known.ready[ship.id] < limit)]
-}
-
-// The first opening of each ship that could enter before this passage is through.
-fn rivals(channel: Channel, waiting: [Ship], passage: Passage) -> List<Passage> {
-  proved require are_in_ready_order(channel.conditions, waiting)
-  claim every rival in result { waiting.has(rival.ship) and channel.can_clear(rival) }
-  claim every rival in result { is_first_opening(channel, rival) }
-  claim every rival in result {
-    rival.enters < passage.leaves() + channel.conditions.rules.headway
-  }
-
-  claim every other: Passage {
-    if waiting.has(other.ship)
-        and channel.can_clear(other)
-        and other.enters < passage.leaves() + channel.conditions.rules.headway {
-      any rival in result { rival.ship == other.ship and rival.enters <= other.enters }
-    }
-  }
-
-  through = through_at(channel, passage)
-  ready_before(channel.conditions, waiting, through)
-    .filter_map(ship => first_opening(channel, [ship], through))
-}
-
-// Of the rivals whose tides this passage puts at risk, the one whose tide closes first.
+// Rule 2. Of the rivals whose tides this passage puts at risk, the one whose tide closes first.
 fn most_urgent(channel: Channel, waiting: [Ship], passage: Passage) -> Passage? {
   proved require are_in_ready_order(channel.conditions, waiting)
   claim if result is some(urgent) { waiting.has(urgent.ship) and channel.can_clear(urgent) }
@@ -242,7 +155,7 @@ fn most_urgent(channel: Channel, waiting: [Ship], passage: Passage) -> Passage? 
   urgent
 }
 
-// Of the rivals with priority, the one that can enter soonest.
+// Rule 3. Of the rivals with priority, the one that can enter soonest.
 fn first_with_priority(channel: Channel, waiting: [Ship], passage: Passage) -> Passage? {
   proved require are_in_ready_order(channel.conditions, waiting)
   claim if result is some(first) { waiting.has(first.ship) and channel.can_clear(first) }
@@ -254,7 +167,7 @@ fn first_with_priority(channel: Channel, waiting: [Ship], passage: Passage) -> P
   first_opening(channel, ships, through)
 }
 
-// The opposing ship that goes instead, if this passage would follow a full convoy.
+// Rule 4. The opposing ship that goes next, if this passage would follow a full convoy.
 fn other_ends_turn(channel: Channel, waiting: [Ship], passage: Passage) -> Passage? {
   proved require are_in_ready_order(channel.conditions, waiting)
   claim if result is some(opposing) { waiting.has(opposing.ship) and channel.can_clear(opposing) }
@@ -266,6 +179,107 @@ fn other_ends_turn(channel: Channel, waiting: [Ship], passage: Passage) -> Passa
   rivals(channel, waiting, passage)
     .filter(rival => rival.ship.from != passage.ship.from)
     .min_by(rival => rival.enters)
+}
+
+// Whether a whole convoy goes the same way just ahead of this passage.
+fn is_convoy_full(channel: Channel, passage: Passage) -> Bool {
+  size = channel.conditions.rules.convoy
+  ahead =
+    channel.sailed.last_items(size) + channel.cleared.filter(other => other.enters < passage.enters)
+  ahead.last_items(size).count(other => other.ship.from == passage.ship.from) == size
+}
+
+// Rule 5. Of the ships that would lose their tides to this passage, and cost no other its own, the
+// one whose tide closes first.
+fn goes_instead(channel: Channel, waiting: [Ship], picked: Passage) -> Passage? {
+  proved require are_in_ready_order(channel.conditions, waiting)
+  proved require spares_tides(channel, waiting, picked)
+  claim if result is some(rival) {
+    shuts_out(channel, waiting, picked, rival) and costs_no_tide(channel, waiting, rival)
+  }
+
+  claim if result is some(rival) { is_first_opening(channel, rival) }
+  claim every other: Passage {
+    if result is none and shuts_out(channel, waiting, picked, other) {
+      not costs_no_tide(channel, waiting, other)
+    }
+  }
+
+  // No rival's tide closes before the picked ship's, so there's seldom any need to look.
+  through = through_at(channel, picked)
+  if has_time(channel, picked, through) { return none }
+
+  shut_out = shut_out_by(channel, waiting, picked)
+  var harmless = List<Passage>()
+  for at, rival in shut_out {
+    // A ship that would cost another its tide would still do so if it went later.
+    invariant every done in shut_out[..at] {
+      every later: Passage {
+        if harmless.is_empty() and later.ship == done.ship and done.enters <= later.enters {
+          not costs_no_tide(channel, waiting, later)
+        }
+      }
+    }
+
+    if shut_out_by(channel, waiting, rival).is_empty() { harmless.push(rival) }
+  }
+
+  harmless.min_by(rival => too_late_at(channel, rival, through))
+}
+
+// The other ships' first openings on tides that would close before this passage is through.
+fn shut_out_by(channel: Channel, waiting: [Ship], passage: Passage) -> List<Passage> {
+  proved require are_in_ready_order(channel.conditions, waiting)
+  claim every rival in result { shuts_out(channel, waiting, passage, rival) }
+  claim every rival in result { is_first_opening(channel, rival) }
+  claim every other: Passage {
+    if shuts_out(channel, waiting, passage, other) {
+      any rival in result { rival.ship == other.ship and rival.enters <= other.enters }
+    }
+  }
+
+  through = through_at(channel, passage)
+  rivals(channel, waiting, passage)
+    .filter(rival => rival.ship != passage.ship and not has_time(channel, rival, through))
+}
+
+// The first opening of each ship that could enter before this passage is through.
+fn rivals(channel: Channel, waiting: [Ship], passage: Passage) -> List<Passage> {
+  proved require are_in_ready_order(channel.conditions, waiting)
+  claim every rival in result { waiting.has(rival.ship) and channel.can_clear(rival) }
+  claim every rival in result { is_first_opening(channel, rival) }
+  claim every rival in result {
+    rival.enters < passage.leaves() + channel.conditions.rules.headway
+  }
+
+  claim every other: Passage {
+    if waiting.has(other.ship)
+        and channel.can_clear(other)
+        and other.enters < passage.leaves() + channel.conditions.rules.headway {
+      any rival in result { rival.ship == other.ship and rival.enters <= other.enters }
+    }
+  }
+
+  through = through_at(channel, passage)
+  ready_before(channel.conditions, waiting, through)
+    .filter_map(ship => first_opening(channel, [ship], through))
+}
+
+// A ship is through a headway after it leaves, since any other could then enter. The claims work
+// this out for themselves, so that they don't share a slip in it.
+fn through_at(channel: Channel, passage: Passage) -> Int {
+  passage.leaves() + channel.conditions.rules.headway
+}
+
+fn ready_before(known: Conditions, waiting: [Ship], limit: Int) -> [Ship] {
+  waiting[..waiting.partition_point(ship => known.ready[ship.id] < limit)]
+}
+
+// Whether the ship's last chance on this tide is at that minute or later.
+fn has_time(channel: Channel, passage: Passage, until: Int) -> Bool {
+  claim result == can_wait(channel.conditions, passage, until)
+
+  too_late_at(channel, passage, until + 1) > until
 }
 
 // The first minute at which it would be too late to enter on this tide, or `limit` if that's
@@ -298,17 +312,7 @@ fn too_late_at(channel: Channel, passage: Passage, limit: Int) -> Int {
   too_late
 }
 
-// Whether the ship's last chance on this tide is at that minute or later.
-fn has_time(channel: Channel, passage: Passage, until: Int) -> Bool {
-  claim result == can_wait(channel.conditions, passage, until)
-
-  too_late_at(channel, passage, until + 1) > until
-}
-
-// Whether a whole convoy goes the same way just ahead of this passage.
-fn is_convoy_full(channel: Channel, passage: Passage) -> Bool {
-  size = channel.conditions.rules.convoy
-  ahead =
-    channel.sailed.last_items(size) + channel.cleared.filter(other => other.enters < passage.enters)
-  ahead.last_items(size).count(other => other.ship.from == passage.ship.from) == size
+// A closure until further notice may be lifted at any time, so it takes no chance from a tide.
+fn is_barred_until_set_time(known: Conditions, ship: Ship, enters: Minute) -> Bool {
+  known.closures.any(closure => closure.reopens is not none and closure.bars(ship, enters))
 }
