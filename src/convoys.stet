@@ -212,7 +212,10 @@ fn goes_instead(channel: Channel, waiting: [Ship], picked: Passage) -> Passage? 
   shut_out = shut_out_by(channel, waiting, picked)
   var harmless = List<Passage>()
   for at, rival in shut_out {
-    // A ship that would cost another its tide would still do so if it went later.
+    invariant every found in harmless {
+      shut_out.has(found) and costs_no_tide(channel, waiting, found)
+    }
+
     invariant every done in shut_out[..at] {
       every later: Passage {
         if harmless.is_empty() and later.ship == done.ship and done.enters <= later.enters {
@@ -221,10 +224,25 @@ fn goes_instead(channel: Channel, waiting: [Ship], picked: Passage) -> Passage? 
       }
     }
 
-    if shut_out_by(channel, waiting, rival).is_empty() { harmless.push(rival) }
+    if is_harmless(channel, waiting, rival) { harmless.push(rival) }
   }
 
   harmless.min_by(rival => too_late_at(channel, rival, through))
+}
+
+// Whether this passage would cost no other ship its tide.
+fn is_harmless(channel: Channel, waiting: [Ship], passage: Passage) -> Bool {
+  proved require are_in_ready_order(channel.conditions, waiting)
+  claim if result { costs_no_tide(channel, waiting, passage) }
+
+  // A ship that would cost another its tide would still do so if it went later.
+  claim every later: Passage {
+    if not result and later.ship == passage.ship and passage.enters <= later.enters {
+      not costs_no_tide(channel, waiting, later)
+    }
+  }
+
+  shut_out_by(channel, waiting, passage).is_empty()
 }
 
 // The other ships' first openings on tides that would close before this passage is through.
