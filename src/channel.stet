@@ -122,7 +122,7 @@ pub proof fn clears_when_quiet(channel: Channel, passage: Passage) {
 
 // Whether the ship could enter at this minute, if it had a pilot.
 pub fn Channel.is_open(self, ship: Ship, enters: Minute) -> Bool {
-  @has_room(Passage { ship, enters, pilot: 0 })
+  @has_room(Passage.unstaffed(ship, enters))
     and @conditions.is_ready(ship, enters)
     and @conditions.has_water(ship, enters)
     and not @conditions.is_barred(ship, enters)

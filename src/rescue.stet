@@ -195,7 +195,7 @@ fn chances_for(channel: Channel, plan: [Passage], turns: [Passage], ship: Ship) 
   needed_at = jobs.filter(job => job.ship.from != ship.from).map(job => job.enters)
   var found = List<Passage>()
   for enters in channel.now..(needed_at.max() else channel.now) {
-    late = Passage { ship, enters, pilot: 0 }
+    late = Passage.unstaffed(ship, enters)
     if needed_at.any(minute => late.leaves() <= minute < enters + launch)
         and channel.is_open(ship, enters)
         and fits(channel, plan, late)

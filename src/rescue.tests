@@ -32,7 +32,7 @@ fn random_upset(edit rng: random.Rng) -> Upset {
   var turns = List<Passage>()
   for _ in 0..3 + rng.below(4) {
     ship = announce(edit upset.channel, edit rng, :harbor, 0)
-    var turn = Passage { ship, enters: turns.last()?.enters else rng.below(15), pilot: 0 }
+    var turn = Passage.unstaffed(ship, turns.last()?.enters else rng.below(15))
     while not turns.all(other => keep_apart(other, turn, rules.headway)) { turn.enters += 1 }
     turn.enters += rng.below(2) * rng.below(15)
     turns.push(turn)
@@ -70,7 +70,7 @@ test "a late ship that waits for another keeps clear of the turns that they save
   for (id, enters) in [(2, 55), (3, 65)] {
     ship = Ship { ..slow, id, from: :harbor }
     _ = channel.hear([:arrival(ship, 0)])
-    stranded.push(Passage { ship, enters, pilot: 0 })
+    stranded.push(Passage.unstaffed(ship, enters))
   }
 
   expect entries(save_turns(channel, stranded, [slow, quick]))

@@ -58,6 +58,12 @@ pub data Bulletin { at: Minute, news: List<News> }
 
 pub data Passage { ship: Ship, enters: Minute, pilot: PilotId }
 
+// A passage whose pilot is still to be chosen, to ask whether there's room or time for it. The 0 is
+// only a placeholder: those answers don't depend on the pilot, and crew.staff replaces it.
+pub fn Passage.unstaffed(ship: Ship, enters: Minute) -> Passage {
+  Passage { ship, enters, pilot: 0 }
+}
+
 pub fn Passage.leaves(self) -> Int { @enters + @ship.minutes }
 
 // A turn is a ship's time to enter, whoever its pilot is.
