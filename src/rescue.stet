@@ -1,5 +1,6 @@
-// Saves the turns that only lack a pilot. It shares out the pilots again, and if that isn't enough,
-// gives late turns to ships that were held back, so that they carry pilots across.
+// Saves the turns that only lack a pilot, which are called stranded. It shares out the pilots
+// again, and if that isn't enough, clears ships that were held back, so that they carry pilots
+// across. Those are the late ships, and their new turns are the late turns.
 import ./channel { Channel, keep_apart }
 import ./crew
 import ./pilots { Position }
@@ -35,10 +36,10 @@ pub fn save_turns(channel: Channel, stranded: [Passage], held_back: [Ship]) -> L
   loop {
     invariant only_adds(plan, channel.cleared, stranded, held_back)
 
-    turns = stranded.filter(turn => fits(channel, plan, turn))
-    plan = with_pilots_alone(channel, plan, turns)
-      else with_late_ships(channel, plan, turns, held_back)
-      else with_other_ships(channel, plan, stranded, held_back)
+    still_stranded = stranded.filter(turn => fits(channel, plan, turn))
+    plan = with_pilots_alone(channel, plan, still_stranded)
+      else with_more_late_ships(channel, plan, still_stranded, held_back)
+      else with_late_ships_chosen_again(channel, plan, stranded, held_back)
       else return plan
   }
 }
@@ -48,60 +49,37 @@ fn fits(channel: Channel, plan: [Passage], passage: Passage) -> Bool {
   plan.all(other => other.ship != passage.ship and keep_apart(other, passage, headway))
 }
 
-// Adds the earliest of these turns that it can. Several in a row may fit where one alone doesn't,
+// Adds the earliest stranded turn that it can. Several in a row may fit where one alone doesn't,
 // as when the second brings a pilot back for a later job.
-fn with_pilots_alone(channel: Channel, plan: [Passage], turns: [Passage]) -> List<Passage>? {
-  proved require are_new(turns, plan)
-  claim if result is some(more) { only_adds(more, plan, turns, []) }
+fn with_pilots_alone(channel: Channel, plan: [Passage], stranded: [Passage]) -> List<Passage>? {
+  proved require are_new(stranded, plan)
+  claim if result is some(more) { only_adds(more, plan, stranded, []) }
 
-  for first in 0..turns.size {
-    for last in first..turns.size {
-      if crew.staff(channel.conditions, plan, turns[first..=last]) is some(more) { return more }
+  for first in 0..stranded.size {
+    for last in first..stranded.size {
+      if crew.staff(channel.conditions, plan, stranded[first..=last]) is some(more) { return more }
     }
   }
 
   none
 }
 
-// Adds the earliest of these turns that one late ship can save, or else that two can. All of those
-// in `saved` have to be added with it.
-fn with_late_ships(
+// Keeps the whole plan, and adds a stranded turn with late ships of its own.
+fn with_more_late_ships(
   channel: Channel,
   plan: [Passage],
-  turns: [Passage],
+  stranded: [Passage],
   held_back: [Ship],
-  saved: [Passage] = [],
 ) -> List<Passage>? {
-  proved require are_new(saved + turns, plan)
-  claim if result is some(more) { only_adds(more, plan, saved + turns, held_back) }
+  proved require are_new(stranded, plan)
+  claim if result is some(more) { only_adds(more, plan, stranded, held_back) }
 
-  if turns.is_empty() { return none }
-
-  fixed = plan + saved
-  chances = held_back.map(ship => chances_for(channel, fixed, turns, ship))
-  for count in 1..=2 {
-    ways = choices(channel, fixed, chances, count)
-    for turn in turns {
-      for late in ways {
-        prove every each in late { held_back.has(each.ship) and times_in(fixed, each.ship) == 0 }
-        prove every ship: Ship {
-          if times_in(late, ship) > 0 { held_back.has(ship) and times_in(fixed, ship) == 0 }
-        }
-
-        if fits(channel, late, turn)
-            and crew.staff(channel.conditions, plan, saved + [turn] + late) is some(more) {
-          return more
-        }
-      }
-    }
-  }
-
-  none
+  save_one(channel, Draft { staffed: plan, unstaffed: [] }, stranded, held_back)
 }
 
-// Chooses the plan's late ships again, since a turn that's left may need one that was used for
-// another.
-fn with_other_ships(
+// Drops the plan's late ships, since a turn that's still stranded may need one of them. Those that
+// are chosen instead have to save that turn, and all that the plan saved.
+fn with_late_ships_chosen_again(
   channel: Channel,
   plan: [Passage],
   stranded: [Passage],
@@ -113,27 +91,93 @@ fn with_other_ships(
   if not plan.any(turn => held_back.has(turn.ship)) { return none }
 
   saved = stranded.filter(turn => has_turn(plan, turn))
-  left = stranded.filter(turn => not has_turn(plan, turn))
-  with_late_ships(channel, channel.cleared, left, held_back, saved)
+  still_stranded = stranded.filter(turn => not has_turn(plan, turn))
+  save_one(channel, Draft { staffed: channel.cleared, unstaffed: saved }, still_stranded, held_back)
 }
 
-// The ways to clear one ship or two, given each one's chances. They're in order of ship, and then
-// of time.
-fn choices(
+// The turns that a search has to keep: those that have their pilots, and those that need them.
+type Draft { staffed: [Passage], unstaffed: [Passage] }
+
+// Makes a plan of the draft and the earliest stranded turn that one late ship can save, or else
+// that two can.
+fn save_one(
   channel: Channel,
-  plan: [Passage],
-  chances: [List<Passage>],
-  count: Int,
-) -> List<List<Passage>> {
-  claim every late in result {
-    are_new(late, []) and every each in late {
-      any own in chances {
-        any chance in own { chance.ship == each.ship }
+  draft: Draft,
+  stranded: [Passage],
+  held_back: [Ship],
+) -> List<Passage>? {
+  proved require are_new(draft.unstaffed + stranded, draft.staffed)
+  claim if result is some(more) {
+    only_adds(more, draft.staffed, draft.unstaffed + stranded, held_back)
+  }
+
+  if stranded.is_empty() { return none }
+
+  kept = draft.staffed + draft.unstaffed
+  chances = held_back.map(ship => chances_for(channel, kept, stranded, ship))
+  prove every way: List<Passage> {
+    every ship: Ship {
+      if is_drawn_from(way, chances) and times_in(way, ship) > 0 {
+        held_back.has(ship) and times_in(kept, ship) == 0
       }
     }
   }
 
-  if count == 1 { return chances.flat_map(own => own.map(late => [late])) }
+  first_that_works(channel, draft, stranded, ways_with_one_ship(chances))
+    else first_that_works(channel, draft, stranded, ways_with_two_ships(channel, kept, chances))
+}
+
+// Tries each way for each stranded turn. A way is a list of late turns.
+fn first_that_works(
+  channel: Channel,
+  draft: Draft,
+  stranded: [Passage],
+  ways: [List<Passage>],
+) -> List<Passage>? {
+  proved require are_new(draft.unstaffed + stranded, draft.staffed)
+  proved require every way in ways { are_new(way, draft.staffed + draft.unstaffed) }
+  claim if result is some(more) {
+    any way in ways {
+      only_adds(more, draft.staffed, draft.unstaffed + stranded + way, [])
+    }
+  }
+
+  for turn in stranded {
+    for way in ways {
+      if fits(channel, way, turn)
+          and crew.staff(channel.conditions, draft.staffed, draft.unstaffed + [turn] + way)
+            is some(more) {
+        return more
+      }
+    }
+  }
+
+  none
+}
+
+// The way clears ships that have chances, once each.
+spec fn is_drawn_from(way: [Passage], chances: [List<Passage>]) -> Bool {
+  are_new(way, []) and every late_turn in way {
+    any own in chances {
+      any chance in own { chance.ship == late_turn.ship }
+    }
+  }
+}
+
+// `chances` has a list for each held-back ship. The ways are in order of ship, and then of time.
+fn ways_with_one_ship(chances: [List<Passage>]) -> List<List<Passage>> {
+  claim every way in result { is_drawn_from(way, chances) }
+
+  chances.flat_map(own => own.map(late_turn => [late_turn]))
+}
+
+// The ways are in order of their two ships, and then of time.
+fn ways_with_two_ships(
+  channel: Channel,
+  plan: [Passage],
+  chances: [List<Passage>],
+) -> List<List<Passage>> {
+  claim every way in result { is_drawn_from(way, chances) }
 
   var found = List<List<Passage>>()
   for at, firsts in chances {
@@ -176,10 +220,10 @@ fn pairs(
 }
 
 // The first minute from this one that keeps clear of `ahead`, unless the ship's chance ends first.
-fn put_off(channel: Channel, plan: [Passage], take late: Passage, ahead: Passage) -> Passage? {
-  while channel.is_open(late.ship, late.enters) and fits(channel, plan, late) {
-    if fits(channel, [ahead], late) { return late }
-    late.enters += 1
+fn put_off(channel: Channel, plan: [Passage], take late_turn: Passage, ahead: Passage) -> Passage? {
+  while channel.is_open(late_turn.ship, late_turn.enters) and fits(channel, plan, late_turn) {
+    if fits(channel, [ahead], late_turn) { return late_turn }
+    late_turn.enters += 1
   }
 
   none
@@ -187,20 +231,25 @@ fn put_off(channel: Channel, plan: [Passage], take late: Passage, ahead: Passage
 
 // The late turns that are worth trying for a ship, in order. One only helps if it's in time for a
 // job that the launch would miss.
-fn chances_for(channel: Channel, plan: [Passage], turns: [Passage], ship: Ship) -> List<Passage> {
-  claim every late in result { late.ship == ship and times_in(plan, ship) == 0 }
+fn chances_for(
+  channel: Channel,
+  plan: [Passage],
+  stranded: [Passage],
+  ship: Ship,
+) -> List<Passage> {
+  claim every late_turn in result { late_turn.ship == ship and times_in(plan, ship) == 0 }
 
   launch = channel.conditions.rules.launch
-  jobs = plan + turns
+  jobs = plan + stranded
   needed_at = jobs.filter(job => job.ship.from != ship.from).map(job => job.enters)
   var found = List<Passage>()
   for enters in channel.now..(needed_at.max() else channel.now) {
-    late = Passage.unstaffed(ship, enters)
-    if needed_at.any(minute => late.leaves() <= minute < enters + launch)
+    late_turn = Passage.unstaffed(ship, enters)
+    if needed_at.any(minute => late_turn.leaves() <= minute < enters + launch)
         and channel.is_open(ship, enters)
-        and fits(channel, plan, late)
-        and not could_be_sooner(channel, jobs, late) {
-      found.push(late)
+        and fits(channel, plan, late_turn)
+        and not could_be_sooner(channel, jobs, late_turn) {
+      found.push(late_turn)
     }
   }
 
@@ -209,13 +258,15 @@ fn chances_for(channel: Channel, plan: [Passage], turns: [Passage], ship: Ship) 
 
 // Whether a minute sooner, the ship would have the same room and the same choice of pilots. Then
 // this can't be the first minute that works, which leaves few pairs of minutes to try.
-fn could_be_sooner(channel: Channel, jobs: [Passage], late: Passage) -> Bool {
-  if late.enters == channel.now or not channel.is_open(late.ship, late.enters - 1) { return false }
+fn could_be_sooner(channel: Channel, jobs: [Passage], late_turn: Passage) -> Bool {
+  if late_turn.enters == channel.now or not channel.is_open(late_turn.ship, late_turn.enters - 1) {
+    return false
+  }
 
   Rules { headway, launch, .. } = channel.conditions.rules
-  sooner = Passage { ..late, enters: late.enters - 1 }
+  sooner = Passage { ..late_turn, enters: late_turn.enters - 1 }
   positions =
     channel.conditions.pilots.map(pilot => pilot.position) + jobs.map(job => Position.after(job))
-  jobs.all(job => keep_apart(job, sooner, headway) or not keep_apart(job, late, headway))
-    and positions.all(each => each.can_meet(sooner, launch) == each.can_meet(late, launch))
+  jobs.all(job => keep_apart(job, sooner, headway) or not keep_apart(job, late_turn, headway))
+    and positions.all(each => each.can_meet(sooner, launch) == each.can_meet(late_turn, launch))
 }
