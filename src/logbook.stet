@@ -79,12 +79,28 @@ fn Row.check_cells(self, line: Int) {
   }
 }
 
-// A closure's time under a misspelled heading would be ignored, so it would start now or never end.
-fn check_columns(sheet: rows.Sheet<Row>, line: Int) {
-  if sheet.missing_columns.is_empty() or not sheet.partly_read.has(line) { return }
-  fail bad_line(
+const closure_columns: [Str] = ["closes", "reopens"]  // A log may leave these out.
+
+fn missing_closure_columns(text: Str) -> List<Str> {
+  names = rows.column_names(text)
+  closure_columns.filter(column => not names.has(column))
+}
+
+// The line of the first closure that may have a time under a misspelled heading. That time would be
+// ignored, so the closure would start now or never end.
+fn first_misread_closure(text: Str, lines: [(Int, Row)]) -> Int? {
+  closures = lines.filter_map(((line, row)) => if row.event == :close { line } else { none })
+  if closures.is_empty() or missing_closure_columns(text).is_empty() { return none }
+
+  partly_read = rows.partly_read_lines<Row>(text)
+  closures.first_where(line => partly_read.has(line))
+}
+
+fn misread_closure(text: Str, line: Int) -> rows.BadInput {
+  lacked = missing_closure_columns(text).join(" and ")
+  bad_line(
     line,
-    "the header lacks {sheet.missing_columns.join(" and ")}, and this closure has a value in a column that would be ignored",
+    "the header lacks {lacked}, and this closure has a value in a column that would be ignored",
   )
 }
 
@@ -198,9 +214,10 @@ fn Reader.open(edit self, line: Int, row: Row, at: Minute) -> News {
 pub fn parse(text: Str, first: Minute, last: Minute) -> Logbook {
   claim if succeeds { result.is_consistent() }
 
-  sheet = rows.decode<Row>(text, optional_columns: ["closes", "reopens"])
+  lines = rows.decode<Row>(text, optional_columns: closure_columns)
+  misread_line = first_misread_closure(text, lines)
   var reader = Reader {}
-  for (line, row) in sheet.rows {
+  for (line, row) in lines {
     invariant reader.logbook.is_consistent()
 
     at = rows.read_time(line, row.time)
@@ -209,7 +226,7 @@ pub fn parse(text: Str, first: Minute, last: Minute) -> Logbook {
     }
 
     row.check_cells(line)
-    if row.event == :close { check_columns(sheet, line) }
+    if line == misread_line { fail misread_closure(text, line) }
     news: News = match row.event {
       :arrive => reader.arrival(line, row, at)
       :delay => reader.delay(line, row, at)

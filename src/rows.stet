@@ -10,45 +10,56 @@ pub fn bad_line(line: Int, message: Str) -> BadInput {
   BadInput { message: "line {line}: {message}" }
 }
 
-pub data Sheet<T> {
-  rows: List<(Int, T)> = [],         // Each row after the header, with the number of its line.
-  missing_columns: List<Text> = [],  // The optional columns that the header lacks.
-  partly_read: Set<Int> = Set(),     // The lines that have a value in an ignored column.
+fn bad_csv<E: Shown>(mistake: E) -> BadInput { BadInput { message: "{mistake}" } }
+
+// Each row after the header, with the number of its line.
+pub fn decode<T: csv.Csv + Owned>(text: Str, optional_columns: [Str] = []) -> List<(Int, T)> {
+  options = csv.RecordOptions { trim_cells: true, allow_missing: optional_columns }
+  check_header<T>(text, options)
+
+  var reader = named_reader(text), rows = List<(Int, T)>()
+  while next_line(edit reader) {
+    row = reader.decode<T>(options) catch e { fail bad_csv(e) }
+    rows.push((reader.line, row))
+  }
+
+  rows
 }
 
-pub fn decode<T: csv.Csv + Owned>(text: Str, optional_columns: [Str] = []) -> Sheet<T> {
-  var sheet = Sheet<T> {}
-  options = csv.RecordOptions { trim_cells: true, allow_missing: optional_columns }
-  {
-    // A named reader takes its header unchecked.
-    var header = csv.reader(text, ',')
-    _ = next_line(edit header)
+// Makes the two checks that a named reader wouldn't. It accepts a line break in the header, and it
+// only looks for T's columns as it decodes a row.
+fn check_header<T: csv.Csv + Owned>(text: Str, options: csv.RecordOptions) {
+  var reader = csv.reader(text, ',')
+  _ = next_line(edit reader)
 
-    var reader = csv.named_reader(text, ',')
-    names = reader.names.map(name => "{name.trim_chars(padding)}")
-    for column in optional_columns {
-      if not names.has(column) { sheet.missing_columns.push(column) }
-    }
+  has_rows = reader.next() catch _ { true }  // `decode` will report a row that's malformed.
+  if not has_rows {
+    _ = csv.decode<T>(text, ',', options) catch e { fail bad_csv(e) }
+  }
+}
 
-    columns = csv.column_names<T>()
-    is_ignored = names.map(name => not columns.has(name))
-    while next_line(edit reader) {
-      sheet.rows.push((reader.line, reader.decode<T>(options)))
-      if any at, cell in reader.row { is_ignored[at] and not cell.is_blank() } {
-        sheet.partly_read.add(reader.line)
-      }
-    }
+pub fn column_names(text: Str) -> List<Text> {
+  named_reader(text).names.map(name => "{name.trim_chars(padding)}")
+}
 
-    // A Reader only checks the header as it decodes a row, but csv.decode always does.
-    if sheet.rows.is_empty() { _ = csv.decode<T>(text, ',', options) }
-  } catch e {
-    fail match e {
-      BadInput(mistake) => mistake
-      else => BadInput { message: "{e}" }
+// The lines that have a value in a column that T doesn't read.
+pub fn partly_read_lines<T: csv.Csv>(text: Str) -> Set<Int> {
+  read_columns = csv.column_names<T>()
+  is_ignored = column_names(text).map(name => not read_columns.has(name))
+  if not is_ignored.has(true) { return Set() }
+
+  var reader = named_reader(text), lines = Set<Int>()
+  while next_line(edit reader) {
+    if any at, cell in reader.row { is_ignored[at] and not cell.is_blank() } {
+      lines.add(reader.line)
     }
   }
 
-  sheet
+  lines
+}
+
+fn named_reader(text: Str) -> csv.Reader {
+  csv.named_reader(text, ',') catch e { fail bad_csv(e) }
 }
 
 // Reads a row, which has to be on one line. CSV would let two stray quotes make one cell of all the
@@ -56,7 +67,7 @@ pub fn decode<T: csv.Csv + Owned>(text: Str, optional_columns: [Str] = []) -> Sh
 fn next_line(edit reader: csv.Reader) -> Bool {
   has_row = reader.next() catch e {
     check_line_breaks(reader)
-    fail e
+    fail bad_csv(e)
   }
 
   check_line_breaks(reader)

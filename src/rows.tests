@@ -24,7 +24,7 @@ test "each line of a file is a row of its own, unless the file is refused" (note
     return
   }
 
-  expect read.rows.map(((line, row)) => (line, row.id)) == [(2, 1), (3, 2), (4, 3)]
+  expect read.map(((line, row)) => (line, row.id)) == [(2, 1), (3, 2), (4, 3)]
 }
 
 // Each ' stands for a double quote.

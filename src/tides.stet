@@ -20,7 +20,7 @@ Row is csv.Csv
 
 // There's a tide for each row of the text, in order, with that row's time and height.
 pub spec fn is_as_written(tides: [Tide], text: Str) -> Bool {
-  written = (rows.decode<Row>(text).rows) catch _ { return false }
+  written = rows.decode<Row>(text) catch _ { return false }
   tides.size == written.size and every i, tide in tides {
     (_, row) = written[i]
     tide.at == units.parse_minute(row.time) and tide.height == row.height
@@ -48,7 +48,7 @@ pub fn parse(text: Str, max_gap: Span) -> TideTable {
   claim if succeeds { is_as_written(result, text) }
 
   var tides = List<Tide>()
-  for (line, row) in rows.decode<Row>(text).rows {
+  for (line, row) in rows.decode<Row>(text) {
     tide = Tide { at: rows.read_time(line, row.time), height: row.height }
     if tides.last() is some(earlier) { check_gap(line, tide.at - earlier.at, max_gap) }
     tides.push(tide)
