@@ -106,15 +106,17 @@ fn misread_closure(text: Str, line: Int) -> rows.BadInput {
 
 fn missing(line: Int, column: Str) -> rows.BadInput { bad_line(line, "{column} is missing") }
 
+// A ship, with the time that it was last said to be ready.
+type KnownShip { id: ShipId, ready: Minute }
+
 type Reader {
   logbook: Logbook = Logbook {},
-  ships: Map<Text, (ShipId, Minute)> = Map(),  // With the time that each was last said to be ready.
+  ships: Map<Text, KnownShip> = Map(),
   pilots: Map<Text, PilotId> = Map(),
   closures: Map<Text, ClosureId> = Map(),  // The latest to have each name.
 }
 
-fn Reader.arrival(edit self, line: Int, row: Row, at: Minute) -> News {
-  name = row.name else fail missing(line, "name")
+fn Reader.arrival(edit self, line: Int, name: Str, row: Row, at: Minute) -> News {
   if @ships.has(name) {
     fail bad_line(line, "{name} has already arrived, and each passage needs its own name")
   }
@@ -131,31 +133,27 @@ fn Reader.arrival(edit self, line: Int, row: Row, at: Minute) -> News {
     minutes: row.minutes else fail missing(line, "minutes"),
   }
 
-  @ships[name] = (ship.id, ready)
+  @ships[name] = KnownShip { id: ship.id, ready }
   @logbook.calls.push(Call { name, ship, announced: at, ready })
   :arrival(ship, ready)
 }
 
-fn Reader.known_ship(self, line: Int, row: Row) -> ShipId {
-  name = row.name else fail missing(line, "name")
-  (ship, _) = @ships.get(name) else fail bad_line(line, "no ship named {name} has arrived")
-  ship
+fn Reader.known_ship(self, line: Int, name: Str) -> KnownShip {
+  @ships.get(name) else fail bad_line(line, "no ship named {name} has arrived")
 }
 
-fn Reader.delay(edit self, line: Int, row: Row, at: Minute) -> News {
-  name = row.name else fail missing(line, "name")
-  (ship, was_ready) = @ships.get(name) else fail bad_line(line, "no ship named {name} has arrived")
+fn Reader.delay(edit self, line: Int, name: Str, row: Row, at: Minute) -> News {
+  ship = @known_ship(line, name)
   ready = rows.read_time(line, row.ready else fail missing(line, "ready"))
-  if ready < max(was_ready, at) {
+  if ready < max(ship.ready, at) {
     fail bad_line(line, "a delay can't end in the past, or make a ship earlier")
   }
 
-  @ships[name] = (ship, ready)
-  :delay(ship, ready)
+  @ships[name] = KnownShip { ..ship, ready }
+  :delay(ship.id, ready)
 }
 
-fn Reader.new_pilot(edit self, line: Int, row: Row, at: Minute) -> News {
-  name = row.name else fail missing(line, "name")
+fn Reader.new_pilot(edit self, line: Int, name: Str, row: Row, at: Minute) -> News {
   if @pilots.has(name) { fail bad_line(line, "there's already a pilot named {name}") }
   pilot = @logbook.pilots.size
   @pilots[name] = pilot
@@ -163,8 +161,7 @@ fn Reader.new_pilot(edit self, line: Int, row: Row, at: Minute) -> News {
   :duty(pilot, true)
 }
 
-fn Reader.known_pilot(self, line: Int, row: Row) -> PilotId {
-  name = row.name else fail missing(line, "name")
+fn Reader.known_pilot(self, line: Int, name: Str) -> PilotId {
   @pilots.get(name) else fail bad_line(line, "there's no pilot named {name}")
 }
 
@@ -174,8 +171,7 @@ fn Reader.holder(self, name: Str, at: Minute) -> Closure? {
   if closure.is_over(at) { none } else { closure }
 }
 
-fn Reader.close(edit self, line: Int, row: Row, at: Minute) -> News {
-  name = row.name else fail missing(line, "name")
+fn Reader.close(edit self, line: Int, name: Str, row: Row, at: Minute) -> News {
   if @holder(name, at) is not none {
     fail bad_line(line, "there's already a closure named {name}, which hasn't ended")
   }
@@ -197,8 +193,7 @@ fn Reader.close(edit self, line: Int, row: Row, at: Minute) -> News {
   :close(closure)
 }
 
-fn Reader.open(edit self, line: Int, row: Row, at: Minute) -> News {
-  name = row.name else fail missing(line, "name")
+fn Reader.open(edit self, line: Int, name: Str, at: Minute) -> News {
   closure = @holder(name, at)
     else fail bad_line(line, "there's no closure named {name}, or it has already ended")
   @logbook.stoppages[closure.id].closure = if closure.closes < at {
@@ -227,16 +222,17 @@ pub fn parse(text: Str, first: Minute, last: Minute) -> Logbook {
 
     row.check_cells(line)
     if line == misread_line { fail misread_closure(text, line) }
-    news: News = match row.event {
-      :arrive => reader.arrival(line, row, at)
-      :delay => reader.delay(line, row, at)
-      :priority => :priority(reader.known_ship(line, row))
-      :pilot => reader.new_pilot(line, row, at)
-      :off => :duty(reader.known_pilot(line, row), false)
-      :on => :duty(reader.known_pilot(line, row), true)
-      :surge => :surge(row.surge else fail missing(line, "surge"))
-      :close => reader.close(line, row, at)
-      :open => reader.open(line, row, at)
+    news: News = match (row.event, row.name) {
+      (:surge, _) => :surge(row.surge else fail missing(line, "surge"))
+      (_, none) => fail missing(line, "name")
+      (:arrive, some(name)) => reader.arrival(line, name, row, at)
+      (:delay, some(name)) => reader.delay(line, name, row, at)
+      (:priority, some(name)) => :priority(reader.known_ship(line, name).id)
+      (:pilot, some(name)) => reader.new_pilot(line, name, row, at)
+      (:off, some(name)) => :duty(reader.known_pilot(line, name), false)
+      (:on, some(name)) => :duty(reader.known_pilot(line, name), true)
+      (:close, some(name)) => reader.close(line, name, row, at)
+      (:open, some(name)) => reader.open(line, name, at)
     }
 
     edit bulletins = reader.logbook.bulletins
