@@ -8,7 +8,8 @@ pub data Tide { at: Minute, height: Height }
 pub type TideTable = List<Tide>
   where it.size >= 2 and every i in 1..it.size { is_next(it[i - 1], it[i]) }
 
-// A gap of more than a day means that rows are missing, and any depth in it would be made up.
+// The C code needs its tides in order, and no more than a day apart. Whether a row is missing is
+// for check_gap to say, by --tide-gap.
 fn is_next(earlier: Tide, later: Tide) -> Bool { Span.of(later.at - earlier.at) is not none }
 
 pub spec fn has_gaps_within(tides: [Tide], max_gap: Int) -> Bool {
