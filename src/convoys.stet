@@ -76,6 +76,9 @@ pub fn final_choice(channel: Channel, waiting: [Ship], soonest: Passage) -> Pass
   }
 
   picked = first_choice(channel, waiting, soonest)
+
+  // No rival's tide closes before the picked ship's, so rule 5 can't apply if that has time.
+  if has_time(channel, picked, through_at(channel, picked)) { return picked }
   goes_instead(channel, waiting, picked) else picked
 }
 
@@ -193,7 +196,6 @@ fn is_convoy_full(channel: Channel, passage: Passage) -> Bool {
 // one whose tide closes first.
 fn goes_instead(channel: Channel, waiting: [Ship], picked: Passage) -> Passage? {
   proved require are_in_ready_order(channel.conditions, waiting)
-  proved require spares_tides(channel, waiting, picked)
   claim if result is some(rival) {
     shuts_out(channel, waiting, picked, rival) and costs_no_tide(channel, waiting, rival)
   }
@@ -204,10 +206,6 @@ fn goes_instead(channel: Channel, waiting: [Ship], picked: Passage) -> Passage? 
       not costs_no_tide(channel, waiting, other)
     }
   }
-
-  // No rival's tide closes before the picked ship's, so there's seldom any need to look.
-  through = through_at(channel, picked)
-  if has_time(channel, picked, through) { return none }
 
   shut_out = shut_out_by(channel, waiting, picked)
   var harmless = List<Passage>()
@@ -227,6 +225,7 @@ fn goes_instead(channel: Channel, waiting: [Ship], picked: Passage) -> Passage? 
     if is_harmless(channel, waiting, rival) { harmless.push(rival) }
   }
 
+  through = through_at(channel, picked)
   harmless.min_by(rival => too_late_at(channel, rival, through))
 }
 
