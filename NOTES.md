@@ -22,11 +22,11 @@ These are the rules that neither SPEC.md nor README.md gives.
 
 Both schedulers:
 - Depth follows the rule of twelfths between two tides, rounded down to the centimeter. A ship needs its draft plus `--under-keel` at the shallowest point, from the minute it enters to the minute it leaves.
-- No passage runs past the table's end, and a ship that's left then is "still waiting".
+- No passage runs past the table's end.
 - All the events of one minute are heard together, before any ship enters in that minute.
-- Ships in a convoy are a headway apart at both ends. Traffic turns around a headway after the channel empties.
+- Ships in a convoy are a headway apart at both ends. Traffic turns around once they're all through.
 - A file needs its header even if it has no rows.
-- Each passage needs its own name. A delay can't make a ship earlier, and does nothing to one that has entered.
+- Each passage needs its own name. A delay can't make a ship earlier.
 - A pilot who goes off duty finishes the trip, and comes back on at the end where it finished.
 
 The old queue:
@@ -35,25 +35,22 @@ The old queue:
 
 The new scheduler:
 - It clears a ship once one could enter within `--notice`, or within `--launch` if that's longer.
-- The ship that can enter soonest goes next, and a tie goes to the one that was ready first. It gives way to a ship whose tide is closing, if that could enter before it's through.
-- After `--convoy` ships one way, however long ago, a ship at the other end goes next if it could enter before the next one is through. A convoy can be longer for a closing tide or a priority ship, or if ships fit in ahead of others that are already cleared.
-- A ship that's moved up for any reason gives way to a closing tide in the same way. The tide that closes first wins, and priority doesn't break a tie. One that's moved up after a full convoy also gives way to priority.
+- A convoy is full after `--convoy` ships one way, however long ago they went. It can be longer for a closing tide or a priority ship, or if ships fit in ahead of others that are already cleared.
+- A ship that's moved up for any reason still gives way to a closing tide, and priority doesn't break a tie between two tides. One that's moved up after a full convoy also gives way to priority.
 - A ship that's moved up for its tide doesn't give way to priority, and nor does one that's next anyway and whose own tide is closing.
 - For these choices, a ship's tide closes at its last chance on that tide that no known closure bars, leaving out closures with no `reopens`. So even a shallow ship's tide closes before a closure that reopens after the table's end.
 - A priority ship that another gives way to is cleared first, even if that's before its notice, and has first pick of the pilots. It still has its priority if it loses the turn.
-- Pilots aren't kept or swapped for a closing tide.
 - The launch is always available, even during a closure. It doesn't block the channel, leaves as late as it can, and doesn't turn back.
 - An unsafe turn is withdrawn at once, and stays listed even if later news gives the ship the same minute back. The reason given is the first that applies of a delay, low water, a closure and a missing pilot.
 - A ship that loses its turn waits with the others, by the time that it's ready. An early `open` lets waiting ships go.
 - A held-back ship that saves another's turn is cleared even before a priority ship. Of ships held back in the same minute, the one whose turn came first is preferred. A ship that was never cleared isn't moved up to carry a pilot.
 
 The report:
-- A passage differs if its entry time does. A different pilot alone doesn't count.
-- Waits and missed tides count from when a ship was first due, so they include its own delays, and waits include closures. A ship that's still waiting counts until the table ends.
-- A tide is missed if the water was deep enough for long enough after the ship was due, and fell again before it entered. That's as the water turned out, so a short surge can split one tide into two.
-- The report goes by closures as they turned out. A tide whose every chance was barred isn't missed. Otherwise a missed tide's first and last chance are the first and last that weren't barred, and a closure never splits a tide in two.
+- A ship that's still waiting counts its wait and its missed tides until the table ends.
+- Missed tides count from when a ship was first due, so its own delay can cause one. They go by the water as it turned out, so a short surge can split one tide into two.
+- A tide whose every chance was barred isn't missed. Otherwise a missed tide's first and last chance are the first and last that weren't barred, and a closure never splits a tide in two.
 - The totals end with the row "Caught by a closure" only if the log has a `close`, even one that was called off.
-- An old passage has its "pilot at the wrong end" only if a launch, sent as soon as the ship was announced and the pilot was free and on duty, couldn't have brought that pilot in time. Its times aren't corrected, which flatters the old queue.
+- An old passage has its "pilot at the wrong end" only if a launch, sent as soon as the ship was announced and the pilot was free and on duty, couldn't have brought that pilot in time.
 
 The chart:
 - A closure is shaded for both schedulers, with its name and any heading that it's limited to. One that was called off isn't drawn.

@@ -1,4 +1,5 @@
-// Checks the choice of convoys against NOTES.md, in ports where no ship has to wait for a pilot.
+// Checks the choice of convoys against README.md and NOTES.md, in ports where no ship has to wait
+// for a pilot.
 import ./logbook { Posting }
 import ./replays { predicted_water, replayed, turns }
 import ./samples {
